@@ -1,0 +1,24 @@
+# Notes
+
+## Open questions about the spec
+- **Is a fit enough for a discovery?** The spec says what a discovery *needs*. But a fixed star fits
+  a path, and so do three specks that happen to line up. Here a claim that fits is also checked
+  against the seeded sky, and is refuted unless all its dots are one asteroid. So that guessing
+  doesn't pay, three refuted claims stop a player's claims until the next night.
+- **What happens when a prediction grows too vague?** Here nothing is forfeited. The search area
+  outgrows a pointing and is marked so, but a player who finds the object anyway may still claim it.
+- **Who ends a night?** Here the organizer does, or a timer that they set.
+- **Who may organize, and who may play?** Here any member may do both, in any sky, except that an
+  organizer who chose a sky's seed can't play in it.
+
+## Rules that must always hold
+1. A discovery has dots from three different nights that fit one path within tolerance, and they
+   are all one real asteroid.
+2. One dot never supports two confirmed objects.
+3. The earlier complete claim to an object keeps the credit, for good.
+4. If my dots really are one asteroid, I'm never told that they don't fit, and the search area
+   never misses it.
+5. Nobody gets extra pointings, sees a night's dots before it ends, changes their pointings
+   afterward, or links a dot that they weren't shown.
+6. No player can see the seed, what a dot really is, or another player's pointings and unconfirmed
+   links.
