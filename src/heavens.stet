@@ -1,7 +1,6 @@
 // What's really in a sky.
 import server/store
-
-pub const max_nights = 100
+import ./dots { max_nights }
 
 pub type SeasonLength = Int where 3 <= it <= max_nights
 pub type StarCount = Int where 0 <= it <= 5_000

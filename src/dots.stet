@@ -1,0 +1,25 @@
+// The flat sky's measures, and the dots that players see on it.
+import json { Json }
+
+pub const sky_size = 5_000
+pub const max_nights = 100
+
+// How far a dot may be from the object that made it, on each axis.
+pub const tolerance = 4
+
+pub type Night = Int where 1 <= it <= max_nights
+pub type Coordinate = Int where 0 <= it < sky_size
+
+// As in astronomy, a larger magnitude is fainter.
+pub type Magnitude = Decimal(1)
+
+pub data Dot is Json { id: Int, night: Night, x: Coordinate, y: Coordinate, magnitude: Magnitude }
+
+pub type Axis = x | y
+
+pub fn Dot.on(self, axis: Axis) -> Coordinate {
+  match axis {
+    :x => @x
+    :y => @y
+  }
+}

@@ -1,0 +1,156 @@
+// Fits paths to dots, and predicts where to look next.
+//
+// The two axes are independent, and on each an object is at `start + speed·n + curve·n²` on night
+// n. All three numbers are whole, so fewer than a thousand motions can pass near two dots. The fit
+// lists every one of them, which makes both its verdict and the search area exact.
+import json { Json }
+import ./dots { Axis, Dot, Night, tolerance }
+
+// What "gently curving" means.
+pub const max_curve = 5
+
+pub type Curve = Int where -max_curve <= it <= max_curve
+
+// These two are wide enough for any motion that's in the sky on two nights.
+pub type Speed = Int where -10_000 <= it <= 10_000
+pub type Start = Int where -2_000_000 <= it <= 2_000_000
+
+pub data Motion is Json { start: Start, speed: Speed, curve: Curve }
+pub data Path is Json { x: Motion, y: Motion }
+
+pub fn Motion.at(self, night: Night) -> Int { @start + @speed * night + @curve * night * night }
+
+// The claims' own definition of "within tolerance", which shares nothing with the code.
+pub spec fn passes_near(motion: Motion, night: Int, at: Int) -> Bool {
+  -4 <= motion.start + motion.speed * night + motion.curve * night * night - at <= 4
+}
+
+pub spec fn fits(path: Path, dots: [Dot]) -> Bool {
+  every dot in dots {
+    passes_near(path.x, dot.night, dot.x) and passes_near(path.y, dot.night, dot.y)
+  }
+}
+
+spec fn fits_on(axis: Axis, motion: Motion, dots: [Dot]) -> Bool {
+  every dot in dots { passes_near(motion, dot.night, dot.on(axis)) }
+}
+
+// It takes two nights to see anything move.
+pub fn can_be_fitted(dots: [Dot]) -> Bool { dots.size >= 2 and dots[0].night != dots[1].night }
+
+// Returns the path that's closest to the dots, or none if no path is within tolerance of them all.
+pub fn best_path(dots: [Dot]) -> Path? {
+  require can_be_fitted(dots)
+  claim if result is some(path) { fits(path, dots) }
+  claim every path: Path {
+    if fits(path, dots) { result is not none }
+  }
+
+  Path { x: try best_motion(dots, :x), y: try best_motion(dots, :y) }
+}
+
+// Goes by least squares, and among equals takes the straightest.
+fn best_motion(dots: [Dot], axis: Axis) -> Motion? {
+  require can_be_fitted(dots)
+
+  motions_near(dots, axis)
+    .min_by(motion => (dots.sum(dot => motion.miss(dot, axis).pow(2)), motion.curve.abs()))
+}
+
+fn Motion.miss(self, dot: Dot, axis: Axis) -> Int { @at(dot.night) - dot.on(axis) }
+
+// Returns every motion that's within tolerance of all the dots. A motion is settled by its curve
+// and by how far it misses the first two dots, so this tries each choice of those three.
+fn motions_near(dots: [Dot], axis: Axis) -> List<Motion> {
+  require can_be_fitted(dots)
+  claim every motion in result { fits_on(axis, motion, dots) }
+  claim every motion: Motion {
+    if fits_on(axis, motion, dots) { result.has(motion) }
+  }
+
+  var found = List<Motion>()
+  for curve in -max_curve..max_curve + 1 {
+    invariant has_all_before(found, dots, axis, curve, -tolerance, -tolerance)
+
+    for first_miss in -tolerance..tolerance + 1 {
+      invariant has_all_before(found, dots, axis, curve, first_miss, -tolerance)
+
+      for second_miss in -tolerance..tolerance + 1 {
+        invariant has_all_before(found, dots, axis, curve, first_miss, second_miss)
+
+        motion =
+          motion_through(dots[0], first_miss, dots[1], second_miss, axis, curve) else continue
+        if dots.all(dot => motion.miss(dot, axis).abs() <= tolerance) { found.push(motion) }
+      }
+    }
+  }
+
+  found
+}
+
+// Whether `found` has each motion that fits, and that the search reaches before this choice.
+spec fn has_all_before(
+  found: [Motion],
+  dots: [Dot],
+  axis: Axis,
+  curve: Int,
+  first_miss: Int,
+  second_miss: Int,
+) -> Bool {
+  dots.size >= 2 and every motion: Motion {
+    (first, second) = (motion.miss(dots[0], axis), motion.miss(dots[1], axis))
+    is_earlier = motion.curve < curve
+      or (motion.curve == curve
+        and (first < first_miss or (first == first_miss and second < second_miss)))
+    if is_earlier and fits_on(axis, motion, dots) { found.has(motion) }
+  }
+}
+
+type Miss = Int where -tolerance <= it <= tolerance
+
+// Returns the motion with this curve that misses two dots by exactly these amounts, if there is
+// one.
+fn motion_through(a: Dot, a_miss: Miss, b: Dot, b_miss: Miss, axis: Axis, curve: Curve) -> Motion? {
+  require a.night != b.night
+  claim every motion: Motion {
+    if motion.curve == curve and motion.miss(a, axis) == a_miss and motion.miss(b, axis) == b_miss {
+      result == motion
+    }
+  }
+
+  straight_a = a.on(axis) + a_miss - curve * a.night * a.night
+  straight_b = b.on(axis) + b_miss - curve * b.night * b.night
+  (distance, nights) = (straight_b - straight_a, b.night - a.night)
+  if distance % nights != 0 { return none }
+  speed = distance / nights
+  Motion { start: straight_a - speed * a.night, speed, curve }
+}
+
+// Both ends are included. It may reach past the sky's edge.
+pub data Span is Json { low: Int, high: Int }
+pub data Area is Json { x: Span, y: Span }
+
+// Returns the smallest rectangle that's sure to hold this night's dot of an object that made the
+// given dots, or none if they fit no path.
+pub fn search_area(dots: [Dot], night: Night) -> Area? {
+  require can_be_fitted(dots)
+  claim every path: Path, x: Int, y: Int {
+    if fits(path, dots) and passes_near(path.x, night, x) and passes_near(path.y, night, y) {
+      result is some(area) and area.x.low <= x <= area.x.high and area.y.low <= y <= area.y.high
+    }
+  }
+
+  Area { x: try search_span(dots, :x, night), y: try search_span(dots, :y, night) }
+}
+
+fn search_span(dots: [Dot], axis: Axis, night: Night) -> Span? {
+  require can_be_fitted(dots)
+  claim every motion: Motion {
+    if fits_on(axis, motion, dots) {
+      result is some(span) and span.low + 4 <= motion.at(night) <= span.high - 4
+    }
+  }
+
+  places = motions_near(dots, axis).map(motion => motion.at(night))
+  Span { low: (try places.min()) - tolerance, high: (try places.max()) + tolerance }
+}
