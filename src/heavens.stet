@@ -1,6 +1,13 @@
-// What's really in a sky.
+// What's really in a sky, and what a telescope sees of it.
+//
+// Nothing here is stored but the seed and the counts. Each night's dots and clouds are worked out
+// from those again whenever they're needed, so a change to any number or draw in this file would
+// rewrite the games that are under way. heavens.tests pins one sky to catch that.
+import json { Json }
+import random { Rng }
 import server/store
-import ./dots { max_nights }
+import ./dots { Coordinate, Dot, Magnitude, Night, max_nights, sky_size, tolerance }
+import ./paths { Curve, Motion, Path, max_curve, passes_near }
 
 pub type SeasonLength = Int where 3 <= it <= max_nights
 pub type StarCount = Int where 0 <= it <= 5_000
@@ -15,6 +22,11 @@ pub Seed is store.Row
 
 pub fn Seed.new(number: Int) -> Seed { Seed { number } }
 
+// The objects, and each night's dots and clouds, have random streams of their own.
+fn Seed.for_objects(self) -> Rng { random.stream(@number, 0) }
+fn Seed.for_dots(self, night: Night) -> Rng { random.stream(@number, night) }
+fn Seed.for_clouds(self, night: Night) -> Rng { random.stream(@number, max_nights + night) }
+
 pub data Heavens {
   seed: Seed,
   nights: SeasonLength,
@@ -22,4 +34,144 @@ pub data Heavens {
   asteroids: AsteroidCount,
   specks_per_night: SpeckCount,
   cloud_percent: Percent,
+}
+
+pub type Source = star | speck | asteroid(Int)
+
+// A dot, and what made it. It has no JSON form, since players mustn't be sent the source.
+pub data Detection { dot: Dot, source: Source }
+
+data Object { source: Source, path: Path, magnitude: Magnitude }
+
+// An asteroid's steady speed along its main axis.
+const min_speed = 60
+const max_speed = 150
+
+fn Heavens.objects(self) -> List<Object> {
+  var rng = @seed.for_objects(), objects = List<Object>()
+  for number in 0..@asteroids {
+    path = asteroid_path(edit rng, @nights)
+    objects.push(Object { source: :asteroid(number), path, magnitude: tenths(edit rng, 190, 219) })
+  }
+
+  for _ in 0..@stars {
+    path = still_path(edit rng)
+    objects.push(Object { source: :star, path, magnitude: tenths(edit rng, 160, 223) })
+  }
+
+  objects
+}
+
+fn tenths(edit rng: Rng, low: Int, high: Int) -> Magnitude {
+  Magnitude.units(rng.between(low, high))
+}
+
+fn still_path(edit rng: Rng) -> Path {
+  Path {
+    x: Motion { start: rng.below(sky_size), speed: 0, curve: 0 },
+    y: Motion { start: rng.below(sky_size), speed: 0, curve: 0 },
+  }
+}
+
+// Each asteroid is placed in the sky on a night of its own, so that a long season doesn't empty it.
+// It curves only across its main axis, and less if it's slow, so it never halts or turns sharply.
+fn asteroid_path(edit rng: Rng, nights: SeasonLength) -> Path {
+  night = rng.between(1, nights)
+  speed = rng.between(min_speed, max_speed)
+  bend = max_curve * speed / max_speed
+  (drift, curve) = (rng.between(-speed, speed), rng.between(-bend, bend))
+  direction = if rng.below(2) == 0 { 1 } else { -1 }
+  along = motion_with(edit rng, night, speed * direction, 0)
+  across = motion_with(edit rng, night, drift, curve)
+  if rng.below(2) == 0 { Path { x: along, y: across } } else { Path { x: across, y: along } }
+}
+
+// Returns a motion that's somewhere in the sky on this night, and has this speed then.
+fn motion_with(edit rng: Rng, night: Night, speed: Int, curve: Curve) -> Motion {
+  start = rng.below(sky_size) - speed * night + curve * night * night
+  Motion { start, speed: speed - 2 * curve * night, curve }
+}
+
+// A dot's id is its night times this, plus its place in that night's shuffled list.
+const ids_per_night = 10_000
+
+pub fn night_of(dot_id: Int) -> Night? { Night.of(dot_id / ids_per_night) }
+
+// Returns every dot of this night, in the order of their ids, whether or not anyone could see it.
+// An object makes one dot a night, so all the pointings that catch it get the same one.
+pub fn Heavens.detections(self, night: Night) -> List<Detection> {
+  var rng = @seed.for_dots(night), objects = @objects()
+  for _ in 0..@specks_per_night {
+    path = still_path(edit rng)
+    objects.push(Object { source: :speck, path, magnitude: tenths(edit rng, 190, 219) })
+  }
+
+  rng.shuffle(edit objects)  // So that an id says nothing about its source.
+  var found = List<Detection>()
+  for place, object in objects {
+    (x, y) = measure(edit rng, object.path, night) else continue
+    magnitude = object.magnitude + tenths(edit rng, -2, 2)
+    dot = Dot { id: night * ids_per_night + place, night, x, y, magnitude }
+    found.push(Detection { dot, source: object.source })
+  }
+
+  found
+}
+
+// Returns none if the dot falls outside the sky.
+fn measure(edit rng: Rng, path: Path, night: Night) -> (Coordinate, Coordinate)? {
+  claim if result is some((x, y)) {
+    passes_near(path.x, night, x) and passes_near(path.y, night, y)
+  }
+
+  x = path.x.at(night) + rng.between(-tolerance, tolerance)
+  y = path.y.at(night) + rng.between(-tolerance, tolerance)
+  (try Coordinate.of(x), try Coordinate.of(y))
+}
+
+// A pointing covers the square that reaches this far from its center, edges included.
+pub const field_reach = 250
+
+pub data Pointing is Json { x: Coordinate, y: Coordinate }
+
+pub type Cloud = clear | thin | thick | overcast
+pub Cloud is Json
+
+// The faintest dot that shows through the cloud.
+pub table Cloud.limit(self) -> Magnitude? {
+  :clear    => 22.0
+  :thin     => 21.0
+  :thick    => 20.0
+  :overcast => none
+}
+
+// The sky is divided into square patches, and a pointing has the cloud of the patch at its center.
+const patch_size = 1_000
+const patches_per_side = sky_size / patch_size
+
+pub fn Heavens.cloud(self, night: Night, pointing: Pointing) -> Cloud {
+  var rng = @seed.for_clouds(night)
+  patches =
+    List.filled_by(patches_per_side * patches_per_side, _ => draw_cloud(edit rng, @cloud_percent))
+  patches[pointing.y / patch_size * patches_per_side + pointing.x / patch_size]
+}
+
+fn draw_cloud(edit rng: Rng, cloud_percent: Percent) -> Cloud {
+  if rng.below(100) >= cloud_percent { return :clear }
+  [Cloud.thin, :thick, :overcast][rng.below(3)]
+}
+
+pub fn Pointing.shows(self, dot: Dot, cloud: Cloud) -> Bool {
+  is_in_field = (dot.x - @x).abs() <= field_reach and (dot.y - @y).abs() <= field_reach
+  is_in_field and cloud.limit() is some(limit) and dot.magnitude <= limit
+}
+
+pub data Exposure { pointing: Pointing, cloud: Cloud, detections: List<Detection> }
+
+pub fn Heavens.expose(self, night: Night, pointings: [Pointing]) -> List<Exposure> {
+  all = @detections(night)
+  pointings.map(pointing => {
+    cloud = @cloud(night, pointing)
+    Exposure { pointing, cloud, detections: all.filter(it => pointing.shows(it.dot, cloud)) }
+  })
 }
