@@ -1,17 +1,30 @@
-// The routes for setting up a game.
+// The routes for setting up a game, and for moving it from night to night.
 import error
 import json { Json }
 import server/http { Created, Reply, Request, Response, SignedIn }
+import server/jobs
+import server/saved_state { Tx }
 import server/verbs { Verbs }
+import ./dots { Night, sky_size, tolerance }
 import ./heavens { AsteroidCount, Heavens, Percent, SeasonLength, Seed, SpeckCount, StarCount }
-import ./state { Allowance, Sky, SkyName, database, max_skies_per_organizer }
+import ./paging { Wanted }
+import ./state { Allowance, NightSeconds, Sky, SkyName, State, database, max_skies_per_organizer }
 
-pub fn add_routes(edit router: http.Router<Text>) { router.write("POST /skies", create) }
+pub fn add_routes(edit router: http.Router<Text>) {
+  router.write("POST /skies", create)
+  router.read("GET /skies", list)
+  router.read("GET /skies/:sky", show)
+  router.write("POST /skies/:sky/nights/:night/end", end_night)
+  router.background(
+    () => jobs.when_due(database, state => state.skies.times(it => it.night_ends), end_on_time)
+  )
+}
 
 data NewSky is Json {
   name: SkyName,
   seed: Int? = none,
   nights: SeasonLength = 20,
+  night_seconds: NightSeconds? = none,
   pointings_per_night: Allowance = 4,
   stars: StarCount = 600,
   asteroids: AsteroidCount = 100,
@@ -19,22 +32,31 @@ data NewSky is Json {
   cloud_percent: Percent = 35,
 }
 
-data SkyView is Json {
+data SkyView {
   id: Text,
   name: Text,
   nights: Int,
+  tonight: Int?,
+  night_ends_at: Moment?,
   pointings_per_night: Int,
   stars: Int,
   asteroids: Int,
   specks_per_night: Int,
   cloud_percent: Int,
+  size: Int = sky_size,
+  field_reach: Int = heavens.field_reach,
+  tolerance: Int = tolerance,
 }
+
+SkyView is Json { writes_null = true }
 
 fn view(id: Str, sky: Sky) -> SkyView {
   SkyView {
     id,
     name: sky.name,
     nights: sky.heavens.nights,
+    tonight: sky.tonight(),
+    night_ends_at: sky.night_ends_at(),
     pointings_per_night: sky.pointings_per_night,
     stars: sky.heavens.stars,
     asteroids: sky.heavens.asteroids,
@@ -54,6 +76,8 @@ fn create(caller: SignedIn<Text>, request: Request, new: NewSky) -> Response {
       organizer: tx.user_id,
       organizer_knows_seed: new.seed is not none,
       pointings_per_night: new.pointings_per_night,
+      night_seconds: new.night_seconds,
+      night_began: tx.now,
       heavens: Heavens {
         seed: Seed(new.seed else Random.below(Int.max_value())),
         nights: new.nights,
@@ -68,4 +92,49 @@ fn create(caller: SignedIn<Text>, request: Request, new: NewSky) -> Response {
     state.skies.insert(id, sky)
     Created(view(id, sky)).respond()
   })
+}
+
+data Skies { skies: List<SkyView>, next: Text? }
+Skies is Json { writes_null = true }
+
+fn list(_: SignedIn<Text>, request: Request, wanted: Wanted) -> Skies {
+  database.read(request, state => {
+    page = state.skies.all().reversed().page(wanted.from, wanted.limit, (id, sky) => view(id, sky))
+    Skies { skies: page.items, next: page.next }
+  })
+}
+
+fn show(_: SignedIn<Text>, request: Request, sky: Str) -> SkyView {
+  database.read(request, state => view(sky, error.found(state.skies.get(sky))))
+}
+
+// The request names the night, so that sending it twice doesn't end two.
+fn end_night(caller: SignedIn<Text>, request: Request, sky: Str, night: Night) -> Response {
+  database.write(request, caller, (state, tx) => {
+    game = error.found(state.skies.get(sky))
+    if game.organizer != tx.user_id {
+      fail error.forbidden("only the organizer can end a night", code: "not_organizer")
+    }
+
+    require_tonight(game, night)
+    next = game.next_night(tx.now)
+    state.skies.put(sky, next)
+    http.json_of(200, view(sky, next))
+  })
+}
+
+pub fn require_tonight(sky: Sky, night: Night) {
+  claim succeeds == (night == sky.nights_ended + 1 and night <= sky.heavens.nights)
+
+  tonight = sky.tonight() else fail error.conflict("the season is over", code: "season_over")
+  if night != tonight {
+    fail error.conflict("it is night {tonight}", code: "not_tonight")
+  }
+}
+
+// The next night starts now, and not when this one was due to end, so that a server that was down
+// doesn't run through the rest of the season as it comes back.
+fn end_on_time(edit state: State, edit tx: Tx, id: Str) {
+  sky = state.skies.get(id) else panic("a sky that's due is there")
+  state.skies.put(id, sky.next_night(tx.now))
 }

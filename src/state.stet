@@ -1,6 +1,7 @@
 // The stored data, and the rules that every change to it has to pass.
 import server/saved_state { Tx }
 import server/store
+import ./dots { Night }
 import ./heavens { Heavens }
 
 pub const max_skies_per_organizer = 100
@@ -8,6 +9,7 @@ pub const max_pointings_per_night = 10
 
 pub type SkyName = Text where 1 <= it.char_count() <= 80
 pub type Allowance = Int where 1 <= it <= max_pointings_per_night
+pub type NightSeconds = Int where 1 <= it <= 31_622_400  // Up to a year.
 
 // One game.
 pub data Sky {
@@ -16,12 +18,34 @@ pub data Sky {
   organizer_knows_seed: Bool,
   heavens: Heavens,
   pointings_per_night: Allowance,
+  night_seconds: NightSeconds? = none,  // Without it, only the organizer ends a night.
+  nights_ended: Int = 0,
+  night_began: Moment,
+} where 0 <= nights_ended <= heavens.nights
+
+// The night that pointings can be queued for, or none once the season is over.
+pub fn Sky.tonight(self) -> Night? {
+  if @nights_ended < @heavens.nights { @nights_ended + 1 } else { none }
 }
 
-pub data SkyIndexes { organizer: store.Index<Text> }
+pub fn Sky.next_night(self, now: Moment) -> Sky {
+  require @tonight() is not none
+
+  Sky { ..self, nights_ended: @nights_ended + 1, night_began: now }
+}
+
+pub fn Sky.night_ends_at(self) -> Moment? {
+  if @tonight() is none { return none }
+  @night_began + Duration.from_seconds(try @night_seconds)
+}
+
+pub data SkyIndexes { organizer: store.Index<Text>, night_ends: store.Due }
 
 pub SkyIndexes is store.Indexes<Text, Sky> {
-  fn add_keys(edit self, _id: Text, sky: Sky) { @organizer.add(sky.organizer) }
+  fn add_keys(edit self, _id: Text, sky: Sky) {
+    @organizer.add(sky.organizer)
+    @night_ends.add(sky.night_ends_at())
+  }
 }
 
 pub type State { pub skies: store.Table<Text, Sky, store.InMemory, SkyIndexes> = store.Table() }
@@ -35,7 +59,11 @@ pub State is saved_state.Stored {
   fn rules(before: State, after: State, edit tx: Tx) {
     State { skies } = after  // A new table won't compile until it's listed here.
 
-    skies_are_fixed = skies.all_old_rows(before.skies, _ => false)
-    tx.guard_rule("a sky never changes", skies_are_fixed)
+    only_time_passes = skies.all_changes(before.skies, (_, old_sky, new_sky) => {
+      was = old_sky else return true
+      new_sky is some(now) and was.tonight() is not none and now == was.next_night(now.night_began)
+    })
+
+    tx.guard_rule("a sky changes only by going on to its next night", only_time_passes)
   }
 }

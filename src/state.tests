@@ -8,6 +8,8 @@ fn new_sky(seed: Int) -> Sky {
     organizer: "olga",
     organizer_knows_seed: true,
     pointings_per_night: 2,
+    nights_ended: 3,
+    night_began: Moment.epoch(),
     heavens: Heavens {
       seed: Seed(seed),
       nights: 9,
@@ -33,4 +35,11 @@ test "a sky can't be seeded again or removed" {
   expect is_allowed("olga", state => state.skies.put("other", new_sky(2)))
   expect not is_allowed("olga", state => state.skies.put("sky", new_sky(2)))
   expect not is_allowed("olga", state => state.skies.remove("sky"))
+}
+
+test "a sky's nights go forward one at a time" {
+  for (ended, allowed) in [(2, false), (4, true), (5, false)] {
+    next = Sky { ..new_sky(1), nights_ended: ended }
+    expect is_allowed("olga", state => state.skies.put("sky", next)) == allowed
+  }
 }
