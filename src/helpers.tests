@@ -1,5 +1,7 @@
 // The steps that the scenes share.
+import json
 import server/scenarios { Reply, TestClient, anonymous, as_user }
+import ./heavens { Pointing }
 
 pub fn sign_up(name: Str) -> TestClient {
   as_user(name).with_login(anonymous().post("/join", "name={name}&password={name}+password", :form))
@@ -18,4 +20,9 @@ pub fn seed_sky(organizer: TestClient, settings: Str) -> Text {
 
 pub fn end_night(organizer: TestClient, sky: Str, night: Int) -> Reply {
   organizer.post("{sky}/nights/{night}/end", "")
+}
+
+pub fn point(player: TestClient, sky: Str, night: Int, pointings: [Pointing]) -> Reply {
+  body = `{"pointings":` + json.encode(pointings) + "}"
+  player.put("{sky}/nights/{night}/pointings", body)
 }

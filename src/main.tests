@@ -1,9 +1,12 @@
 // These tests run the real server on a simulated network, disk and clock.
+import json
 import tasks
 import server/access_test { Customer }
 import server/request_search
 import server/scenarios { anonymous, kill, start, wait }
-import ./helpers { end_night, log_in, seed_sky, sign_up }
+import ./dots { Dot }
+import ./heavens { Heavens, Pointing, Seed }
+import ./helpers { end_night, log_in, point, seed_sky, sign_up }
 
 fn with_server(scene: fn()) { scenarios.run(main, scene) }
 
@@ -84,15 +87,94 @@ test "a timer ends each night, and an outage costs only one" with scenarios {
   })
 }
 
+const middle = Pointing { x: 2500, y: 2500 }
+
+test "a player gets the dots of their last queue, once the night has ended" with scenarios {
+  with_server(() => {
+    (olga, ann, bo) = (sign_up("olga"), sign_up("ann"), sign_up("bo"))
+    sky = seed_sky(olga, `"seed":7,"cloud_percent":0`)
+    expect point(ann, sky, 1, [Pointing { x: 0, y: 4999 }]).status() == 200
+    expect point(ann, sky, 1, [middle]).status() == 200
+    expect ann.get("{sky}/nights/1/pointings").json_at("pointings") == `[{"x":2500,"y":2500}]`
+    expect ann.get("{sky}/nights/1/exposures").text_at("error") == "night_not_ended"
+
+    _ = end_night(olga, sky, 1)
+    kill()
+    start([])
+    heavens = Heavens {
+      seed: Seed(7),
+      nights: 20,
+      stars: 600,
+      asteroids: 100,
+      specks_per_night: 200,
+      cloud_percent: 0,
+    }
+
+    expected = heavens.detections(1)
+      .map(it => it.dot)
+      .filter(dot => 2250 <= dot.x <= 2750 and 2250 <= dot.y <= 2750 and dot.magnitude <= 22.0)
+    seen = ann.get("{sky}/nights/1/exposures")
+    expect seen.int_at("exposures.size") == 1 and seen.text_at("exposures.0.cloud") == "clear"
+    shown = json.decode_strict<List<Dot>>(seen.json_at("exposures.0.dots"))
+    expect shown.size > 0 and shown.sorted_by(dot => dot.id) == expected
+    expect bo.get("{sky}/nights/1/exposures").int_at("exposures.size") == 0
+  })
+}
+
+test "pointings are refused if they're too many, off the sky or not for tonight" with scenarios {
+  with_server(() => {
+    (olga, ann) = (sign_up("olga"), sign_up("ann"))
+    sky = seed_sky(olga, `"nights":3,"pointings_per_night":2`)
+    expect point(ann, sky, 1, [middle, middle]).status() == 200
+    expect point(ann, sky, 1, [middle, middle, middle]).text_at("error") == "too_many_pointings"
+    expect ann.put("{sky}/nights/1/pointings", `{"pointings":[{"x":5000,"y":0}]}`).status() == 400
+    expect point(ann, sky, 2, [middle]).text_at("error") == "not_tonight"
+    _ = end_night(olga, sky, 1)
+    expect point(ann, sky, 1, [middle]).text_at("error") == "not_tonight"
+    for night in 2..=3 { _ = end_night(olga, sky, night) }
+    expect point(ann, sky, 4, [middle]).text_at("error") == "season_over"
+  })
+}
+
+test "an organizer may play unless they chose the seed" with scenarios {
+  with_server(() => {
+    olga = sign_up("olga")
+    expect point(olga, seed_sky(olga, `"nights":3`), 1, [middle]).status() == 200
+    expect point(olga, seed_sky(olga, `"seed":7`), 1, [middle]).text_at("error") == "knows_seed"
+  })
+}
+
+test "a queue that races the night's end is either exposed or refused" with scenarios {
+  with_server(() => {
+    (olga, ann) = (sign_up("olga"), sign_up("ann"))
+    sky = seed_sky(olga, `"nights":3`)
+    statuses = simulate(only: [], () => tasks.map_index(2, i => {
+      if i == 0 { point(ann, sky, 1, [middle]).status() } else { end_night(olga, sky, 1).status() }
+    }))
+
+    exposed = ann.get("{sky}/nights/1/exposures").int_at("exposures.size")
+    expect (statuses, exposed) == ([200, 200], 1) or (statuses, exposed) == ([409, 200], 0)
+  })
+}
+
 fn set_up_customer(name: Str) -> Customer {
   (owner, spare) = (sign_up(name), log_in(name))
-  _ = end_night(owner, seed_sky(owner, `"nights":5`), 1)
+  sky = seed_sky(owner, `"nights":5`)
+  _ = point(owner, sky, 1, [middle])
+  _ = end_night(owner, sky, 1)
   Customer { people: [owner], leavers: [(spare, spare.new_request("POST", "/logout", ""))] }
 }
 
 test "each route keeps members apart" with scenarios {
   set_time_limit(5m)
-  access_test.run(with_server, set_up_customer, [:shared("GET /skies"), :shared("GET /skies/:sky")])
+
+  // Every member may see every sky's settings, and play in it.
+  access_test.run(with_server, set_up_customer, [
+    :shared("GET /skies"),
+    :shared("GET /skies/:sky"),
+    :shared_input("/skies/:sky/nights/:night/pointings", "sky"),
+    :shared_input("/skies/:sky/nights/:night/exposures", "sky"),
+  ])
 }
 
 // This sends thousands of generated requests, and fails if one breaks a rule in state.stet, causes

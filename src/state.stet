@@ -2,7 +2,7 @@
 import server/saved_state { Tx }
 import server/store
 import ./dots { Night }
-import ./heavens { Heavens }
+import ./heavens { Heavens, Pointing }
 
 pub const max_skies_per_organizer = 100
 pub const max_pointings_per_night = 10
@@ -22,6 +22,10 @@ pub data Sky {
   nights_ended: Int = 0,
   night_began: Moment,
 } where 0 <= nights_ended <= heavens.nights
+
+pub fn Sky.is_open_to(self, member_id: Str) -> Bool {
+  not (@organizer_knows_seed and member_id == @organizer)
+}
 
 // The night that pointings can be queued for, or none once the season is over.
 pub fn Sky.tonight(self) -> Night? {
@@ -48,7 +52,15 @@ pub SkyIndexes is store.Indexes<Text, Sky> {
   }
 }
 
-pub type State { pub skies: store.Table<Text, Sky, store.InMemory, SkyIndexes> = store.Table() }
+// Where one player points on one night.
+pub data Queue { pointings: List<Pointing> }
+
+pub type State {
+  pub skies: store.Table<Text, Sky, store.InMemory, SkyIndexes> = store.Table(),
+  // By player, sky and night.
+  pub queues: store.Table<(Text, Text, Int), Queue> = store.Table(),
+}
+
 pub State is store.Tables
 
 pub const database = saved_state.Database<State>.new()
@@ -57,7 +69,7 @@ pub State is saved_state.Stored {
   keeps_members = true
 
   fn rules(before: State, after: State, edit tx: Tx) {
-    State { skies } = after  // A new table won't compile until it's listed here.
+    State { skies, queues } = after  // A new table won't compile until it's listed here.
 
     only_time_passes = skies.all_changes(before.skies, (_, old_sky, new_sky) => {
       was = old_sky else return true
@@ -65,5 +77,19 @@ pub State is saved_state.Stored {
     })
 
     tx.guard_rule("a sky changes only by going on to its next night", only_time_passes)
+
+    queues_are_fair = queues.all_changes(before.queues, ((player, sky_id, night), _, new_queue) => {
+      player == tx.user_id
+        and before.skies.get(sky_id) is some(sky)
+        and sky.is_open_to(player)
+        and night == sky.nights_ended + 1
+        and new_queue is some(queue)
+        and queue.pointings.size <= sky.pointings_per_night
+    })
+
+    tx.guard_rule(
+      "a player sets only their own pointings, for tonight, within the allowance",
+      queues_are_fair,
+    )
   }
 }

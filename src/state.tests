@@ -43,3 +43,16 @@ test "a sky's nights go forward one at a time" {
     expect is_allowed("olga", state => state.skies.put("sky", next)) == allowed
   }
 }
+
+fn set_queue(edit state: State, player: Str, night: Int, size: Size) {
+  pointings = List.filled(size, Pointing { x: 1, y: 1 })
+  state.queues.put((player, "sky", night), Queue { pointings })
+}
+
+test "a player sets only their own pointings, for tonight, within the allowance" {
+  expect is_allowed("ann", state => set_queue(edit state, "ann", 4, 2))
+  expect not is_allowed("ann", state => set_queue(edit state, "ann", 4, 3))
+  expect not is_allowed("ann", state => set_queue(edit state, "ann", each(3, 5), 2))
+  expect not is_allowed("bo", state => set_queue(edit state, "ann", 4, 2))
+  expect not is_allowed("olga", state => set_queue(edit state, "olga", 4, 2))
+}

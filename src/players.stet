@@ -1,0 +1,31 @@
+// Who may play in a sky, and what they have been shown there.
+import error
+import ./dots { Night }
+import ./heavens { Exposure, Pointing }
+import ./state { Sky, State }
+
+// A member who may play in this sky. Handlers reach a player's own rows through one of these.
+pub check Player { pub readonly id: Text, pub readonly sky_id: Text, pub readonly sky: Sky }
+
+pub fn admit(state: State, member_id: Str, sky_id: Str) -> Player {
+  sky = error.found(state.skies.get(sky_id))
+  if not sky.is_open_to(member_id) {
+    fail error.forbidden("you chose this sky's seed, so you can't play in it", code: "knows_seed")
+  }
+
+  Player { id: member_id, sky_id, sky }
+}
+
+pub fn Player.queue_key(self, night: Night) -> (Text, Text, Int) { (@id, @sky_id, night) }
+
+pub fn Player.pointings(self, state: State, night: Night) -> List<Pointing> {
+  state.queues.get(@queue_key(night))?.pointings else []
+}
+
+// Returns none until the night has ended.
+pub fn Player.exposures(self, state: State, night: Night) -> List<Exposure>? {
+  claim (result is none) == (night > @sky.nights_ended)
+
+  if night > @sky.nights_ended { return none }
+  @sky.heavens.expose(night, @pointings(state, night))
+}
