@@ -1,7 +1,8 @@
 // The steps that the scenes share.
 import json
 import server/scenarios { Reply, TestClient, anonymous, as_user }
-import ./heavens { Pointing }
+import ./dots { Dot }
+import ./heavens { Heavens, Pointing, Seed, Source }
 
 pub fn sign_up(name: Str) -> TestClient {
   as_user(name).with_login(anonymous().post("/join", "name={name}&password={name}+password", :form))
@@ -25,4 +26,51 @@ pub fn end_night(organizer: TestClient, sky: Str, night: Int) -> Reply {
 pub fn point(player: TestClient, sky: Str, night: Int, pointings: [Pointing]) -> Reply {
   body = `{"pointings":` + json.encode(pointings) + "}"
   player.put("{sky}/nights/{night}/pointings", body)
+}
+
+pub fn propose(player: TestClient, sky: Str, dots: [Dot]) -> Reply {
+  player.post("{sky}/links", json.object().put("dots", dots.map(dot => dot.id)).finish())
+}
+
+// A sky whose contents the tests know.
+pub const known_settings = `"seed":7,"cloud_percent":0,"pointings_per_night":10`
+
+pub fn known_heavens() -> Heavens {
+  Heavens {
+    seed: Seed(7),
+    nights: 20,
+    stars: 600,
+    asteroids: 100,
+    specks_per_night: 200,
+    cloud_percent: 0,
+  }
+}
+
+// Returns the dots of nights 1 to 6, for each asteroid that shows on all of them.
+pub fn known_asteroids() -> List<List<Dot>> {
+  var seen = Map<Source, List<Dot>>()
+  for night in 1..=6 {
+    for found in known_heavens().detections(night) {
+      if found.source is :asteroid(_) and found.dot.magnitude <= 22.0 {
+        seen.get_or_insert(found.source, []).push(found.dot)
+      }
+    }
+  }
+
+  seen.values().filter(dots => dots.size == 6)
+}
+
+// Seeds the known sky and plays its first nights, with each player pointing at each of their dots.
+pub fn play(organizer: TestClient, nights: Int, plans: [(TestClient, List<Dot>)]) -> Text {
+  sky = seed_sky(organizer, known_settings)
+  for night in 1..=nights {
+    for (player, dots) in plans {
+      pointings = dots.filter(dot => dot.night == night).map(dot => Pointing { x: dot.x, y: dot.y })
+      expect point(player, sky, night, pointings).status() == 200
+    }
+
+    expect end_night(organizer, sky, night).status() == 200
+  }
+
+  sky
 }

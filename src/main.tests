@@ -5,8 +5,11 @@ import server/access_test { Customer }
 import server/request_search
 import server/scenarios { anonymous, kill, start, wait }
 import ./dots { Dot }
-import ./heavens { Heavens, Pointing, Seed }
-import ./helpers { end_night, log_in, point, seed_sky, sign_up }
+import ./heavens { Pointing }
+import ./helpers {
+  end_night, known_asteroids, known_heavens, known_settings, log_in, play, point, propose, seed_sky,
+  sign_up,
+}
 
 fn with_server(scene: fn()) { scenarios.run(main, scene) }
 
@@ -92,7 +95,7 @@ const middle = Pointing { x: 2500, y: 2500 }
 test "a player gets the dots of their last queue, once the night has ended" with scenarios {
   with_server(() => {
     (olga, ann, bo) = (sign_up("olga"), sign_up("ann"), sign_up("bo"))
-    sky = seed_sky(olga, `"seed":7,"cloud_percent":0`)
+    sky = seed_sky(olga, known_settings)
     expect point(ann, sky, 1, [Pointing { x: 0, y: 4999 }]).status() == 200
     expect point(ann, sky, 1, [middle]).status() == 200
     expect ann.get("{sky}/nights/1/pointings").json_at("pointings") == `[{"x":2500,"y":2500}]`
@@ -101,16 +104,8 @@ test "a player gets the dots of their last queue, once the night has ended" with
     _ = end_night(olga, sky, 1)
     kill()
     start([])
-    heavens = Heavens {
-      seed: Seed(7),
-      nights: 20,
-      stars: 600,
-      asteroids: 100,
-      specks_per_night: 200,
-      cloud_percent: 0,
-    }
-
-    expected = heavens.detections(1)
+    expected = known_heavens()
+      .detections(1)
       .map(it => it.dot)
       .filter(dot => 2250 <= dot.x <= 2750 and 2250 <= dot.y <= 2750 and dot.magnitude <= 22.0)
     seen = ann.get("{sky}/nights/1/exposures")
@@ -157,12 +152,84 @@ test "a queue that races the night's end is either exposed or refused" with scen
   })
 }
 
+test "two nights make a candidate, and a third makes a discovery" with scenarios {
+  with_server(() => {
+    (olga, ann, dots) = (sign_up("olga"), sign_up("ann"), known_asteroids()[0])
+    sky = play(olga, 4, [(ann, dots)])
+    pair = propose(ann, sky, dots[..2])
+    expect pair.status() == 201 and pair.text_at("status") == "candidate"
+    expect pair.json_at("object") == "null"
+
+    claimed = propose(ann, sky, [dots[3], dots[0], dots[1]])
+    expect claimed.text_at("status") == "discovered" and claimed.int_at("object") == 1
+    expect claimed.json_at("dots") == json.encode([dots[0], dots[1], dots[3]])
+  })
+}
+
+test "a link is refused unless its dots were seen, on different nights, on one path"
+    with scenarios {
+  with_server(() => {
+    (olga, ann, bo) = (sign_up("olga"), sign_up("ann"), sign_up("bo"))
+    (a, b) = (known_asteroids()[0], known_asteroids()[1])
+    sky = play(olga, 3, [(ann, a + b), (bo, b)])
+    expect propose(ann, sky, a[..1]).text_at("error") == "too_few_dots"
+    expect propose(ann, sky, [a[0], a[1], a[1]]).text_at("error") == "same_night"
+    expect propose(ann, sky, [a[0], a[1], b[1]]).text_at("error") == "same_night"
+    expect propose(ann, sky, [a[0], a[1], b[2]]).text_at("error") == "no_path"
+    expect propose(bo, sky, a[..3]).text_at("error") == "unknown_dot"
+    expect propose(olga, sky, a[..3]).text_at("error") == "knows_seed"
+
+    // Tonight's dot can't be used before the night ends, even by a player who points at it.
+    _ = point(ann, sky, 4, [Pointing { x: a[3].x, y: a[3].y }])
+    expect propose(ann, sky, a[1..4]).text_at("error") == "unknown_dot"
+    for id in [0, -10_001, 1_010_000, Int.max_value(), Int.min_value()] {
+      expect propose(ann, sky, [a[0], Dot { ..a[1], id }]).text_at("error") == "unknown_dot"
+    }
+  })
+}
+
+test "the earlier complete claim keeps the credit, whoever saw the object first" with scenarios {
+  with_server(() => {
+    (olga, ann, bo) = (sign_up("olga"), sign_up("ann"), sign_up("bo"))
+    dots = known_asteroids()[0]
+    sky = play(olga, 6, [(ann, dots), (bo, dots)])
+    expect propose(ann, sky, dots[..2]).text_at("status") == "candidate"
+    expect propose(bo, sky, dots[3..]).text_at("status") == "discovered"
+
+    kill()
+    start([])
+
+    // It's the same object whether Ann's claim has none of Bo's dots, some of them or all of them.
+    for later in [dots[..3], dots[1..4], dots[3..], dots[..]] {
+      reply = propose(ann, sky, later)
+      expect reply.text_at("status") == "already_known" and reply.int_at("object") == 1
+    }
+  })
+}
+
+test "of claims to one object that come together, exactly one is credited" with scenarios {
+  with_server(() => {
+    (olga, dots) = (sign_up("olga"), known_asteroids()[0])
+    rivals = [sign_up("ann"), sign_up("bo"), sign_up("cy")]
+    sky = play(olga, 5, rivals.map(rival => (rival, dots)))
+    statuses = simulate(only: [], () => {
+      tasks.map_index(3, i => propose(rivals[i], sky, dots[i..i + 3]).text_at("status"))
+    })
+
+    expect statuses.sorted() == ["already_known", "already_known", "discovered"]
+  })
+}
+
 fn set_up_customer(name: Str) -> Customer {
   (owner, spare) = (sign_up(name), log_in(name))
-  sky = seed_sky(owner, `"nights":5`)
-  _ = point(owner, sky, 1, [middle])
-  _ = end_night(owner, sky, 1)
-  Customer { people: [owner], leavers: [(spare, spare.new_request("POST", "/logout", ""))] }
+  (organizer, dots) = (sign_up("{name}2"), known_asteroids()[0])
+  sky = play(organizer, 3, [(owner, dots)])
+  _ = propose(owner, sky, dots[..3])
+  _ = propose(owner, sky, dots[..2])
+  Customer {
+    people: [owner, organizer],
+    leavers: [(spare, spare.new_request("POST", "/logout", ""))],
+  }
 }
 
 test "each route keeps members apart" with scenarios {
@@ -173,6 +240,7 @@ test "each route keeps members apart" with scenarios {
     :shared("GET /skies"),
     :shared("GET /skies/:sky"),
     :shared_input("/skies/:sky/nights/:night/pointings", "sky"),
+    :shared_input("/skies/:sky/links", "sky"),
     :shared_input("/skies/:sky/nights/:night/exposures", "sky"),
   ])
 }

@@ -1,7 +1,7 @@
 // Who may play in a sky, and what they have been shown there.
 import error
 import ./dots { Night }
-import ./heavens { Exposure, Pointing }
+import ./heavens { Detection, Exposure, Pointing }
 import ./state { Sky, State }
 
 // A member who may play in this sky. Handlers reach a player's own rows through one of these.
@@ -18,6 +18,8 @@ pub fn admit(state: State, member_id: Str, sky_id: Str) -> Player {
 
 pub fn Player.queue_key(self, night: Night) -> (Text, Text, Int) { (@id, @sky_id, night) }
 
+pub fn Player.link_key(self, link_id: Str) -> (Text, Text, Text) { (@id, @sky_id, link_id) }
+
 pub fn Player.pointings(self, state: State, night: Night) -> List<Pointing> {
   state.queues.get(@queue_key(night))?.pointings else []
 }
@@ -28,4 +30,13 @@ pub fn Player.exposures(self, state: State, night: Night) -> List<Exposure>? {
 
   if night > @sky.nights_ended { return none }
   @sky.heavens.expose(night, @pointings(state, night))
+}
+
+// Returns none unless one of the player's own exposures shows this dot.
+pub fn Player.detection(self, state: State, dot_id: Int) -> Detection? {
+  for exposure in try @exposures(state, try heavens.night_of(dot_id)) {
+    if exposure.detections.first_where(it => it.dot.id == dot_id) is some(found) { return found }
+  }
+
+  none
 }

@@ -3,6 +3,7 @@ import server/saved_state { Tx }
 import server/store
 import ./dots { Night }
 import ./heavens { Heavens, Pointing }
+import ./tracks { Track }
 
 pub const max_skies_per_organizer = 100
 pub const max_pointings_per_night = 10
@@ -55,10 +56,42 @@ pub SkyIndexes is store.Indexes<Text, Sky> {
 // Where one player points on one night.
 pub data Queue { pointings: List<Pointing> }
 
+// The last two hold the object's number in the sky's catalog.
+pub type Status = candidate | refuted | discovered(Int) | already_known(Int)
+
+// A player's proposal, and what came of it.
+pub data Link { track: Track, status: Status, proposed_at: Moment }
+
+// A confirmed object. `number` counts a sky's discoveries in the order that they were made.
+pub data Discovery {
+  number: Int,
+  player: Text,
+  player_name: Text,
+  track: Track,
+  claimed_at: Moment,
+}
+
+pub data DiscoveryIndexes { number: store.Index<(Text, Int)>, dot: store.Index<(Text, Int)> }
+
+pub DiscoveryIndexes is store.Indexes<(Text, Int), Discovery> {
+  fn add_keys(edit self, key: (Text, Int), discovery: Discovery) {
+    (sky_id, _) = key
+    @number.add_unique((sky_id, discovery.number))
+
+    // The store refuses any change that would have one dot support two objects.
+    for it in discovery.track.detections { @dot.add_unique((sky_id, it.dot.id)) }
+  }
+}
+
 pub type State {
   pub skies: store.Table<Text, Sky, store.InMemory, SkyIndexes> = store.Table(),
   // By player, sky and night.
   pub queues: store.Table<(Text, Text, Int), Queue> = store.Table(),
+  // By player, sky and id.
+  pub links: store.Table<(Text, Text, Text), Link> = store.Table(),
+  // By sky and asteroid, so that an asteroid can't be discovered twice.
+  pub discoveries: store.Table<(Text, Int), Discovery, store.InMemory, DiscoveryIndexes> =
+    store.Table(),
 }
 
 pub State is store.Tables
@@ -69,7 +102,8 @@ pub State is saved_state.Stored {
   keeps_members = true
 
   fn rules(before: State, after: State, edit tx: Tx) {
-    State { skies, queues } = after  // A new table won't compile until it's listed here.
+    // A new table won't compile until it's listed here.
+    State { skies, queues, links, discoveries } = after
 
     only_time_passes = skies.all_changes(before.skies, (_, old_sky, new_sky) => {
       was = old_sky else return true
@@ -90,6 +124,27 @@ pub State is saved_state.Stored {
     tx.guard_rule(
       "a player sets only their own pointings, for tonight, within the allowance",
       queues_are_fair,
+    )
+
+    links_are_own = links.all_changes(before.links, ((player, _, _), _, _) => player == tx.user_id)
+    tx.guard_rule("a player changes only their own links", links_are_own)
+
+    credit_is_kept = discoveries.all_old_rows(before.discoveries, _ => false)
+    tx.guard_rule("a discovery is never changed or removed", credit_is_kept)
+
+    discoveries_are_earned = discoveries.all_changes(
+      before.discoveries,
+      ((_, asteroid), _, new_row) => {
+        made = new_row else return true
+        made.player == tx.user_id
+          and made.track.detections.size >= 3
+          and made.track.detections.all(it => it.source == :asteroid(asteroid))
+      },
+    )
+
+    tx.guard_rule(
+      "a discovery is its claimant's, and has three nights of its asteroid",
+      discoveries_are_earned,
     )
   }
 }

@@ -1,6 +1,7 @@
 // These tests break each rule in `State.rules` on purpose. The routes never do, so nothing else
 // would notice if a rule were weakened or removed.
-import ./heavens { Seed }
+import ./dots { Dot }
+import ./heavens { Detection, Seed, Source }
 
 fn new_sky(seed: Int) -> Sky {
   Sky {
@@ -21,10 +22,32 @@ fn new_sky(seed: Int) -> Sky {
   }
 }
 
+// Has one dot a night, from each source in turn.
+fn track_from(sources: [Source]) -> Track {
+  var detections = List<Detection>()
+  for i, source in sources {
+    dot = Dot { id: i, night: i + 1, x: i * 100, y: 0, magnitude: 20.0 }
+    detections.push(Detection { dot, source })
+  }
+
+  Track.fit(detections) catch _ { panic("they're in a line") }
+}
+
+fn discovery(player: Str, number: Int, sources: [Source]) -> Discovery {
+  Discovery {
+    number,
+    player,
+    player_name: player,
+    track: track_from(sources),
+    claimed_at: Moment.epoch(),
+  }
+}
+
 // Returns whether the rules let `user_id` make this edit to a game that's under way.
 fn is_allowed(user_id: Str, make_edit: fn(edit State)) -> Bool {
   var before = State {}
   before.skies.put("sky", new_sky(1))
+  before.discoveries.put(("sky", 0), discovery("ann", 1, [:asteroid(0); 3]))
   var after = copy before, tx = saved_state.fake_tx(user_id, Moment.epoch())
   make_edit(edit after)
   saved_state.run_rules(before, after, edit tx)
@@ -55,4 +78,35 @@ test "a player sets only their own pointings, for tonight, within the allowance"
   expect not is_allowed("ann", state => set_queue(edit state, "ann", each(3, 5), 2))
   expect not is_allowed("bo", state => set_queue(edit state, "ann", 4, 2))
   expect not is_allowed("olga", state => set_queue(edit state, "olga", 4, 2))
+}
+
+test "a player changes only their own links" {
+  link = Link { track: track_from([:star; 2]), status: :candidate, proposed_at: Moment.epoch() }
+  expect is_allowed("ann", state => state.links.put(("ann", "sky", "1"), link))
+  expect not is_allowed("bo", state => state.links.put(("ann", "sky", "1"), link))
+}
+
+test "a discovery is never changed or removed" {
+  later = discovery("bo", 1, [:asteroid(0); 4])
+  expect not is_allowed("bo", state => state.discoveries.put(("sky", 0), later))
+  expect not is_allowed("ann", state => state.discoveries.remove(("sky", 0)))
+}
+
+fn may_add(user_id: Str, sources: [Source]) -> Bool {
+  is_allowed(user_id, state => state.discoveries.put(("other", 1), discovery("bo", 1, sources)))
+}
+
+test "a discovery is its claimant's, and has three nights of its asteroid" {
+  expect may_add("bo", [:asteroid(1); 3])
+  expect not may_add("ann", [:asteroid(1); 3])
+  expect not may_add("bo", [:asteroid(1); 2])
+  expect not may_add("bo", [:asteroid(1), :asteroid(1), each(:speck, :asteroid(2))])
+}
+
+test "the store won't let one dot support two objects" {
+  var state = State {}
+  state.discoveries.put(("sky", 0), discovery("ann", 1, [:asteroid(0); 3]))
+  same_dots = discovery("bo", 2, [:asteroid(1); 3])
+  expect state.discoveries.has_conflict(("sky", 1), same_dots)
+  expect not state.discoveries.has_conflict(("other", 1), same_dots)
 }
