@@ -169,6 +169,7 @@ pub fn Pointing.shows(self, dot: Dot, cloud: Cloud) -> Bool {
 pub data Exposure { pointing: Pointing, cloud: Cloud, detections: List<Detection> }
 
 pub fn Heavens.expose(self, night: Night, pointings: [Pointing]) -> List<Exposure> {
+  if pointings.is_empty() { return [] }
   all = @detections(night)
   pointings.map(pointing => {
     cloud = @cloud(night, pointing)

@@ -32,16 +32,16 @@ pub fn propose(player: TestClient, sky: Str, dots: [Dot]) -> Reply {
   player.post("{sky}/links", json.object().put("dots", dots.map(dot => dot.id)).finish())
 }
 
-// A sky whose contents the tests know.
-pub const known_settings = `"seed":7,"cloud_percent":0,"pointings_per_night":10`
+// A sky whose contents the tests know. It's sparse, since some of them send thousands of requests.
+pub const known_settings = `"seed":7,"stars":40,"asteroids":10,"specks_per_night":10,"cloud_percent":0,"pointings_per_night":10`
 
 pub fn known_heavens() -> Heavens {
   Heavens {
     seed: Seed(7),
     nights: 20,
-    stars: 600,
-    asteroids: 100,
-    specks_per_night: 200,
+    stars: 40,
+    asteroids: 10,
+    specks_per_night: 10,
     cloud_percent: 0,
   }
 }

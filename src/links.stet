@@ -1,17 +1,21 @@
-// The routes for proposing that some dots are one object.
+// The routes for proposing that some dots are one object, and for following them up.
 import error
 import json { Json }
 import server/http { Created, Reply, Request, Response, SignedIn }
 import server/verbs { Verbs }
-import ./dots { Dot, max_nights }
+import ./dots { Dot, Night, max_nights }
+import ./paging { Wanted }
 import ./paths { Path }
 import ./players { Player }
 import ./referee
+import ./searches { Search }
 import ./state { Link, State, database }
 import ./tracks { Track }
 
 pub fn add_routes(edit router: http.Router<Text>) {
   router.write("POST /skies/:sky/links", propose)
+  router.read("GET /skies/:sky/links", list)
+  router.read("GET /skies/:sky/links/:link", show)
 }
 
 data LinkView {
@@ -20,12 +24,14 @@ data LinkView {
   object: Int?,
   dots: List<Dot>,
   path: Path,
+  search: Search?,
   proposed_at: Moment,
 }
 
 LinkView is Json { writes_null = true }
 
-fn view(id: Str, link: Link) -> LinkView {
+// `night` is the one to predict for, if there is one.
+fn view(id: Str, link: Link, night: Night?) -> LinkView {
   (status, object): (Str, Int?) = match link.status {
     :candidate => ("candidate", none)
     :refuted => ("refuted", none)
@@ -39,6 +45,11 @@ fn view(id: Str, link: Link) -> LinkView {
     object,
     dots: link.track.dots(),
     path: link.track.path,
+    search: if link.status is :refuted {
+      none
+    } else {
+      night.map(it => searches.for_night(link.track, it))
+    },
     proposed_at: link.proposed_at,
   }
 }
@@ -56,7 +67,7 @@ fn propose(caller: SignedIn<Text>, request: Request, sky: Str, proposal: Proposa
     player = players.admit(state, tx.user_id, sky)
     name = error.found(tx.members.get(tx.user_id)).name
     (id, link) = referee.record(edit state, edit tx, player, name, track)
-    Created(view(id, link)).respond()
+    Created(view(id, link, player.sky.tonight())).respond()
   })
 }
 
@@ -73,4 +84,40 @@ fn track_of(state: State, player: Player, dot_ids: [Int]) -> Track {
       :no_path => error.new(422, "no path is within tolerance of these dots", code: "no_path")
     }
   }
+}
+
+data Links { links: List<LinkView>, next: Text? }
+Links is Json { writes_null = true }
+
+fn list(caller: SignedIn<Text>, request: Request, sky: Str, wanted: Wanted) -> Links {
+  database.read(request, state => {
+    player = players.admit(state, caller.id, sky)
+    rows = state.links.all().under((player.id, player.sky_id)).reversed()
+    page = rows.page(
+      wanted.from,
+      wanted.limit,
+      ((_, _, id), link) => view(id, link, player.sky.tonight()),
+    )
+    Links { links: page.items, next: page.next }
+  })
+}
+
+// A night in the past helps to find the object among dots that the player already has.
+data ForNight is http.Query { night: Night? }
+
+fn show(
+  caller: SignedIn<Text>,
+  request: Request,
+  sky: Str,
+  link: Str,
+  wanted: ForNight,
+) -> LinkView {
+  database.read(request, state => {
+    player = players.admit(state, caller.id, sky)
+    view(
+      link,
+      error.found(state.links.get(player.link_key(link))),
+      wanted.night else player.sky.tonight(),
+    )
+  })
 }

@@ -4,11 +4,11 @@ import tasks
 import server/access_test { Customer }
 import server/request_search
 import server/scenarios { anonymous, kill, start, wait }
+import server/two_worlds
 import ./dots { Dot }
-import ./heavens { Pointing }
+import ./heavens { Heavens, Pointing }
 import ./helpers {
-  end_night, known_asteroids, known_heavens, known_settings, log_in, play, point, propose, seed_sky,
-  sign_up,
+  end_night, known_asteroids, known_heavens, log_in, play, point, propose, seed_sky, sign_up,
 }
 
 fn with_server(scene: fn()) { scenarios.run(main, scene) }
@@ -95,7 +95,7 @@ const middle = Pointing { x: 2500, y: 2500 }
 test "a player gets the dots of their last queue, once the night has ended" with scenarios {
   with_server(() => {
     (olga, ann, bo) = (sign_up("olga"), sign_up("ann"), sign_up("bo"))
-    sky = seed_sky(olga, known_settings)
+    sky = seed_sky(olga, `"seed":7,"cloud_percent":0`)
     expect point(ann, sky, 1, [Pointing { x: 0, y: 4999 }]).status() == 200
     expect point(ann, sky, 1, [middle]).status() == 200
     expect ann.get("{sky}/nights/1/pointings").json_at("pointings") == `[{"x":2500,"y":2500}]`
@@ -104,8 +104,8 @@ test "a player gets the dots of their last queue, once the night has ended" with
     _ = end_night(olga, sky, 1)
     kill()
     start([])
-    expected = known_heavens()
-      .detections(1)
+    heavens = Heavens { ..known_heavens(), stars: 600, asteroids: 100, specks_per_night: 200 }
+    expected = heavens.detections(1)
       .map(it => it.dot)
       .filter(dot => 2250 <= dot.x <= 2750 and 2250 <= dot.y <= 2750 and dot.magnitude <= 22.0)
     seen = ann.get("{sky}/nights/1/exposures")
@@ -220,6 +220,55 @@ test "of claims to one object that come together, exactly one is credited" with 
   })
 }
 
+test "a candidate's search area follows the nights, and aiming there finds it again"
+    with scenarios {
+  with_server(() => {
+    (olga, ann, dots) = (sign_up("olga"), sign_up("ann"), known_asteroids()[0])
+    sky = play(olga, 2, [(ann, dots)])
+    pair = propose(ann, sky, dots[..2])
+    link = "{sky}/links/{pair.text_at("id")}"
+    expect pair.int_at("search.night") == 3
+    expect ann.get("{link}?night=12").json_at("search.too_vague") == "true"
+    expect ann.get("{link}?night=101").status() == 400
+
+    for night in 3..=4 { _ = end_night(olga, sky, night) }
+    later = ann.get("{sky}/links")
+    expect later.int_at("links.0.search.night") == 5
+    expect later.json_at("links.0.search.too_vague") == "false"
+    _ = point(ann, sky, 5, [json.decode<Pointing>(later.json_at("links.0.search.aim"))])
+    _ = end_night(olga, sky, 5)
+    expect propose(ann, sky, [dots[0], dots[1], dots[4]]).text_at("status") == "discovered"
+  })
+}
+
+test "a player's links are theirs alone" with scenarios {
+  with_server(() => {
+    (olga, ann, bo) = (sign_up("olga"), sign_up("ann"), sign_up("bo"))
+    dots = known_asteroids()[0]
+    sky = play(olga, 2, [(ann, dots), (bo, dots)])
+    link = "{sky}/links/{propose(ann, sky, dots[..2]).text_at("id")}"
+    expect ann.get(link).status() == 200 and bo.get(link).status() == 404
+    expect bo.get("{sky}/links").int_at("links.size") == 0
+  })
+}
+
+// The two worlds differ only in where Ann points, and in what she links.
+test "nobody else can tell where a player points, or what they have linked" with scenarios {
+  set_time_limit(5m)
+  two_worlds.run(with_server, worlds => {
+    (olga, ann, bo) = (sign_up("olga"), sign_up("ann"), sign_up("bo"))
+    dots = known_asteroids()[0]
+    sky = play(olga, 2, [(ann, dots)])
+    _ = worlds.secretly(owner: ann, outsiders: [bo, olga, anonymous()], () => {
+      _ = point(ann, sky, 3, [middle])
+      propose(ann, sky, dots[..2])
+    })
+
+    _ = end_night(olga, sky, 3)
+    worlds.also_get(["{sky}/nights/3/pointings", "{sky}/nights/3/exposures"])
+  })
+}
+
 fn set_up_customer(name: Str) -> Customer {
   (owner, spare) = (sign_up(name), log_in(name))
   (organizer, dots) = (sign_up("{name}2"), known_asteroids()[0])
@@ -241,6 +290,7 @@ test "each route keeps members apart" with scenarios {
     :shared("GET /skies/:sky"),
     :shared_input("/skies/:sky/nights/:night/pointings", "sky"),
     :shared_input("/skies/:sky/links", "sky"),
+    :shared_input("/skies/:sky/links/:link", "sky"),
     :shared_input("/skies/:sky/nights/:night/exposures", "sky"),
   ])
 }

@@ -1,0 +1,58 @@
+// Tells a player where to look for a track on some night.
+import json { Json }
+import ./dots { Coordinate, Night, sky_size }
+import ./heavens { Pointing, field_reach }
+import ./paths { Span }
+import ./tracks { Track }
+
+pub data Search {
+  night: Int,
+  x: Span,
+  y: Span,
+  aim: Pointing?,   // None if the object is sure to be off the sky.
+  too_vague: Bool,  // Whether one pointing can no longer cover it.
+}
+
+pub Search is Json { writes_null = true }
+
+pub fn for_night(track: Track, night: Night) -> Search {
+  // The area holds each place where an object that made the track's dots could leave another.
+  claim every path: paths.Path, x: Int, y: Int {
+    if paths.fits(path, track.detections.map(it => it.dot))
+        and paths.passes_near(path.x, night, x)
+        and paths.passes_near(path.y, night, y) {
+      result.x.low <= x <= result.x.high and result.y.low <= y <= result.y.high
+    }
+  }
+
+  // Unless it's too vague, a pointing at `aim` covers all of it that's in the sky.
+  claim every x: Coordinate, y: Coordinate {
+    if result.x.low <= x <= result.x.high and result.y.low <= y <= result.y.high {
+      result.aim is some(aim)
+        and (result.too_vague or (-250 <= x - aim.x <= 250 and -250 <= y - aim.y <= 250))
+    }
+  }
+
+  area = paths.search_area(track.dots(), night) else panic("a track's dots fit its path")
+  (x, y) = (area.x, area.y)
+  (columns, rows) = (part_in_sky(x), part_in_sky(y))
+  if columns is some(across) and rows is some(down) {
+    aim = Pointing { x: across.middle(), y: down.middle() }
+    Search { night, x, y, aim, too_vague: across.outgrows_field() or down.outgrows_field() }
+  } else {
+    Search { night, x, y, aim: none, too_vague: false }
+  }
+}
+
+data Stretch { low: Coordinate, high: Coordinate }
+
+fn part_in_sky(span: Span) -> Stretch? {
+  Stretch {
+    low: try Coordinate.of(max(span.low, 0)),
+    high: try Coordinate.of(min(span.high, sky_size - 1)),
+  }
+}
+
+fn Stretch.middle(self) -> Coordinate { (@low + @high) / 2 }
+
+fn Stretch.outgrows_field(self) -> Bool { @high - @low > 2 * field_reach }
