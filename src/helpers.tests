@@ -60,6 +60,21 @@ pub fn known_asteroids() -> List<List<Dot>> {
   seen.values().filter(dots => dots.size == 6)
 }
 
+// Returns the dots of nights 1 to 6 of one bright star.
+pub fn known_star() -> List<Dot> {
+  first = known_heavens()
+      .detections(1)
+      .filter(it => it.source is :star)
+      .min_by(it => it.dot.magnitude)
+    else panic("the sky has stars")
+  List.filled_by(6, i => {
+    nearest = known_heavens()
+      .detections(i + 1)
+      .min_by(it => (it.dot.x - first.dot.x).abs() + (it.dot.y - first.dot.y).abs())
+    nearest?.dot else panic("the sky has dots")
+  })
+}
+
 // Seeds the known sky and plays its first nights, with each player pointing at each of their dots.
 pub fn play(organizer: TestClient, nights: Int, plans: [(TestClient, List<Dot>)]) -> Text {
   sky = seed_sky(organizer, known_settings)

@@ -1,7 +1,7 @@
 // The routes for proposing that some dots are one object, and for following them up.
 import error
 import json { Json }
-import server/http { Created, Reply, Request, Response, SignedIn }
+import server/http { Request, Response, SignedIn }
 import server/verbs { Verbs }
 import ./dots { Dot, Night, max_nights }
 import ./paging { Wanted }
@@ -16,6 +16,7 @@ pub fn add_routes(edit router: http.Router<Text>) {
   router.write("POST /skies/:sky/links", propose)
   router.read("GET /skies/:sky/links", list)
   router.read("GET /skies/:sky/links/:link", show)
+  router.write("DELETE /skies/:sky/links/:link", withdraw)
 }
 
 data LinkView {
@@ -66,8 +67,11 @@ fn propose(caller: SignedIn<Text>, request: Request, sky: Str, proposal: Proposa
   database.write(request, caller, (state, tx) => {
     player = players.admit(state, tx.user_id, sky)
     name = error.found(tx.members.get(tx.user_id)).name
-    (id, link) = referee.record(edit state, edit tx, player, name, track)
-    Created(view(id, link, player.sky.tonight())).respond()
+    saved = referee.record(edit state, edit tx, player, name, track)
+    http.json_of(
+      if saved.is_new { 201 } else { 200 },
+      view(saved.id, saved.link, player.sky.tonight()),
+    )
   })
 }
 
@@ -119,5 +123,17 @@ fn show(
       error.found(state.links.get(player.link_key(link))),
       wanted.night else player.sky.tonight(),
     )
+  })
+}
+
+fn withdraw(caller: SignedIn<Text>, request: Request, sky: Str, link: Str) -> Response {
+  database.write(request, caller, (state, tx) => {
+    key = players.admit(state, tx.user_id, sky).link_key(link)
+    if not error.found(state.links.get(key)).status.can_be_withdrawn() {
+      fail error.conflict("a refuted or credited link can't be withdrawn", code: "final")
+    }
+
+    state.links.remove(key)
+    http.empty(204)
   })
 }

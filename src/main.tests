@@ -8,7 +8,8 @@ import server/two_worlds
 import ./dots { Dot }
 import ./heavens { Heavens, Pointing }
 import ./helpers {
-  end_night, known_asteroids, known_heavens, log_in, play, point, propose, seed_sky, sign_up,
+  end_night, known_asteroids, known_heavens, known_star, log_in, play, point, propose, seed_sky,
+  sign_up,
 }
 
 fn with_server(scene: fn()) { scenarios.run(main, scene) }
@@ -249,6 +250,58 @@ test "a player's links are theirs alone" with scenarios {
     link = "{sky}/links/{propose(ann, sky, dots[..2]).text_at("id")}"
     expect ann.get(link).status() == 200 and bo.get(link).status() == 404
     expect bo.get("{sky}/links").int_at("links.size") == 0
+  })
+}
+
+test "three refuted claims stop a player's claims until the next night" with scenarios {
+  with_server(() => {
+    (olga, ann, bo) = (sign_up("olga"), sign_up("ann"), sign_up("bo"))
+    (star, dots) = (known_star(), known_asteroids()[0])
+    sky = play(olga, 6, [(ann, star + dots), (bo, star)])
+    replies = simulate(only: [], () => tasks.map_index(4, i => propose(ann, sky, star[i..i + 3])))
+    expect replies.map(reply => reply.status()).sorted() == [201, 201, 201, 409]
+    for reply in replies.filter(it => it.status() == 201) {
+      expect reply.text_at("status") == "refuted" and reply.json_at("search") == "null"
+      expect ann.delete("{sky}/links/{reply.text_at("id")}").text_at("error") == "final"
+    }
+
+    // A true claim gets the same refusal as a false one.
+    expect propose(ann, sky, dots[..3]).text_at("error") == "too_many_refuted"
+    expect propose(ann, sky, dots[..2]).text_at("status") == "candidate"
+    expect propose(bo, sky, star[..3]).text_at("status") == "refuted"
+    _ = end_night(olga, sky, 7)
+    expect propose(ann, sky, dots[..3]).text_at("status") == "discovered"
+  })
+}
+
+test "the same dots again get the same link, and cost nothing" with scenarios {
+  with_server(() => {
+    (olga, ann) = (sign_up("olga"), sign_up("ann"))
+    (star, dots) = (known_star()[..3], known_asteroids()[0][..3])
+    sky = play(olga, 3, [(ann, star + dots)])
+    for claimed in [star, dots] {
+      first = propose(ann, sky, claimed)
+      expect first.status() == 201
+      for _ in 0..3 {
+        again = propose(ann, sky, claimed.reversed())
+        expect again.status() == 200 and again.body == first.body
+      }
+    }
+  })
+}
+
+test "a candidate goes when it's withdrawn, or when a confirmed link has both its dots"
+    with scenarios {
+  with_server(() => {
+    (olga, ann, bo) = (sign_up("olga"), sign_up("ann"), sign_up("bo"))
+    dots = known_asteroids()[0]
+    sky = play(olga, 4, [(ann, dots)])
+    within = "{sky}/links/{propose(ann, sky, dots[..2]).text_at("id")}"
+    beyond = "{sky}/links/{propose(ann, sky, dots[2..4]).text_at("id")}"
+    credited = "{sky}/links/{propose(ann, sky, dots[..3]).text_at("id")}"
+    expect ann.get(within).status() == 404 and bo.delete(beyond).status() == 404
+    expect ann.delete(beyond).status() == 204 and ann.delete(credited).status() == 409
+    expect ann.get("{sky}/links").int_at("links.size") == 1
   })
 }
 

@@ -1,22 +1,50 @@
 // Settles a proposed track, and awards the discovery if it's the first complete claim.
+import error
 import server/saved_state { Tx }
 import ./players { Player }
 import ./state { Discovery, Link, State, Status }
 import ./tracks { Track }
 
-// Saves the track as one of the player's links, and returns that with its id.
-pub fn record(
-  edit state: State,
-  edit tx: Tx,
-  player: Player,
-  name: Str,
-  track: Track,
-) -> (Text, Link) {
+// A claim's verdict comes from the hidden sky, so without a limit it would pay to guess.
+pub const max_refuted_per_night = 3
+
+// For one player in one sky. It's more than all the links that can't be withdrawn.
+const max_links = 2_000
+
+pub data Recorded { id: Text, link: Link, is_new: Bool }
+
+// Saves the track as one of the player's links, unless they have proposed those very dots before.
+pub fn record(edit state: State, edit tx: Tx, player: Player, name: Str, track: Track) -> Recorded {
+  mine = state.links.all().under((player.id, player.sky_id)).to_list()
+  if mine.first_where(((_, link)) => link.track == track) is some(((_, _, id), link)) {
+    return Recorded { id, link, is_new: false }
+  }
+
+  // These come before the verdict, so that a refusal says nothing about the dots.
+  if mine.size >= max_links {
+    fail error.conflict("withdraw some of your links first", code: "too_many_links")
+  }
+
+  nights_ended = player.sky.nights_ended
+  refuted = mine.count(((_, link)) => link.status is :refuted and link.nights_ended == nights_ended)
+  if track.is_complete() and refuted >= max_refuted_per_night {
+    fail error.conflict(
+      "{refuted} of your claims were refuted since the last night ended",
+      code: "too_many_refuted",
+    )
+  }
+
   status = settle(edit state, player, name, track, tx.now)
-  link = Link { track, status, proposed_at: tx.now }
+  if status is :discovered(_) | :already_known(_) {
+    for (key, earlier) in mine {
+      if earlier.status is :candidate and track.includes(earlier.track) { state.links.remove(key) }
+    }
+  }
+
+  link = Link { track, status, proposed_at: tx.now, nights_ended }
   id = tx.new_id()
   state.links.insert(player.link_key(id), link)
-  (id, link)
+  Recorded { id, link, is_new: true }
 }
 
 // Changes are saved one at a time, so "earlier" is the order in which they get here. No clock is

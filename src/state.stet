@@ -59,8 +59,11 @@ pub data Queue { pointings: List<Pointing> }
 // The last two hold the object's number in the sky's catalog.
 pub type Status = candidate | refuted | discovered(Int) | already_known(Int)
 
+// A discovery's link is the record of its claim, and a refuted one counts against its player.
+pub fn Status.can_be_withdrawn(self) -> Bool { self is :candidate | :already_known(_) }
+
 // A player's proposal, and what came of it.
-pub data Link { track: Track, status: Status, proposed_at: Moment }
+pub data Link { track: Track, status: Status, proposed_at: Moment, nights_ended: Int }
 
 // A confirmed object. `number` counts a sky's discoveries in the order that they were made.
 pub data Discovery {
@@ -128,6 +131,9 @@ pub State is saved_state.Stored {
 
     links_are_own = links.all_changes(before.links, ((player, _, _), _, _) => player == tx.user_id)
     tx.guard_rule("a player changes only their own links", links_are_own)
+
+    verdicts_stand = links.all_old_rows(before.links, link => link.status.can_be_withdrawn())
+    tx.guard_rule("a refuted or credited link is never changed or removed", verdicts_stand)
 
     credit_is_kept = discoveries.all_old_rows(before.discoveries, _ => false)
     tx.guard_rule("a discovery is never changed or removed", credit_is_kept)

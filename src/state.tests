@@ -43,11 +43,19 @@ fn discovery(player: Str, number: Int, sources: [Source]) -> Discovery {
   }
 }
 
+fn link_with(status: Status) -> Link {
+  Link { track: track_from([:star; 2]), status, proposed_at: Moment.epoch(), nights_ended: 3 }
+}
+
 // Returns whether the rules let `user_id` make this edit to a game that's under way.
 fn is_allowed(user_id: Str, make_edit: fn(edit State)) -> Bool {
   var before = State {}
   before.skies.put("sky", new_sky(1))
   before.discoveries.put(("sky", 0), discovery("ann", 1, [:asteroid(0); 3]))
+  for status in [Status.candidate, :refuted, :discovered(1), :already_known(1)] {
+    before.links.put(("ann", "sky", "{status}"), link_with(status))
+  }
+
   var after = copy before, tx = saved_state.fake_tx(user_id, Moment.epoch())
   make_edit(edit after)
   saved_state.run_rules(before, after, edit tx)
@@ -81,9 +89,19 @@ test "a player sets only their own pointings, for tonight, within the allowance"
 }
 
 test "a player changes only their own links" {
-  link = Link { track: track_from([:star; 2]), status: :candidate, proposed_at: Moment.epoch() }
+  link = link_with(:candidate)
   expect is_allowed("ann", state => state.links.put(("ann", "sky", "1"), link))
   expect not is_allowed("bo", state => state.links.put(("ann", "sky", "1"), link))
+}
+
+test "a refuted or credited link is never changed or removed" {
+  (status, allowed) = each(
+    (Status.candidate, true),
+    (Status.already_known(1), true),
+    (Status.refuted, false),
+    (Status.discovered(1), false),
+  )
+  expect is_allowed("ann", state => state.links.remove(("ann", "sky", "{status}"))) == allowed
 }
 
 test "a discovery is never changed or removed" {
