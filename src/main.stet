@@ -10,6 +10,7 @@ import server/http
 import server/members
 import server/saved_state
 import ./accounts
+import ./catalog
 import ./links
 import ./observing
 import ./skies
@@ -20,6 +21,7 @@ fn add_routes(edit router: http.Router<Text>) {
   skies.add_routes(edit router)
   observing.add_routes(edit router)
   links.add_routes(edit router)
+  catalog.add_routes(edit router)
   router.health("/healthz", () => true)
 }
 

@@ -305,6 +305,52 @@ test "a candidate goes when it's withdrawn, or when a confirmed link has both it
   })
 }
 
+test "the catalog lists a sky's discoveries in order, and a tie goes to who got there first"
+    with scenarios {
+  with_server(() => {
+    (olga, ann, bo) = (sign_up("olga"), sign_up("ann"), sign_up("bo"))
+    asteroids = known_asteroids()[..4]
+    all_dots = asteroids.flat_map(dots => dots)
+    (earlier, sky) =
+      (play(olga, 3, [(ann, all_dots)]), play(olga, 3, [(ann, all_dots), (bo, all_dots)]))
+    _ = propose(ann, earlier, asteroids[0][..3])
+    for i, player in [ann, bo, bo, ann] { _ = propose(player, sky, asteroids[3 - i][..3]) }
+    expect propose(ann, sky, asteroids[1][..3]).text_at("status") == "already_known"
+
+    first = olga.get("{sky}/discoveries?limit=3")
+    expect [0, 1, 2].map(i => first.text_at("discoveries.{i}.player")) == ["ann", "bo", "bo"]
+    expect first.json_at("discoveries.0.dots") == json.encode(asteroids[3][..3])
+    rest = olga.get("{sky}/discoveries?limit=1&from={first.text_at("next")}")
+    expect rest.int_at("discoveries.0.object") == 4 and rest.json_at("next") == "null"
+    expect olga.get("{earlier}/discoveries").int_at("discoveries.size") == 1
+
+    scores = olga.get("{sky}/scores")
+    expect scores.json_at("scores.0") == `{"player":"bo","discoveries":2,"latest_object":3}`
+    expect scores.json_at("scores.1") == `{"player":"ann","discoveries":2,"latest_object":4}`
+    expect olga.get("/skies/nowhere/{each("scores", "discoveries")}").status() == 404
+  })
+}
+
+test "whatever fails, an acknowledged discovery is kept, and a retry doesn't move the credit"
+    with scenarios {
+  with_server(() => {
+    (olga, dots) = (sign_up("olga"), known_asteroids()[0])
+    (names, rivals) = (["ann", "bo"], [sign_up("ann"), sign_up("bo")])
+    sky = play(olga, 3, rivals.map(rival => (rival, dots)))
+    replies = simulate(() => tasks.map_index(2, i => propose(rivals[i], sky, dots[..3])))
+
+    // A player who got no reply tries again.
+    statuses = rivals.map(rival => propose(rival, sky, dots[..3]).text_at("status"))
+    expect statuses.sorted() == ["already_known", "discovered"]
+    listed = olga.get("{sky}/discoveries")
+    expect listed.int_at("discoveries.size") == 1
+    for i, reply in replies {
+      if reply.end is :status(201) { expect reply.text_at("status") == statuses[i] }
+      expect (listed.text_at("discoveries.0.player") == names[i]) == (statuses[i] == "discovered")
+    }
+  })
+}
+
 // The two worlds differ only in where Ann points, and in what she links.
 test "nobody else can tell where a player points, or what they have linked" with scenarios {
   set_time_limit(5m)
@@ -337,10 +383,12 @@ fn set_up_customer(name: Str) -> Customer {
 test "each route keeps members apart" with scenarios {
   set_time_limit(5m)
 
-  // Every member may see every sky's settings, and play in it.
+  // Every member may see every sky's settings and discoveries, and play in it.
   access_test.run(with_server, set_up_customer, [
     :shared("GET /skies"),
     :shared("GET /skies/:sky"),
+    :shared("GET /skies/:sky/discoveries"),
+    :shared("GET /skies/:sky/scores"),
     :shared_input("/skies/:sky/nights/:night/pointings", "sky"),
     :shared_input("/skies/:sky/links", "sky"),
     :shared_input("/skies/:sky/links/:link", "sky"),
