@@ -110,10 +110,14 @@ pub State is saved_state.Stored {
 
     only_time_passes = skies.all_changes(before.skies, (_, old_sky, new_sky) => {
       was = old_sky else return true
-      new_sky is some(now) and was.tonight() is not none and now == was.next_night(now.night_began)
+      new_sky is some(now)
+        and was.nights_ended < was.heavens.nights
+        and now == Sky { ..was, nights_ended: was.nights_ended + 1, night_began: now.night_began }
     })
 
-    tx.guard_rule("a sky changes only by going on to its next night", only_time_passes)
+    kept_only_time_passes =
+      tx.keeps_rule("a sky changes only by going on to its next night", only_time_passes)
+    proved require kept_only_time_passes
 
     queues_are_fair = queues.all_changes(before.queues, ((player, sky_id, night), _, new_queue) => {
       player == tx.user_id
@@ -124,19 +128,24 @@ pub State is saved_state.Stored {
         and queue.pointings.size <= sky.pointings_per_night
     })
 
-    tx.guard_rule(
+    kept_queues_are_fair = tx.keeps_rule(
       "a player sets only their own pointings, for tonight, within the allowance",
       queues_are_fair,
     )
+    proved require kept_queues_are_fair
 
     links_are_own = links.all_changes(before.links, ((player, _, _), _, _) => player == tx.user_id)
-    tx.guard_rule("a player changes only their own links", links_are_own)
+    kept_links_are_own = tx.keeps_rule("a player changes only their own links", links_are_own)
+    proved require kept_links_are_own
 
     verdicts_stand = links.all_old_rows(before.links, link => link.status.can_be_withdrawn())
-    tx.guard_rule("a refuted or credited link is never changed or removed", verdicts_stand)
+    kept_verdicts_stand =
+      tx.keeps_rule("a refuted or credited link is never changed or removed", verdicts_stand)
+    proved require kept_verdicts_stand
 
     credit_is_kept = discoveries.all_old_rows(before.discoveries, _ => false)
-    tx.guard_rule("a discovery is never changed or removed", credit_is_kept)
+    kept_credit_is_kept = tx.keeps_rule("a discovery is never changed or removed", credit_is_kept)
+    proved require kept_credit_is_kept
 
     discoveries_are_earned = discoveries.all_changes(
       before.discoveries,
@@ -148,9 +157,10 @@ pub State is saved_state.Stored {
       },
     )
 
-    tx.guard_rule(
+    kept_discoveries_are_earned = tx.keeps_rule(
       "a discovery is its claimant's, and has three nights of its asteroid",
       discoveries_are_earned,
     )
+    proved require kept_discoveries_are_earned
   }
 }
