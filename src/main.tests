@@ -105,7 +105,7 @@ test "a player gets the dots of their last queue, once the night has ended" with
     _ = end_night(olga, sky, 1)
     kill()
     start([])
-    heavens = Heavens { ..known_heavens(), stars: 600, asteroids: 100, specks_per_night: 200 }
+    heavens = Heavens { ..known_heavens(), stars: 600, asteroids: 200, specks_per_night: 200 }
     expected = heavens.detections(1)
       .map(it => it.dot)
       .filter(dot => 2250 <= dot.x <= 2750 and 2250 <= dot.y <= 2750 and dot.magnitude <= 22.0)

@@ -27,7 +27,7 @@ data NewSky is Json {
   night_seconds: NightSeconds? = none,
   pointings_per_night: Allowance = 4,
   stars: StarCount = 600,
-  asteroids: AsteroidCount = 100,
+  asteroids: AsteroidCount = 200,
   specks_per_night: SpeckCount = 200,
   cloud_percent: Percent = 35,
 }

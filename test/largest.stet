@@ -1,0 +1,55 @@
+// Sends the built server the largest requests that its limits allow, in the fullest sky.
+import exec
+import json { Json }
+import web
+import ./client { Dot, Game, Link, Point, ensure }
+
+data Links is Json { links: List<Link> }
+
+const fullest = `{"name":"Full","seed":1,"nights":100,"pointings_per_night":10,"stars":5000,`
+  + `"asteroids":1000,"specks_per_night":2000,"cloud_percent":0}`
+
+fn main() {
+  server = client.start()
+  (olga, ann) = (client.sign_up("olga"), client.sign_up("ann"))
+  game = Game(olga, fullest)
+  fields = List.filled_by(10, i => Point { x: 250 + i * 500, y: 2500 })
+  var nights = List<List<Dot>>()
+  for night in 1..=100 {
+    game.point(ann, night, fields)
+    game.end_night(night)
+    nights.push(game.exposures(ann, night).flat_map(exposure => exposure.dots))
+  }
+
+  // The longest link is a star's, with a dot from every night.
+  star =
+    nights[0].filter(dot => 2400 < dot.y < 2600).min_by(dot => dot.magnitude) else panic("no dots")
+  longest = nights.map(dots => {
+    // A speck or an asteroid may pass closer than the star's own dot, but it's much fainter.
+    bright = dots.filter(dot => dot.magnitude < star.magnitude + 0.5)
+    bright.min_by(dot => dot.distance_to(star)) else panic("no dots")
+  })
+
+  began = Clock.monotonic()
+  ensure(
+    json.decode<Link>(game.propose(ann, longest).body).status == "refuted",
+    "a star is refuted",
+  )
+  Console.print("a link of 100 dots took {Clock.monotonic() - began}")
+  ensure(game.propose(ann, longest + [star]).status == 400, "101 dots are refused")
+
+  // Any two dots from one night and the next fit a path.
+  for i in 1..2_000 {
+    reply = game.propose(ann, [nights[98][i / 50], nights[99][i % 50]])
+    ensure(reply.status == 201, "there's room for 2,000 links")
+  }
+
+  one_more = [nights[0][0], nights[1][0]]
+  ensure(game.propose(ann, one_more).status == 409, "there's no room for another")
+  listed = Clock.monotonic()
+  page = ann.get_json<Links>("/skies/{game.sky}/links?limit=200").links
+  Console.print("a page of {page.size} links took {Clock.monotonic() - listed}")
+  _ = ann.request("/skies/{game.sky}/links/{page[0].id}", web.Request { method: "DELETE" })
+  ensure(game.propose(ann, one_more).status == 201, "withdrawing a link makes room")
+  ensure(exec.stop(server, :term, 10s) is :exited(0), "the server stops cleanly")
+}
