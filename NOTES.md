@@ -22,3 +22,20 @@
    afterward, or links a dot that they weren't shown.
 6. No player can see the seed, what a dot really is, or another player's pointings and unconfirmed
    links.
+
+## Other rules
+- An object makes one dot a night. Every pointing that catches it gets that same dot, with the same
+  id, whoever made the pointing.
+- Cloud comes in patches of 1,000 units square, which are the same for everyone and new each night. A
+  pointing has the cloud of the patch at its center.
+- "Earlier" is the order in which complete claims were saved. A candidate reserves nothing.
+- Proposing the same dots again returns the link that the player already has, with 200, and costs
+  nothing.
+- A confirmed link replaces those of its player's candidates whose dots it includes.
+- A discovery's dots and path are public. Later dots of the same object don't update them.
+- Links can still be proposed after the last night. No more nights end, so from then on a player can
+  afford only three refuted claims in all.
+- A timed night starts when the one before it really ended. So an outage ends at most one night.
+- Of players with equally many discoveries, the one who reached that count first is ranked higher.
+- A member may seed 100 skies, and keep 2,000 links in each sky that they play in. Skies and accounts
+  can't be deleted.
