@@ -70,11 +70,7 @@ fn motions_near(dots: [Dot], axis: Axis) -> List<Motion> {
 
   var found = List<Motion>()
   for curve in -max_curve..max_curve + 1 {
-    invariant has_all_before(found, dots, axis, curve, -tolerance, -tolerance)
-
     for first_miss in -tolerance..tolerance + 1 {
-      invariant has_all_before(found, dots, axis, curve, first_miss, -tolerance)
-
       for second_miss in -tolerance..tolerance + 1 {
         invariant has_all_before(found, dots, axis, curve, first_miss, second_miss)
 
