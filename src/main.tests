@@ -3,7 +3,7 @@ import json
 import tasks
 import server/access_test { Customer }
 import server/request_search
-import server/scenarios { anonymous, kill, start, wait }
+import server/scenarios { anonymous, kill, move_clock, start, wait }
 import server/two_worlds
 import ./dots { Dot }
 import ./heavens { Heavens, Pointing }
@@ -88,6 +88,19 @@ test "a timer ends each night, and an outage costs only one" with scenarios {
     wait(1h)
     over = olga.get(sky)
     expect over.json_at("tonight") == "null" and over.json_at("night_ends_at") == "null"
+  })
+}
+
+test "a clock that's set back doesn't cut a timed night short, or stop the timer" with scenarios {
+  with_server(() => {
+    olga = sign_up("olga")
+    sky = seed_sky(olga, `"nights":5,"night_seconds":60`)
+    wait(50s)
+    move_clock(-120s)
+    wait(120s)
+    expect olga.get(sky).int_at("tonight") == 1
+    wait(20s)
+    expect olga.get(sky).int_at("tonight") == 2
   })
 }
 

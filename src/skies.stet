@@ -136,5 +136,8 @@ pub fn require_tonight(sky: Sky, night: Night) {
 // doesn't run through the rest of the season as it comes back.
 fn end_on_time(edit state: State, edit tx: Tx, id: Str) {
   sky = state.skies.get(id) else panic("a sky that's due is there")
+
+  // The clock may have been set back since the timer fired. It then tries again later.
+  if not (sky.night_ends_at() is some(due) and due <= tx.now) { return }
   state.skies.put(id, sky.next_night(tx.now))
 }

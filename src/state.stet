@@ -119,6 +119,31 @@ pub State is saved_state.Stored {
       tx.keeps_rule("a sky changes only by going on to its next night", only_time_passes)
     proved require kept_only_time_passes
 
+    skies_start_fresh = skies.all_changes(before.skies, (_, old_sky, new_sky) => {
+      if old_sky is not none { return true }
+      new_sky is some(made) and made.organizer == tx.user_id and made.nights_ended == 0
+    })
+
+    kept_skies_start_fresh =
+      tx.keeps_rule("a new sky is its maker's, and starts at the first night", skies_start_fresh)
+    proved require kept_skies_start_fresh
+
+    // The timer has no user, but nor has a public route, so what lets it through is the time.
+    nights_run_their_time = skies.all_changes(before.skies, (_, old_sky, new_sky) => {
+      may_begin = old_sky is none
+        or (old_sky is some(was)
+          and (tx.user_id == was.organizer
+            or (was.night_seconds is some(seconds)
+              and tx.now - was.night_began >= Duration.from_seconds(seconds))))
+      may_begin and new_sky?.night_began == tx.now
+    })
+
+    kept_nights_run_their_time = tx.keeps_rule(
+      "only the organizer ends a night before its time is up, and the next begins then",
+      nights_run_their_time,
+    )
+    proved require kept_nights_run_their_time
+
     queues_are_fair = queues.all_changes(before.queues, ((player, sky_id, night), _, new_queue) => {
       player == tx.user_id
         and before.skies.get(sky_id) is some(sky)

@@ -48,22 +48,27 @@ fn link_with(status: Status) -> Link {
 }
 
 // Returns whether the rules let `user_id` make this edit to a game that's under way.
-fn is_allowed(user_id: Str, make_edit: fn(edit State)) -> Bool {
+fn is_allowed(user_id: Str, make_edit: fn(edit State), now: Moment = Moment.epoch()) -> Bool {
   var before = State {}
   before.skies.put("sky", new_sky(1))
+  before.skies.put("timed", Sky { ..new_sky(1), night_seconds: 600 })
   before.discoveries.put(("sky", 0), discovery("ann", 1, [:asteroid(0); 3]))
   for status in [Status.candidate, :refuted, :discovered(1), :already_known(1)] {
     before.links.put(("ann", "sky", "{status}"), link_with(status))
   }
 
-  var after = copy before, tx = saved_state.fake_tx(user_id, Moment.epoch())
+  var after = copy before, tx = saved_state.fake_tx(user_id, now)
   make_edit(edit after)
   saved_state.run_rules(before, after, edit tx)
   tx.broken_rule is none
 }
 
 test "a sky can't be seeded again or removed" {
-  expect is_allowed("olga", state => state.skies.put("other", new_sky(2)))
+  expect is_allowed("olga", state => state.skies.put("other", Sky {
+    ..new_sky(2),
+    nights_ended: 0,
+  }))
+
   expect not is_allowed("olga", state => state.skies.put("sky", new_sky(2)))
   expect not is_allowed("olga", state => state.skies.remove("sky"))
 }
@@ -73,6 +78,30 @@ test "a sky's nights go forward one at a time" {
     next = Sky { ..new_sky(1), nights_ended: ended }
     expect is_allowed("olga", state => state.skies.put("sky", next)) == allowed
   }
+}
+
+test "a new sky is its maker's, and starts at the first night" {
+  fresh = Sky { ..new_sky(2), nights_ended: 0 }
+  expect not is_allowed("ann", state => state.skies.put("other", fresh))
+  expect not is_allowed("olga", state => state.skies.put("other", Sky { ..fresh, nights_ended: 1 }))
+  expect not is_allowed("olga", state => state.skies.put("other", fresh), Moment.epoch() + 1s)
+}
+
+// `after` is how long the night has lasted. The next one is saved as beginning `backdated` earlier.
+fn may_end_night(user_id: Str, sky_id: Str, after: Duration, backdated: Duration = 0s) -> Bool {
+  now = Moment.epoch() + after
+  is_allowed(user_id, state => {
+    sky = state.skies.get(sky_id) else panic("the game has this sky")
+    state.skies.put(sky_id, Sky { ..sky, nights_ended: 4, night_began: now - backdated })
+  }, now)
+}
+
+test "only the organizer ends a night before its time is up, and the next begins then" {
+  expect may_end_night("olga", each("sky", "timed"), 1s)
+  expect may_end_night("", "timed", 600s)
+  expect not may_end_night(each("ann", ""), "timed", 599_999ms)
+  expect not may_end_night(each("ann", ""), "sky", 100_000h)
+  expect not may_end_night("", "timed", 1200s, backdated: 600s)
 }
 
 fn set_queue(edit state: State, player: Str, night: Int, size: Size) {
