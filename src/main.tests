@@ -130,6 +130,26 @@ test "a player gets the dots of their last queue, once the night has ended" with
   })
 }
 
+test "each sky that's made without a seed is a new one, even after a restart" with scenarios {
+  with_server(() => {
+    var first_nights = Set<Text>()
+    for name in ["olga", "pia"] {
+      organizer = sign_up(name)
+      for _ in 0..3 {
+        sky = seed_sky(organizer, `"cloud_percent":0`)
+        _ = point(organizer, sky, 1, [middle])
+        _ = end_night(organizer, sky, 1)
+        first_nights.add(organizer.get("{sky}/nights/1/exposures").json_at("exposures.0.dots"))
+      }
+
+      kill()
+      start([])
+    }
+
+    expect first_nights.size == 6
+  })
+}
+
 test "pointings are refused if they're too many, off the sky or not for tonight" with scenarios {
   with_server(() => {
     (olga, ann) = (sign_up("olga"), sign_up("ann"))

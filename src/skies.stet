@@ -1,4 +1,5 @@
 // The routes for setting up a game, and for moving it from night to night.
+import clock { random_id }
 import error
 import json { Json }
 import server/http { Created, Reply, Request, Response, SignedIn }
@@ -71,27 +72,39 @@ fn create(caller: SignedIn<Text>, request: Request, new: NewSky) -> Response {
       fail error.conflict("you have seeded too many skies", code: "too_many_skies")
     }
 
-    sky = Sky {
-      name: new.name,
-      organizer: tx.user_id,
-      organizer_knows_seed: new.seed is not none,
-      pointings_per_night: new.pointings_per_night,
-      night_seconds: new.night_seconds,
-      night_began: tx.now,
-      heavens: Heavens {
-        seed: Seed(new.seed else Random.below(Int.max_value())),
-        nights: new.nights,
-        stars: new.stars,
-        asteroids: new.asteroids,
-        specks_per_night: new.specks_per_night,
-        cloud_percent: new.cloud_percent,
-      },
-    }
-
+    sky = seed_sky(new, tx.user_id, tx.now)
     id = tx.new_id()
     state.skies.insert(id, sky)
     Created(view(id, sky)).respond()
   })
+}
+
+fn seed_sky(new: NewSky, organizer: Str, now: Moment) -> Sky {
+  // A seed that the organizer didn't choose is a new random number, of 63 bits.
+  claim if new.seed is some(chosen) {
+    result.heavens.seed == Seed(chosen)
+  } else {
+    last random_id(Int.max_value()) returned drawn and result.heavens.seed == Seed(drawn)
+  }
+
+  claim result.organizer_knows_seed == (new.seed is not none)
+
+  Sky {
+    name: new.name,
+    organizer,
+    organizer_knows_seed: new.seed is not none,
+    pointings_per_night: new.pointings_per_night,
+    night_seconds: new.night_seconds,
+    night_began: now,
+    heavens: Heavens {
+      seed: Seed(new.seed else random_id(Int.max_value())),
+      nights: new.nights,
+      stars: new.stars,
+      asteroids: new.asteroids,
+      specks_per_night: new.specks_per_night,
+      cloud_percent: new.cloud_percent,
+    },
+  }
 }
 
 data Skies { skies: List<SkyView>, next: Text? }
