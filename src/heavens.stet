@@ -7,7 +7,7 @@ import json { Json }
 import random { Rng }
 import server/store
 import ./dots { Coordinate, Dot, Magnitude, Night, max_nights, sky_size, tolerance }
-import ./paths { Curve, Motion, Path, max_curve, passes_near }
+import ./paths { Curve, Motion, Path, fits, max_curve, passes_near }
 
 pub type SeasonLength = Int where 3 <= it <= max_nights
 pub type StarCount = Int where 0 <= it <= 5_000
@@ -48,6 +48,11 @@ const min_speed = 60
 const max_speed = 150
 
 fn Heavens.objects(self) -> List<Object> {
+  claim result.size == @asteroids + @stars
+  claim every i, it in result {
+    if it.source is :asteroid(number) { number == i }
+  }
+
   var rng = @seed.for_objects(), objects = List<Object>()
   for number in 0..@asteroids {
     path = asteroid_path(edit rng, @nights)
@@ -100,15 +105,39 @@ pub fn night_of(dot_id: Int) -> Night? { Night.of(dot_id / ids_per_night) }
 // Returns every dot of this night, in the order of their ids, whether or not anyone could see it.
 // An object makes one dot a night, so all the pointings that catch it get the same one.
 pub fn Heavens.detections(self, night: Night) -> List<Detection> {
+  // An id names its night, and no two dots of a night share one.
+  claim every it in result { it.dot.night == night and night_of(it.dot.id) == night }
+  claim every i in 0..result.size, j in 0..i { result[j].dot.id < result[i].dot.id }
+
+  // An asteroid makes at most one dot a night, on a path that's the same on every night.
+  claim every i in 0..result.size, j in 0..i {
+    not is_one_asteroid(result[j].source, result[i].source)
+  }
+
+  claim every it in result { is_on_its_path(it, @objects()) }
+
   var rng = @seed.for_dots(night), objects = @objects()
+  spec lasting = objects
   for _ in 0..@specks_per_night {
+    invariant every it in objects { has_its_path(it, lasting) }
+    invariant every i, it in objects {
+      if it.source is :asteroid(number) { number == i }
+    }
+
     path = still_path(edit rng)
     objects.push(Object { source: :speck, path, magnitude: tenths(edit rng, 190, 219) })
   }
 
+  spec in_order = objects
   rng.shuffle(edit objects)  // So that an id says nothing about its source.
+  proof permutation_all_pairs(objects, in_order, (a, b) => not is_one_asteroid(a.source, b.source))
   var found = List<Detection>()
   for place, object in objects {
+    invariant every it in found { is_on_its_path(it, lasting) }
+    invariant every it in found, i in place..objects.size {
+      not is_one_asteroid(it.source, objects[i].source)
+    }
+
     (x, y) = measure(edit rng, object.path, night) else continue
     magnitude = object.magnitude + tenths(edit rng, -2, 2)
     dot = Dot { id: night * ids_per_night + place, night, x, y, magnitude }
@@ -116,6 +145,49 @@ pub fn Heavens.detections(self, night: Night) -> List<Detection> {
   }
 
   found
+}
+
+spec fn is_one_asteroid(a: Source, b: Source) -> Bool { a is :asteroid(_) and a == b }
+
+spec fn has_its_path(object: Object, lasting: [Object]) -> Bool {
+  :asteroid(number) = object.source else return true
+  0 <= number < lasting.size and object.path == lasting[number].path
+}
+
+spec fn is_on_its_path(detection: Detection, lasting: [Object]) -> Bool {
+  :asteroid(number) = detection.source else return true
+  dot = detection.dot
+  0 <= number < lasting.size
+    and passes_near(lasting[number].path.x, dot.night, dot.x)
+    and passes_near(lasting[number].path.y, dot.night, dot.y)
+}
+
+// Whether this sky really has this dot, from this source.
+pub spec fn Heavens.has(self, detection: Detection) -> Bool {
+  @detections(detection.dot.night).has(detection)
+}
+
+// An id stands for one dot from one source, on whatever night.
+pub proof fn id_names_one_dot(heavens: Heavens, a: Detection, b: Detection) {
+  require heavens.has(a), heavens.has(b)
+  claim if a.dot.id == b.dot.id { a == b }
+}
+
+// Whether these are all real dots of this one asteroid.
+pub spec fn Heavens.asteroid_made(self, number: Int, detections: [Detection]) -> Bool {
+  every it in detections { @has(it) and it.source == :asteroid(number) }
+}
+
+// One path is within tolerance of all of an asteroid's dots, and no two of them share a night.
+pub proof fn asteroid_has_a_path(heavens: Heavens, number: Int, detections: [Detection]) {
+  require detections.size > 0, heavens.asteroid_made(number, detections)
+  claim any path: Path { fits(path, detections.map(it => it.dot)) }
+  claim every a in detections, b in detections {
+    if a.dot.night == b.dot.night { a == b }
+  }
+
+  prove is_on_its_path(detections[0], heavens.objects())
+  prove fits(heavens.objects()[number].path, detections.map(it => it.dot))
 }
 
 // Returns none if the dot falls outside the sky.
@@ -161,7 +233,21 @@ fn draw_cloud(edit rng: Rng, cloud_percent: Percent) -> Cloud {
   [Cloud.thin, :thick, :overcast][rng.below(3)]
 }
 
+// The claims' own definition of what a pointing shows, which shares nothing with the code.
+pub spec fn is_visible(dot: Dot, pointing: Pointing, cloud: Cloud) -> Bool {
+  is_bright_enough = match cloud {
+    :clear => dot.magnitude <= 22.0
+    :thin => dot.magnitude <= 21.0
+    :thick => dot.magnitude <= 20.0
+    :overcast => false
+  }
+
+  is_bright_enough and -250 <= dot.x - pointing.x <= 250 and -250 <= dot.y - pointing.y <= 250
+}
+
 pub fn Pointing.shows(self, dot: Dot, cloud: Cloud) -> Bool {
+  claim result == is_visible(dot, self, cloud)
+
   is_in_field = (dot.x - @x).abs() <= field_reach and (dot.y - @y).abs() <= field_reach
   is_in_field and cloud.limit() is some(limit) and dot.magnitude <= limit
 }
@@ -169,6 +255,15 @@ pub fn Pointing.shows(self, dot: Dot, cloud: Cloud) -> Bool {
 pub data Exposure { pointing: Pointing, cloud: Cloud, detections: List<Detection> }
 
 pub fn Heavens.expose(self, night: Night, pointings: [Pointing]) -> List<Exposure> {
+  // Each pointing shows just those of the night's dots that are visible through its own cloud.
+  claim result.size == pointings.size
+  claim every i, exposure in result {
+    exposure.pointing == pointings[i]
+      and exposure.cloud == @cloud(night, pointings[i])
+      and exposure.detections
+        == @detections(night).filter(it => is_visible(it.dot, pointings[i], exposure.cloud))
+  }
+
   if pointings.is_empty() { return [] }
   all = @detections(night)
   pointings.map(pointing => {

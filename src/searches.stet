@@ -1,7 +1,7 @@
 // Tells a player where to look for a track on some night.
 import json { Json }
 import ./dots { Coordinate, Night, sky_size }
-import ./heavens { Pointing, field_reach }
+import ./heavens { Detection, Heavens, Pointing, asteroid_has_a_path, field_reach }
 import ./paths { Span }
 import ./tracks { Track }
 
@@ -23,6 +23,15 @@ pub fn for_night(track: Track, night: Night) -> Search {
         and paths.passes_near(path.y, night, y) {
       result.x.low <= x <= result.x.high and result.y.low <= y <= result.y.high
     }
+  }
+
+  // So if the track really is one asteroid, the area doesn't miss that asteroid's dot.
+  claim every sky: Heavens, number: Int, next: Detection {
+    if next.dot.night == night and sky.asteroid_made(number, track.detections + [next]) {
+      result.x.low <= next.dot.x <= result.x.high and result.y.low <= next.dot.y <= result.y.high
+    }
+  } by {
+    asteroid_has_a_path(sky, number, track.detections + [next])
   }
 
   // Unless it's too vague, a pointing at `aim` covers all of it that's in the sky.

@@ -1,7 +1,7 @@
 // Judges a player's proposal that some dots are one object.
 import server/store
 import ./dots { Dot }
-import ./heavens { Detection }
+import ./heavens { Detection, Heavens, asteroid_has_a_path }
 import ./paths { Path, fits }
 
 pub const nights_for_discovery = 3
@@ -26,6 +26,17 @@ pub fn Track.fit(detections: [Detection]) -> Track fails Misfit {
         and fits(path, detections.map(it => it.dot)) {
       succeeds
     }
+  }
+
+  // A player whose dots really are one asteroid is never told that they don't fit.
+  claim every heavens: Heavens, number: Int {
+    if detections.size >= 2
+        and nights_rise(detections)
+        and heavens.asteroid_made(number, detections) {
+      succeeds
+    }
+  } by {
+    asteroid_has_a_path(heavens, number, detections)
   }
 
   if detections.size < 2 { fail Misfit.too_few_dots }
