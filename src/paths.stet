@@ -35,6 +35,29 @@ spec fn fits_on(axis: Axis, motion: Motion, dots: [Dot]) -> Bool {
   every dot in dots { passes_near(motion, dot.night, dot.on(axis)) }
 }
 
+// Whether no path that fits is closer to the dots, on either axis.
+pub spec fn is_best(best: Path, dots: [Dot]) -> Bool {
+  every path: Path {
+    if fits(path, dots) {
+      is_no_worse(best.x, path.x, dots, :x) and is_no_worse(best.y, path.y, dots, :y)
+    }
+  }
+}
+
+// By least squares, and among equals by which is straighter.
+spec fn is_no_worse(a: Motion, b: Motion, dots: [Dot], axis: Axis) -> Bool {
+  (a_error, b_error) = (squared_error(a, dots, axis), squared_error(b, dots, axis))
+  a_error < b_error or (a_error == b_error and a.curve.abs() <= b.curve.abs())
+}
+
+spec fn squared_error(motion: Motion, dots: [Dot], axis: Axis) -> Int {
+  dots.sum(dot => {
+    miss =
+      motion.start + motion.speed * dot.night + motion.curve * dot.night * dot.night - dot.on(axis)
+    miss * miss
+  })
+}
+
 // It takes two nights to see anything move.
 pub fn can_be_fitted(dots: [Dot]) -> Bool { dots.size >= 2 and dots[0].night != dots[1].night }
 
@@ -46,15 +69,27 @@ pub fn best_path(dots: [Dot]) -> Path? {
     if fits(path, dots) { result is not none }
   }
 
+  claim if result is some(path) { is_best(path, dots) }
+
   Path { x: try best_motion(dots, :x), y: try best_motion(dots, :y) }
 }
 
 // Goes by least squares, and among equals takes the straightest.
 fn best_motion(dots: [Dot], axis: Axis) -> Motion? {
   require can_be_fitted(dots)
+  claim every motion: Motion {
+    if fits_on(axis, motion, dots) {
+      result is some(best) and is_no_worse(best, motion, dots, axis)
+    }
+  }
 
-  motions_near(dots, axis)
-    .min_by(motion => (dots.sum(dot => motion.miss(dot, axis).pow(2)), motion.curve.abs()))
+  motions_near(dots, axis).min_by(motion => (motion.error(dots, axis), motion.curve.abs()))
+}
+
+fn Motion.error(self, dots: [Dot], axis: Axis) -> Int {
+  claim result == squared_error(self, dots, axis)
+
+  dots.sum(dot => @miss(dot, axis).pow(2))
 }
 
 fn Motion.miss(self, dot: Dot, axis: Axis) -> Int { @at(dot.night) - dot.on(axis) }

@@ -41,20 +41,24 @@ type EarlyNight = Int where 1 <= it <= 12
 type Drift = Int where -60 <= it <= 60
 
 // This is slow, and doesn't call the code that it checks.
-fn plain_places(seen: [(Int, Int)], night: Int) -> List<Int> {
-  var places = List<Int>()
+fn plain_motions(seen: [(Int, Int)]) -> List<Motion> {
+  var motions = List<Motion>()
   for curve in -5..=5 {
     for speed in -400..=400 {
       rests = seen.map(((n, at)) => at - speed * n - curve * n * n)
       for start in rests[0] - 4..=rests[0] + 4 {
         if rests.all(rest => (rest - start).abs() <= 4) {
-          places.push(start + speed * night + curve * night * night)
+          motions.push(Motion { start, speed, curve })
         }
       }
     }
   }
 
-  places
+  motions
+}
+
+fn plain_places(seen: [(Int, Int)], night: Int) -> List<Int> {
+  plain_motions(seen).map(it => it.start + it.speed * night + it.curve * night * night)
 }
 
 test "the search area is no larger than it has to be" (
@@ -68,4 +72,30 @@ test "the search area is no larger than it has to be" (
   area = search_area(dots, night)
   expect area?.x.low == places.min().map(it => it - 4)
   expect area?.x.high == places.max().map(it => it + 4)
+}
+
+test "three dots that are exactly on a curve get that curve, though straighter paths fit" {
+  expect best_path([dot(1, 1002, 1999), dot(2, 1108, 1996), dot(3, 1218, 1991)]) == Path {
+    x: Motion { start: 900, speed: 100, curve: 2 },
+    y: Motion { start: 2000, speed: 0, curve: -1 },
+  }
+}
+
+type Misses = List<Miss> where 3 <= it.size <= 6
+
+test "three or more dots get the closest of the paths that fit, and then the straightest" (
+  speed: Drift,
+  curve: Curve,
+  misses: Misses,
+) {
+  seen = List.filled_by(misses.size, i => (i + 1, 2000 + speed * i + curve * i * i + misses[i]))
+  along_x = best_path(seen.map(((night, at)) => dot(night, at, 7))) else panic("they fit")
+  along_y = best_path(seen.map(((night, at)) => dot(night, 7, at))) else panic("they fit")
+  expect along_x.x == along_y.y
+  expect plain_motions(seen).map(it => plain_score(it, seen)).min() == plain_score(along_x.x, seen)
+}
+
+fn plain_score(motion: Motion, seen: [(Int, Int)]) -> (Int, Int) {
+  misses = seen.map(((n, at)) => motion.start + motion.speed * n + motion.curve * n * n - at)
+  (misses.sum(miss => miss * miss), motion.curve * motion.curve)
 }

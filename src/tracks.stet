@@ -20,6 +20,7 @@ pub type Misfit = too_few_dots | same_night | no_path
 // see, and not on what the dots really are.
 pub fn Track.fit(detections: [Detection]) -> Track fails Misfit {
   claim if succeeds { result.detections == detections }
+  claim if succeeds { paths.is_best(result.path, detections.map(it => it.dot)) }
   claim every path: Path {
     if detections.size >= 2
         and nights_rise(detections)
