@@ -28,6 +28,17 @@ pub fn point(player: TestClient, sky: Str, night: Int, pointings: [Pointing]) ->
   player.put("{sky}/nights/{night}/pointings", body)
 }
 
+// Returns the dots of all the player's exposures for this night, as they were sent.
+pub fn shown_dots(player: TestClient, sky: Str, night: Int) -> List<Dot> {
+  reply = player.get("{sky}/nights/{night}/exposures")
+  var dots = List<Dot>()
+  for i in 0..reply.int_at("exposures.size") {
+    dots.append(json.decode_strict<List<Dot>>(reply.json_at("exposures.{i}.dots")))
+  }
+
+  dots
+}
+
 pub fn propose(player: TestClient, sky: Str, dots: [Dot]) -> Reply {
   player.post("{sky}/links", json.object().put("dots", dots.map(dot => dot.id)).finish())
 }

@@ -5,11 +5,11 @@ import server/access_test { Customer }
 import server/request_search
 import server/scenarios { anonymous, kill, move_clock, start, wait }
 import server/two_worlds
-import ./dots { Dot }
-import ./heavens { Heavens, Pointing }
+import ./dots { Dot, Magnitude }
+import ./heavens { Cloud, Heavens, Pointing }
 import ./helpers {
   end_night, known_asteroids, known_heavens, known_star, log_in, play, point, propose, seed_sky,
-  sign_up,
+  shown_dots, sign_up,
 }
 
 fn with_server(scene: fn()) { scenarios.run(main, scene) }
@@ -219,6 +219,53 @@ test "a link is refused unless its dots were seen, on different nights, on one p
     for id in [0, -10_001, 1_010_000, Int.max_value(), Int.min_value()] {
       expect propose(ann, sky, [a[0], Dot { ..a[1], id }]).text_at("error") == "unknown_dot"
     }
+  })
+}
+
+test "a dot in a player's field can't be linked if cloud hid it, or it was too faint"
+    with scenarios {
+  with_server(() => {
+    (olga, ann) = (sign_up("olga"), sign_up("ann"))
+    sky = seed_sky(olga, `"seed":7,"stars":1500,"cloud_percent":70,"pointings_per_night":10`)
+    heavens = Heavens {
+      ..known_heavens(),
+      stars: 1500,
+      asteroids: 200,
+      specks_per_night: 200,
+      cloud_percent: 70,
+    }
+
+    fields = List.filled_by(10, i => Pointing { x: 500 + i % 5 * 1000, y: 500 + i / 5 * 1000 })
+    for night in 1..=2 {
+      _ = point(ann, sky, night, fields)
+      _ = end_night(olga, sky, night)
+    }
+
+    // Any dot of night 1 fits a path with this one.
+    partner = shown_dots(ann, sky, 2)[0]
+    shown = shown_dots(ann, sky, 1)
+    dots = heavens.detections(1).map(it => it.dot)
+    var outcomes = Set<(Cloud, Bool)>()
+    for field in fields {
+      cloud = heavens.cloud(1, field)
+      limit = Magnitude.units([220, 210, 200, 0][Int(cloud)])
+      for dot in dots.filter(
+        it => (it.x - field.x).abs() <= 250 and (it.y - field.y).abs() <= 250
+      ) {
+        reply = propose(ann, sky, [dot, partner])
+        expect shown.has(dot) == (dot.magnitude <= limit)
+        if shown.has(dot) {
+          expect reply.text_at("status") == "candidate"
+        } else {
+          expect reply.text_at("error") == "unknown_dot"
+        }
+
+        outcomes.add((cloud, shown.has(dot)))
+      }
+    }
+
+    // Each kind of cloud hid a dot, and all but overcast showed one.
+    expect outcomes.size == 7
   })
 }
 

@@ -1,7 +1,7 @@
 // Who may play in a sky, and what they have been shown there.
 import error
 import ./dots { Night }
-import ./heavens { Detection, Exposure, Pointing }
+import ./heavens { Detection, Exposure, Pointing, is_visible }
 import ./state { Sky, State }
 
 // A member who may play in this sky. Handlers reach a player's own rows through one of these.
@@ -32,8 +32,25 @@ pub fn Player.exposures(self, state: State, night: Night) -> List<Exposure>? {
   @sky.heavens.expose(night, @pointings(state, night))
 }
 
+// Whether this is a real dot of a night that has ended, and was visible in one of the player's own
+// pointings for that night.
+pub spec fn Player.has_seen(self, state: State, detection: Detection) -> Bool {
+  (dot, sky) = (detection.dot, @sky.heavens)
+  sky.has(detection)
+    and dot.night <= @sky.nights_ended
+    and state.queues.row((@id, @sky_id, dot.night)) is some(queue)
+    and any pointing in queue.pointings {
+      is_visible(dot, pointing, sky.cloud(dot.night, pointing))
+    }
+}
+
 // Returns none unless one of the player's own exposures shows this dot.
 pub fn Player.detection(self, state: State, dot_id: Int) -> Detection? {
+  claim if result is some(found) { found.dot.id == dot_id and @has_seen(state, found) }
+  claim every it: Detection {
+    if it.dot.id == dot_id and @has_seen(state, it) { result == it }
+  }
+
   for exposure in try @exposures(state, try heavens.night_of(dot_id)) {
     if exposure.detections.first_where(it => it.dot.id == dot_id) is some(found) { return found }
   }
