@@ -99,6 +99,17 @@ pub type State {
 
 pub State is store.Tables
 
+// Whether each of the track's dots is from a night that has ended, and was visible in one of this
+// player's pointings.
+fn State.has_shown(self, player: Str, sky_id: Str, track: Track) -> Bool {
+  sky = @skies.get(sky_id) else return false
+  track.dots().all(dot => {
+    dot.night <= sky.nights_ended
+      and @queues.get((player, sky_id, dot.night)) is some(queue)
+      and queue.pointings.any(it => it.shows(dot, sky.heavens.cloud(dot.night, it)))
+  })
+}
+
 pub const database = saved_state.Database<State>.new()
 
 pub State is saved_state.Stored {
@@ -162,6 +173,18 @@ pub State is saved_state.Stored {
     links_are_own = links.all_changes(before.links, ((player, _, _), _, _) => player == tx.user_id)
     kept_links_are_own = tx.keeps_rule("a player changes only their own links", links_are_own)
     proved require kept_links_are_own
+
+    // The dots are looked up before the change begins, where a proof of this rule can't look.
+    dots_were_shown = links.all_changes(before.links, ((player, sky_id, _), _, new_link) => {
+      link = new_link else return true
+      before.has_shown(player, sky_id, link.track)
+    })
+      and discoveries.all_changes(before.discoveries, ((sky_id, _), _, new_row) => {
+        made = new_row else return true
+        before.has_shown(made.player, sky_id, made.track)
+      })
+
+    tx.guard_rule("a player links only dots that they were shown", dots_were_shown)
 
     verdicts_stand = links.all_old_rows(before.links, link => link.status.can_be_withdrawn())
     kept_verdicts_stand =

@@ -52,6 +52,19 @@ fn is_allowed(user_id: Str, make_edit: fn(edit State), now: Moment = Moment.epoc
   var before = State {}
   before.skies.put("sky", new_sky(1))
   before.skies.put("timed", Sky { ..new_sky(1), night_seconds: 600 })
+  before.skies.put("cloudy", Sky {
+    ..new_sky(1),
+    heavens: Heavens { ..new_sky(1).heavens, cloud_percent: 100 },
+  })
+
+  for sky_id in ["sky", "timed", "cloudy"] {
+    for night in 1..=4 {
+      for player in ["ann", "bo"] {
+        before.queues.put((player, sky_id, night), Queue { pointings: [Pointing { x: 100, y: 0 }] })
+      }
+    }
+  }
+
   before.discoveries.put(("sky", 0), discovery("ann", 1, [:asteroid(0); 3]))
   for status in [Status.candidate, :refuted, :discovered(1), :already_known(1)] {
     before.links.put(("ann", "sky", "{status}"), link_with(status))
@@ -123,6 +136,30 @@ test "a player changes only their own links" {
   expect not is_allowed("bo", state => state.links.put(("ann", "sky", "1"), link))
 }
 
+// Tries a link whose second dot is this one. The first is faint, but shows where it's clear.
+fn may_link(player: Str, sky_id: Str, second: Dot) -> Bool {
+  first = Dot { id: 0, night: 1, x: 0, y: 0, magnitude: 22.0 }
+  track = Track.fit([first, second].map(dot => Detection { dot, source: :star })) catch _ {
+    panic("two dots fit a path")
+  }
+
+  link = Link { ..link_with(:candidate), track }
+  is_allowed(player, state => state.links.put((player, sky_id, "1"), link))
+}
+
+test "a player links only dots that they were shown" {
+  dot = Dot { id: 1, night: 3, x: 350, y: 0, magnitude: 22.0 }
+  expect may_link("ann", "sky", dot)
+  expect not may_link("cy", "sky", dot)
+  expect not may_link("ann", each("cloudy", "nowhere"), dot)
+  expect not may_link("ann", "sky", Dot { ..dot, x: 351 })
+  expect not may_link("ann", "sky", Dot { ..dot, magnitude: 22.1 })
+  expect not may_link("ann", "sky", Dot { ..dot, night: 4 })
+
+  unseen = discovery("cy", 1, [:asteroid(1); 3])
+  expect not is_allowed("cy", state => state.discoveries.put(("timed", 1), unseen))
+}
+
 test "a refuted or credited link is never changed or removed" {
   (status, allowed) = each(
     (Status.candidate, true),
@@ -134,13 +171,13 @@ test "a refuted or credited link is never changed or removed" {
 }
 
 test "a discovery is never changed or removed" {
-  later = discovery("bo", 1, [:asteroid(0); 4])
+  later = discovery("bo", 1, [:asteroid(0); 3])
   expect not is_allowed("bo", state => state.discoveries.put(("sky", 0), later))
   expect not is_allowed("ann", state => state.discoveries.remove(("sky", 0)))
 }
 
 fn may_add(user_id: Str, sources: [Source]) -> Bool {
-  is_allowed(user_id, state => state.discoveries.put(("other", 1), discovery("bo", 1, sources)))
+  is_allowed(user_id, state => state.discoveries.put(("timed", 1), discovery("bo", 1, sources)))
 }
 
 test "a discovery is its claimant's, and has three nights of its asteroid" {
