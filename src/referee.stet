@@ -15,6 +15,12 @@ pub data Recorded { id: Text, link: Link, is_new: Bool }
 
 // Saves the track as one of the player's links, unless they have proposed those very dots before.
 pub fn record(edit state: State, edit tx: Tx, player: Player, name: Str, track: Track) -> Recorded {
+  // What it returns is one of the player's saved links, and has this very track.
+  claim if succeeds {
+    result.link.track == track
+      and state.links.row((player.id, player.sky_id, result.id)) == result.link
+  }
+
   mine = state.links.all().under((player.id, player.sky_id)).to_list()
   if mine.first_where(((_, link)) => link.track == track) is some(((_, _, id), link)) {
     return Recorded { id, link, is_new: false }
@@ -59,6 +65,7 @@ fn settle(edit state: State, player: Player, name: Str, track: Track, now: Momen
       state.discoveries.row((player.sky_id, asteroid)) is some(made)
         and made.player == player.id
         and made.track == track
+        and made.number == (old state).discoveries.count_in(:under(player.sky_id)) + 1
         and result == :discovered(made.number)
     }
   }

@@ -191,6 +191,30 @@ pub State is saved_state.Stored {
       tx.keeps_rule("a refuted or credited link is never changed or removed", verdicts_stand)
     proved require kept_verdicts_stand
 
+    verdicts_are_true = links.all_changes(before.links, ((player, sky_id, _), _, new_link) => {
+      link = new_link else return true
+      match link.track.finding() {
+        :incomplete => link.status is :candidate
+        :not_one_asteroid => link.status is :refuted
+        :asteroid(asteroid) => {
+          credited = discoveries.get((sky_id, asteroid)) else return false
+          if before.discoveries.has((sky_id, asteroid)) {
+            link.status == :already_known(credited.number)
+          } else {
+            link.status == :discovered(credited.number)
+              and credited.player == player
+              and credited.track == link.track
+          }
+        }
+      }
+    })
+
+    kept_verdicts_are_true = tx.keeps_rule(
+      "a link's status is true of its dots, and names their asteroid's discovery",
+      verdicts_are_true,
+    )
+    proved require kept_verdicts_are_true
+
     credit_is_kept = discoveries.all_old_rows(before.discoveries, _ => false)
     kept_credit_is_kept = tx.keeps_rule("a discovery is never changed or removed", credit_is_kept)
     proved require kept_credit_is_kept

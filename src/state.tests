@@ -23,10 +23,10 @@ fn new_sky(seed: Int) -> Sky {
 }
 
 // Has one dot a night, from each source in turn.
-fn track_from(sources: [Source]) -> Track {
+fn track_from(sources: [Source], step: Int = 100) -> Track {
   var detections = List<Detection>()
   for i, source in sources {
-    dot = Dot { id: i, night: i + 1, x: i * 100, y: 0, magnitude: 20.0 }
+    dot = Dot { id: i, night: i + 1, x: i * step, y: 0, magnitude: 20.0 }
     detections.push(Detection { dot, source })
   }
 
@@ -47,8 +47,11 @@ fn link_with(status: Status) -> Link {
   Link { track: track_from([:star; 2]), status, proposed_at: Moment.epoch(), nights_ended: 3 }
 }
 
-// Returns whether the rules let `user_id` make this edit to a game that's under way.
-fn is_allowed(user_id: Str, make_edit: fn(edit State), now: Moment = Moment.epoch()) -> Bool {
+const nothing = "no rule"
+
+// Returns the first rule that `user_id` breaks by this edit to a game that's under way. The tests
+// name it, since rules overlap, and another could hide that one had been lost.
+fn broken_by(user_id: Str, make_edit: fn(edit State), now: Moment = Moment.epoch()) -> Text {
   var before = State {}
   before.skies.put("sky", new_sky(1))
   before.skies.put("timed", Sky { ..new_sky(1), night_seconds: 600 })
@@ -73,118 +76,163 @@ fn is_allowed(user_id: Str, make_edit: fn(edit State), now: Moment = Moment.epoc
   var after = copy before, tx = saved_state.fake_tx(user_id, now)
   make_edit(edit after)
   saved_state.run_rules(before, after, edit tx)
-  tx.broken_rule is none
+  if tx.broken_rule is some(rule) { "{rule.text()}" } else { nothing }
 }
 
-test "a sky can't be seeded again or removed" {
-  expect is_allowed("olga", state => state.skies.put("other", Sky {
-    ..new_sky(2),
-    nights_ended: 0,
-  }))
+const only_time_passes = "a sky changes only by going on to its next night"
 
-  expect not is_allowed("olga", state => state.skies.put("sky", new_sky(2)))
-  expect not is_allowed("olga", state => state.skies.remove("sky"))
+test "a sky can't be seeded again or removed" {
+  expect broken_by("olga", state => state.skies.put("sky", new_sky(2))) == only_time_passes
+  expect broken_by("olga", state => state.skies.remove("sky")) == only_time_passes
 }
 
 test "a sky's nights go forward one at a time" {
-  for (ended, allowed) in [(2, false), (4, true), (5, false)] {
+  for (ended, broken) in [(2, only_time_passes), (4, nothing), (5, only_time_passes)] {
     next = Sky { ..new_sky(1), nights_ended: ended }
-    expect is_allowed("olga", state => state.skies.put("sky", next)) == allowed
+    expect broken_by("olga", state => state.skies.put("sky", next)) == broken
   }
 }
 
+fn add_sky(user_id: Str, nights_ended: Int, now: Moment = Moment.epoch()) -> Text {
+  broken_by(user_id, state => state.skies.put("other", Sky { ..new_sky(2), nights_ended }), now)
+}
+
 test "a new sky is its maker's, and starts at the first night" {
-  fresh = Sky { ..new_sky(2), nights_ended: 0 }
-  expect not is_allowed("ann", state => state.skies.put("other", fresh))
-  expect not is_allowed("olga", state => state.skies.put("other", Sky { ..fresh, nights_ended: 1 }))
-  expect not is_allowed("olga", state => state.skies.put("other", fresh), Moment.epoch() + 1s)
+  rule = "a new sky is its maker's, and starts at the first night"
+  expect add_sky("olga", 0) == nothing
+  expect add_sky("ann", 0) == rule
+  expect add_sky("olga", 1) == rule
 }
 
 // `after` is how long the night has lasted. The next one is saved as beginning `backdated` earlier.
-fn may_end_night(user_id: Str, sky_id: Str, after: Duration, backdated: Duration = 0s) -> Bool {
+fn end_night(user_id: Str, sky_id: Str, after: Duration, backdated: Duration = 0s) -> Text {
   now = Moment.epoch() + after
-  is_allowed(user_id, state => {
+  broken_by(user_id, state => {
     sky = state.skies.get(sky_id) else panic("the game has this sky")
     state.skies.put(sky_id, Sky { ..sky, nights_ended: 4, night_began: now - backdated })
   }, now)
 }
 
 test "only the organizer ends a night before its time is up, and the next begins then" {
-  expect may_end_night("olga", each("sky", "timed"), 1s)
-  expect may_end_night("", "timed", 600s)
-  expect not may_end_night(each("ann", ""), "timed", 599_999ms)
-  expect not may_end_night(each("ann", ""), "sky", 100_000h)
-  expect not may_end_night("", "timed", 1200s, backdated: 600s)
+  rule = "only the organizer ends a night before its time is up, and the next begins then"
+  expect end_night("olga", each("sky", "timed"), 1s) == nothing
+  expect end_night("", "timed", 600s) == nothing
+  expect end_night(each("ann", ""), "timed", 599_999ms) == rule
+  expect end_night(each("ann", ""), "sky", 100_000h) == rule
+  expect end_night("", "timed", 1200s, backdated: 600s) == rule
+  expect add_sky("olga", 0, Moment.epoch() + 1s) == rule
 }
 
-fn set_queue(edit state: State, player: Str, night: Int, size: Size) {
+fn set_queue(user_id: Str, player: Str, night: Int, size: Size) -> Text {
   pointings = List.filled(size, Pointing { x: 1, y: 1 })
-  state.queues.put((player, "sky", night), Queue { pointings })
+  broken_by(user_id, state => state.queues.put((player, "sky", night), Queue { pointings }))
 }
 
 test "a player sets only their own pointings, for tonight, within the allowance" {
-  expect is_allowed("ann", state => set_queue(edit state, "ann", 4, 2))
-  expect not is_allowed("ann", state => set_queue(edit state, "ann", 4, 3))
-  expect not is_allowed("ann", state => set_queue(edit state, "ann", each(3, 5), 2))
-  expect not is_allowed("bo", state => set_queue(edit state, "ann", 4, 2))
-  expect not is_allowed("olga", state => set_queue(edit state, "olga", 4, 2))
+  rule = "a player sets only their own pointings, for tonight, within the allowance"
+  expect set_queue("ann", "ann", 4, 2) == nothing
+  expect set_queue("ann", "ann", 4, 3) == rule
+  expect set_queue("ann", "ann", each(3, 5), 2) == rule
+  expect set_queue("bo", "ann", 4, 2) == rule
+  expect set_queue("olga", "olga", 4, 2) == rule
 }
 
 test "a player changes only their own links" {
+  rule = "a player changes only their own links"
   link = link_with(:candidate)
-  expect is_allowed("ann", state => state.links.put(("ann", "sky", "1"), link))
-  expect not is_allowed("bo", state => state.links.put(("ann", "sky", "1"), link))
+  expect broken_by("ann", state => state.links.put(("ann", "sky", "1"), link)) == nothing
+  expect broken_by("bo", state => state.links.put(("ann", "sky", "1"), link)) == rule
 }
 
-// Tries a link whose second dot is this one. The first is faint, but shows where it's clear.
-fn may_link(player: Str, sky_id: Str, second: Dot) -> Bool {
+// Adds a link whose second dot is this one. The first is faint, but shows where it's clear.
+fn link_to(player: Str, sky_id: Str, second: Dot) -> Text {
   first = Dot { id: 0, night: 1, x: 0, y: 0, magnitude: 22.0 }
   track = Track.fit([first, second].map(dot => Detection { dot, source: :star })) catch _ {
     panic("two dots fit a path")
   }
 
   link = Link { ..link_with(:candidate), track }
-  is_allowed(player, state => state.links.put((player, sky_id, "1"), link))
+  broken_by(player, state => state.links.put((player, sky_id, "1"), link))
 }
 
 test "a player links only dots that they were shown" {
+  rule = "a player links only dots that they were shown"
   dot = Dot { id: 1, night: 3, x: 350, y: 0, magnitude: 22.0 }
-  expect may_link("ann", "sky", dot)
-  expect not may_link("cy", "sky", dot)
-  expect not may_link("ann", each("cloudy", "nowhere"), dot)
-  expect not may_link("ann", "sky", Dot { ..dot, x: 351 })
-  expect not may_link("ann", "sky", Dot { ..dot, magnitude: 22.1 })
-  expect not may_link("ann", "sky", Dot { ..dot, night: 4 })
+  expect link_to("ann", "sky", dot) == nothing
+  expect link_to("cy", "sky", dot) == rule
+  expect link_to("ann", each("cloudy", "nowhere"), dot) == rule
+  expect link_to("ann", "sky", Dot { ..dot, x: 351 }) == rule
+  expect link_to("ann", "sky", Dot { ..dot, magnitude: 22.1 }) == rule
+  expect link_to("ann", "sky", Dot { ..dot, night: 4 }) == rule
 
   unseen = discovery("cy", 1, [:asteroid(1); 3])
-  expect not is_allowed("cy", state => state.discoveries.put(("timed", 1), unseen))
+  expect broken_by("cy", state => state.discoveries.put(("timed", 1), unseen)) == rule
 }
 
 test "a refuted or credited link is never changed or removed" {
-  (status, allowed) = each(
-    (Status.candidate, true),
-    (Status.already_known(1), true),
-    (Status.refuted, false),
-    (Status.discovered(1), false),
+  rule = "a refuted or credited link is never changed or removed"
+  (status, broken) = each(
+    (Status.candidate, nothing),
+    (Status.already_known(1), nothing),
+    (Status.refuted, rule),
+    (Status.discovered(1), rule),
   )
-  expect is_allowed("ann", state => state.links.remove(("ann", "sky", "{status}"))) == allowed
+  expect broken_by("ann", state => state.links.remove(("ann", "sky", "{status}"))) == broken
+}
+
+const verdicts_are_true =
+  "a link's status is true of its dots, and names their asteroid's discovery"
+
+test "a link's dots allow it just one status" {
+  (sources, right): (List<Source>, Status?) = each(
+    ([Source.asteroid(0); 2], some(Status.candidate)),
+    ([Source.asteroid(0), :asteroid(0), :speck], some(Status.refuted)),
+    ([Source.asteroid(0); 3], some(Status.already_known(1))),
+    ([Source.asteroid(1); 3], none),  // It would need a discovery.
+  )
+  for status in [Status.candidate, :refuted, :discovered(1), :already_known(1), :already_known(2)] {
+    link = Link { ..link_with(status), track: track_from(sources) }
+    expect broken_by("bo", state => state.links.put(("bo", "sky", "1"), link))
+      == if status == right { nothing } else { verdicts_are_true }
+  }
+}
+
+// Adds a link of Bo's, along with the first discovery in its sky.
+fn add_claim(status: Status, made: Discovery) -> Text {
+  link = Link { ..link_with(status), track: track_from([:asteroid(1); 3]) }
+  broken_by("bo", state => {
+    state.links.put(("bo", "timed", "1"), link)
+    state.discoveries.put(("timed", 1), made)
+  })
+}
+
+test "a credited link names the discovery that was made from it" {
+  made = discovery("bo", 1, [:asteroid(1); 3])
+  expect add_claim(:discovered(1), made) == nothing
+  expect add_claim(each(:discovered(2), :already_known(1)), made) == verdicts_are_true
+  expect add_claim(:discovered(1), Discovery { ..made, player: "ann" }) == verdicts_are_true
+
+  other_dots = track_from([:asteroid(1); 3], step: 90)
+  expect add_claim(:discovered(1), Discovery { ..made, track: other_dots }) == verdicts_are_true
 }
 
 test "a discovery is never changed or removed" {
+  rule = "a discovery is never changed or removed"
   later = discovery("bo", 1, [:asteroid(0); 3])
-  expect not is_allowed("bo", state => state.discoveries.put(("sky", 0), later))
-  expect not is_allowed("ann", state => state.discoveries.remove(("sky", 0)))
+  expect broken_by("bo", state => state.discoveries.put(("sky", 0), later)) == rule
+  expect broken_by("ann", state => state.discoveries.remove(("sky", 0))) == rule
 }
 
-fn may_add(user_id: Str, sources: [Source]) -> Bool {
-  is_allowed(user_id, state => state.discoveries.put(("timed", 1), discovery("bo", 1, sources)))
+fn add_discovery(user_id: Str, sources: [Source]) -> Text {
+  broken_by(user_id, state => state.discoveries.put(("timed", 1), discovery("bo", 1, sources)))
 }
 
 test "a discovery is its claimant's, and has three nights of its asteroid" {
-  expect may_add("bo", [:asteroid(1); 3])
-  expect not may_add("ann", [:asteroid(1); 3])
-  expect not may_add("bo", [:asteroid(1); 2])
-  expect not may_add("bo", [:asteroid(1), :asteroid(1), each(:speck, :asteroid(2))])
+  rule = "a discovery is its claimant's, and has three nights of its asteroid"
+  expect add_discovery("bo", [:asteroid(1); 3]) == nothing
+  expect add_discovery("ann", [:asteroid(1); 3]) == rule
+  expect add_discovery("bo", [:asteroid(1); 2]) == rule
+  expect add_discovery("bo", [:asteroid(1), :asteroid(1), each(:speck, :asteroid(2))]) == rule
 }
 
 test "the store won't let one dot support two objects" {
