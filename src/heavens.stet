@@ -41,7 +41,7 @@ pub type Source = star | speck | asteroid(Int)
 // A dot, and what made it. It has no JSON form, since players mustn't be sent the source.
 pub data Detection { dot: Dot, source: Source }
 
-data Object { source: Source, path: Path, magnitude: Magnitude }
+data Object { source: Source, path: Path, magnitude: Magnitude } where 16.0 <= magnitude <= 22.3
 
 // An asteroid's steady speed along its main axis.
 const min_speed = 60
@@ -67,7 +67,7 @@ fn Heavens.objects(self) -> List<Object> {
   objects
 }
 
-fn tenths(edit rng: Rng, low: Int, high: Int) -> Magnitude {
+inline fn tenths(edit rng: Rng, low: Int, high: Int) -> Magnitude {
   Magnitude.units(rng.between(low, high))
 }
 
@@ -105,6 +105,8 @@ pub fn night_of(dot_id: Int) -> Night? { Night.of(dot_id / ids_per_night) }
 // Returns every dot of this night, in the order of their ids, whether or not anyone could see it.
 // An object makes one dot a night, so all the pointings that catch it get the same one.
 pub fn Heavens.detections(self, night: Night) -> List<Detection> {
+  claim never panics
+
   // An id names its night, and no two dots of a night share one.
   claim every it in result { it.dot.night == night and night_of(it.dot.id) == night }
   claim every i in 0..result.size, j in 0..i { result[j].dot.id < result[i].dot.id }
@@ -164,6 +166,10 @@ spec fn is_on_its_path(detection: Detection, lasting: [Object]) -> Bool {
 
 // Whether this sky really has this dot, from this source.
 pub spec fn Heavens.has(self, detection: Detection) -> Bool {
+  opaque
+
+  claim if result { night_of(detection.dot.id) == detection.dot.night }
+
   @detections(detection.dot.night).has(detection)
 }
 
@@ -175,7 +181,9 @@ pub proof fn id_names_one_dot(heavens: Heavens, a: Detection, b: Detection) {
 
 // Whether these are all real dots of this one asteroid.
 pub spec fn Heavens.asteroid_made(self, number: Int, detections: [Detection]) -> Bool {
-  every it in detections { @has(it) and it.source == :asteroid(number) }
+  every it in detections {
+    @has(it) and it.source is :asteroid(its_number) and its_number == number
+  }
 }
 
 // One path is within tolerance of all of an asteroid's dots, and no two of them share a night.
@@ -188,6 +196,17 @@ pub proof fn asteroid_has_a_path(heavens: Heavens, number: Int, detections: [Det
 
   prove is_on_its_path(detections[0], heavens.objects())
   prove fits(heavens.objects()[number].path, detections.map(it => it.dot))
+}
+
+// So putting an asteroid's dots in order of id puts them in order of night.
+pub proof fn nights_rise_with_ids(heavens: Heavens, number: Int, detections: [Detection]) {
+  require heavens.asteroid_made(number, detections)
+  claim every i in 1..detections.size {
+    (a, b) = (detections[i - 1], detections[i])
+    if a != b and a.dot.id <= b.dot.id { a.dot.night < b.dot.night }
+  }
+
+  if detections.size > 0 { asteroid_has_a_path(heavens, number, detections) }
 }
 
 // Returns none if the dot falls outside the sky.

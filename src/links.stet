@@ -4,14 +4,13 @@ import json { Json }
 import server/http { Request, Response, SignedIn }
 import server/verbs { Verbs }
 import ./dots { Dot, Night, max_nights }
-import ./heavens { Detection }
 import ./paging { Wanted }
 import ./paths { Path }
-import ./players { Player }
+import ./players
 import ./referee
 import ./searches { Search }
-import ./state { Link, State, database }
-import ./tracks { Track }
+import ./sightings
+import ./state { Link, database }
 
 pub fn add_routes(edit router: http.Router<Text>) {
   router.write("POST /skies/:sky/links", propose)
@@ -61,82 +60,26 @@ data Proposal is Json { dots: DotIds }
 
 fn propose(caller: SignedIn<Text>, request: Request, sky: Str, proposal: Proposal) -> Response {
   // What's judged and saved is the dots that were sent, in the sky that was named.
-  claim before referee.record(_, _, player, _, track) {
-    player.sky_id == sky
-      and any track_of(_, _, ids) returned found { found == track and ids == proposal.dots }
+  claim before referee.record(_, _, player, _, sighting) {
+    player.sky_id == sky and any sightings.find(_, viewer, ids) returned found {
+      found == sighting and ids == proposal.dots and viewer.id == caller.id and viewer.sky_id == sky
+    }
   }
 
   // A night that has ended never changes, so this slow part needn't hold up other writers.
-  track = database.read(request, state => {
-    track_of(state, players.admit(state, caller.id, sky), proposal.dots)
+  sighting = database.read(request, state => {
+    sightings.find(state, players.admit(state, caller.id, sky), proposal.dots)
   })
 
   database.write(request, caller, (state, tx) => {
     player = players.admit(state, tx.user_id, sky)
     name = error.found(tx.members.get(tx.user_id)).name
-    saved = referee.record(edit state, edit tx, player, name, track)
+    saved = referee.record(edit state, edit tx, player, name, sighting)
     http.json_of(
       if saved.is_new { 201 } else { 200 },
       view(saved.id, saved.link, player.sky.tonight()),
     )
   })
-}
-
-fn track_of(state: State, player: Player, dot_ids: [Int]) -> Track {
-  // The track has just the dots whose ids were sent, and the player has seen them all.
-  claim if succeeds { result.detections.map(it => it.dot.id) == dot_ids.sorted() }
-  claim if succeeds {
-    every it in result.detections { player.has_seen(state, it) }
-  }
-
-  // Two or more dots of one asteroid that the player has seen are never refused.
-  claim every number: Int, sent: List<Detection> {
-    if sent.size >= 2
-        and sent.map(it => it.dot.id) == dot_ids.sorted()
-        and every i in 1..sent.size { sent[i - 1] != sent[i] }
-        and every it in sent {
-          player.has_seen(state, it) and it.source == :asteroid(number)
-        } {
-      succeeds
-    }
-  }
-
-  detections = look_up(state, player, dot_ids.sorted())
-  prove every number: Int {
-    if every it in detections { it.source == :asteroid(number) } {
-      player.sky.heavens.asteroid_made(number, detections)
-    }
-  }
-
-  Track.fit(detections) catch misfit {
-    fail match misfit {
-      :too_few_dots => error.new(422, "a link needs at least two dots", code: "too_few_dots")
-      :same_night => error.new(422, "each dot must be from a different night", code: "same_night")
-      :no_path => error.new(422, "no path is within tolerance of these dots", code: "no_path")
-    }
-  }
-}
-
-fn look_up(state: State, player: Player, dot_ids: [Int]) -> List<Detection> {
-  claim if succeeds { result.map(it => it.dot.id) == dot_ids }
-  claim if succeeds {
-    every it in result { player.has_seen(state, it) }
-  }
-
-  claim every sent: List<Detection> {
-    if sent.map(it => it.dot.id) == dot_ids and every it in sent { player.has_seen(state, it) } {
-      succeeds and result == sent
-    }
-  }
-
-  var found = List<Detection>()
-  for id in dot_ids {
-    detection = player.detection(state, id)
-      else fail error.new(422, "dot {id} isn't in your exposures", code: "unknown_dot")
-    found.push(detection)
-  }
-
-  found
 }
 
 data Links { links: List<LinkView>, next: Text? }

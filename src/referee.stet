@@ -2,6 +2,7 @@
 import error
 import server/saved_state { Tx }
 import ./players { Player }
+import ./sightings { Sighting }
 import ./state { Discovery, Link, State, Status }
 import ./tracks { Track }
 
@@ -14,13 +15,22 @@ const max_links = 2_000
 pub data Recorded { id: Text, link: Link, is_new: Bool }
 
 // Saves the track as one of the player's links, unless they have proposed those very dots before.
-pub fn record(edit state: State, edit tx: Tx, player: Player, name: Str, track: Track) -> Recorded {
+pub fn record(
+  edit state: State,
+  edit tx: Tx,
+  player: Player,
+  name: Str,
+  sighting: Sighting,
+) -> Recorded {
+  require sighting.heavens == player.sky.heavens
+
   // What it returns is one of the player's saved links, and has this very track.
   claim if succeeds {
-    result.link.track == track
+    result.link.track == sighting.track
       and state.links.row((player.id, player.sky_id, result.id)) == result.link
   }
 
+  track = sighting.track
   mine = state.links.all().under((player.id, player.sky_id)).to_list()
   if mine.first_where(((_, link)) => link.track == track) is some(((_, _, id), link)) {
     return Recorded { id, link, is_new: false }

@@ -234,5 +234,40 @@ pub State is saved_state.Stored {
       discoveries_are_earned,
     )
     proved require kept_discoveries_are_earned
+
+    // This one is only proved. A test would work out whole nights of the sky while writers wait.
+    if not tx.skips_proof {
+      proved require if before.has_real_dots() { after.has_real_dots() }
+    }
+  }
+}
+
+// Each link's dots are really in its sky, and each discovery's were really made by its asteroid.
+spec fn State.has_real_dots(self) -> Bool { @has_real_links() and @has_real_discoveries() }
+
+spec fn State.has_real_links(self) -> Bool {
+  every player: Text, sky_id: Text, id: Text {
+    if @links.row((player, sky_id, id)) is some(link) {
+      @skies.row(sky_id) is some(sky) and every it in link.track.detections { sky.heavens.has(it) }
+    }
+  }
+}
+
+spec fn State.has_real_discoveries(self) -> Bool {
+  every sky_id: Text, asteroid: Int {
+    if @discoveries.row((sky_id, asteroid)) is some(made) {
+      @skies.row(sky_id) is some(sky) and sky.heavens.asteroid_made(asteroid, made.track.detections)
+    }
+  }
+}
+
+pub proof fn new_state_has_real_dots() { claim State {}.has_real_dots() }
+
+// One dot never supports two confirmed objects. This doesn't rest on the unique index.
+pub proof fn no_dot_is_shared(state: State, sky_id: Text, first: Int, second: Int) {
+  require state.has_real_dots(), first != second
+  claim if state.discoveries.row((sky_id, first)) is some(one)
+      and state.discoveries.row((sky_id, second)) is some(other) {
+    every a in one.track.detections, b in other.track.detections { a.dot.id != b.dot.id }
   }
 }
