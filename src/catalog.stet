@@ -7,6 +7,7 @@ import ./dots { Dot }
 import ./paging { PageSize }
 import ./paths { Path }
 import ./state { Discovery, database }
+import ./tracks { Track }
 
 pub fn add_routes(edit router: http.Router<Text>) {
   router.read("GET /skies/:sky/discoveries", list)
@@ -29,6 +30,11 @@ fn view(discovery: Discovery) -> DiscoveryView {
     dots: discovery.track.dots(),
     path: discovery.track.path,
   }
+}
+
+pub proof fn view_hides_sources(discovery: Discovery, track: Track) {
+  require tracks.look_alike(discovery.track, track)
+  claim view(discovery) == view(Discovery { ..discovery, track })
 }
 
 // A table's own cursor would show a row's key, which has the asteroid's hidden number. So this

@@ -9,8 +9,9 @@ import ./paths { Path }
 import ./players
 import ./referee
 import ./searches { Search }
-import ./sightings
+import ./sightings { Refusal }
 import ./state { Link, database }
+import ./tracks { Track }
 
 pub fn add_routes(edit router: http.Router<Text>) {
   router.write("POST /skies/:sky/links", propose)
@@ -55,6 +56,13 @@ fn view(id: Str, link: Link, night: Night?) -> LinkView {
   }
 }
 
+pub proof fn view_hides_sources(id: Text, link: Link, track: Track, night: Night?) {
+  require tracks.look_alike(link.track, track)
+  claim if view(id, link, night) returns one {
+    if view(id, Link { ..link, track }, night) returns other { one == other }
+  }
+}
+
 type DotIds = List<Int> where it.size <= max_nights, "can have only one dot for each night"
 data Proposal is Json { dots: DotIds }
 
@@ -68,7 +76,8 @@ fn propose(caller: SignedIn<Text>, request: Request, sky: Str, proposal: Proposa
 
   // A night that has ended never changes, so this slow part needn't hold up other writers.
   sighting = database.read(request, state => {
-    sightings.find(state, players.admit(state, caller.id, sky), proposal.dots)
+    player = players.admit(state, caller.id, sky)
+    sightings.find(state, player, proposal.dots) catch refusal { fail explain(refusal) }
   })
 
   database.write(request, caller, (state, tx) => {
@@ -80,6 +89,17 @@ fn propose(caller: SignedIn<Text>, request: Request, sky: Str, proposal: Proposa
       view(saved.id, saved.link, player.sky.tonight()),
     )
   })
+}
+
+fn explain(refusal: Refusal) -> error.Error {
+  match refusal {
+    :unknown_dot(id) => error.new(422, "dot {id} isn't in your exposures", code: "unknown_dot")
+    :misfit(:too_few_dots) => error.new(422, "a link needs at least two dots", code: "too_few_dots")
+    :misfit(:same_night) =>
+      error.new(422, "each dot must be from a different night", code: "same_night")
+    :misfit(:no_path) =>
+      error.new(422, "no path is within tolerance of these dots", code: "no_path")
+  }
 }
 
 data Links { links: List<LinkView>, next: Text? }

@@ -61,6 +61,13 @@ fn view(exposure: Exposure) -> ExposureView {
   }
 }
 
+// That includes the order of the dots.
+pub proof fn view_hides_sources(a: Exposure, b: Exposure) {
+  require a.pointing == b.pointing, a.cloud == b.cloud
+  require a.detections.map(it => it.dot) == b.detections.map(it => it.dot)
+  claim view(a) == view(b)
+}
+
 fn show_exposures(caller: SignedIn<Text>, request: Request, sky: Str, night: Night) -> Exposures {
   database.read(request, state => {
     exposures = players.admit(state, caller.id, sky).exposures(state, night)

@@ -30,6 +30,9 @@ pub fn record(
       and state.links.row((player.id, player.sky_id, result.id)) == result.link
   }
 
+  // A refusal comes before the dots are compared with the sky.
+  claim if fails { Track.finding never called }
+
   track = sighting.track
   mine = state.links.all().under((player.id, player.sky_id)).to_list()
   if mine.first_where(((_, link)) => link.track == track) is some(((_, _, id), link)) {

@@ -66,6 +66,10 @@ fn view(id: Str, sky: Sky) -> SkyView {
   }
 }
 
+pub proof fn view_hides_seed(id: Text, sky: Sky, seed: Seed) {
+  claim view(id, sky) == view(id, Sky { ..sky, heavens: Heavens { ..sky.heavens, seed } })
+}
+
 fn create(caller: SignedIn<Text>, request: Request, new: NewSky) -> Response {
   database.write(request, caller, (state, tx) => {
     if state.skies.count_by(it => it.organizer, tx.user_id) >= max_skies_per_organizer {

@@ -29,6 +29,16 @@ pub fn Track.fit(detections: [Detection]) -> Track fails Misfit {
     }
   }
 
+  claim if detections.size < 2 {
+    fails :too_few_dots
+  } else if not nights_rise(detections) {
+    fails :same_night
+  } else if paths.best_path(detections.map(it => it.dot)) is some(path) {
+    succeeds and result.path == path
+  } else {
+    fails :no_path
+  }
+
   // A player whose dots really are one asteroid is never told that they don't fit.
   claim every heavens: Heavens, number: Int {
     if detections.size >= 2
@@ -49,8 +59,13 @@ pub fn Track.fit(detections: [Detection]) -> Track fails Misfit {
   Track { detections, path }
 }
 
-spec fn nights_rise(detections: [Detection]) -> Bool {
+pub spec fn nights_rise(detections: [Detection]) -> Bool {
   every i in 1..detections.size { detections[i - 1].dot.night < detections[i].dot.night }
+}
+
+// Whether the two differ only in what their dots really are.
+pub spec fn look_alike(a: Track, b: Track) -> Bool {
+  a.path == b.path and a.detections.map(it => it.dot) == b.detections.map(it => it.dot)
 }
 
 pub fn Track.dots(self) -> List<Dot> { @detections.map(it => it.dot) }
