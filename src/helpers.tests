@@ -86,6 +86,14 @@ pub fn known_star() -> List<Dot> {
   })
 }
 
+// Returns one bright speck from each of nights 1 to 6.
+pub fn known_specks() -> List<Dot> {
+  List.filled_by(6, i => {
+    specks = known_heavens().detections(i + 1).filter(it => it.source is :speck)
+    specks.min_by(it => it.dot.magnitude)?.dot else panic("the sky has specks")
+  })
+}
+
 // Seeds the known sky and plays its first nights, with each player pointing at each of their dots.
 pub fn play(organizer: TestClient, nights: Int, plans: [(TestClient, List<Dot>)]) -> Text {
   sky = seed_sky(organizer, known_settings)

@@ -3,14 +3,16 @@ import json
 import tasks
 import server/access_test { Customer }
 import server/request_search
-import server/scenarios { anonymous, kill, move_clock, start, wait }
+import server/scenarios { Reply, anonymous, kill, move_clock, start, wait }
 import server/two_worlds
-import ./dots { Dot, Magnitude }
-import ./heavens { Cloud, Heavens, Pointing }
+import ./dots { Dot, Magnitude, Night }
+import ./heavens { Cloud, Detection, Heavens, Pointing, Seed }
 import ./helpers {
-  end_night, known_asteroids, known_heavens, known_star, log_in, play, point, propose, seed_sky,
-  shown_dots, sign_up,
+  end_night, known_asteroids, known_heavens, known_specks, known_star, log_in, play, point, propose,
+  seed_sky, shown_dots, sign_up,
 }
+import ./searches
+import ./tracks { Track }
 
 fn with_server(scene: fn()) { scenarios.run(main, scene) }
 
@@ -445,6 +447,120 @@ test "nobody else can tell where a player points, or what they have linked" with
 
     _ = end_night(olga, sky, 3)
     worlds.also_get(["{sky}/nights/3/pointings", "{sky}/nights/3/exposures"])
+  })
+}
+
+// The two worlds have different seeds, but all that Ann sees of either is cloud.
+test "a player who has been shown nothing can't tell one seed from another" with scenarios {
+  set_time_limit(5m)
+  skies = [7, 8].map(seed => Heavens {
+    ..known_heavens(),
+    seed: Seed(seed),
+    stars: 600,
+    cloud_percent: 100,
+  })
+
+  patches = List.filled_by(25, i => Pointing { x: 500 + i % 5 * 1000, y: 500 + i / 5 * 1000 })
+  overcast = patches.first_where(field => skies.all(it => it.cloud(1, field) is :overcast))
+    else panic("the two share an overcast patch")
+
+  // She asks about these dots of the first world.
+  real = skies[0].detections(1)
+  behind_cloud = real.first_where(it => overcast.shows(it.dot, :clear))?.dot else panic("no dot")
+  asteroid = real.first_where(it => it.source is :asteroid(_))?.dot else panic("no asteroid")
+  two_worlds.run(with_server, worlds => {
+    (olga, scout, ann) = (sign_up("olga"), sign_up("scout"), sign_up("ann"))
+    settings = `{"name":"Spring","asteroids":10,"specks_per_night":10,"cloud_percent":100,"seed":`
+    made = worlds.secretly_either(
+      owner: scout,
+      outsiders: [ann, anonymous()],
+      () => olga.post("/skies", settings + "7}"),
+      () => olga.post("/skies", settings + "8}"),
+    )
+
+    sky = "/skies/{made.text_at("id")}"
+    _ = point(ann, sky, 1, [overcast])
+    _ = point(scout, sky, 1, [middle])
+    _ = end_night(olga, sky, 1)
+    expect ann.get("{sky}/nights/1/exposures").text_at("exposures.0.cloud") == "overcast"
+    for dot in [behind_cloud, asteroid] {
+      expect propose(ann, sky, [dot]).status() == 422
+      expect propose(anonymous(), sky, [dot]).status() == 401
+    }
+
+    worlds.also_get(["{sky}/nights/1/exposures"])
+  })
+}
+
+// Returns the JSON of this link as a player could work it out, with no idea what its dots are.
+// Only its id and its time are taken from the reply.
+fn blind_view(reply: Reply, dots: [Dot], status: Str, tonight: Night) -> Text {
+  track = Track.fit(dots.map(dot => Detection { dot, source: :speck })) catch _ {
+    panic("they fit")
+  }
+
+  search = if status == "refuted" {
+    "null"
+  } else {
+    json.encode(searches.for_night(track, tonight))
+  }
+
+  fields = [
+    "\"id\":{reply.json_at("id")}",
+    "\"status\":\"{status}\"",
+    "\"object\":null",
+    "\"dots\":{json.encode(dots)}",
+    "\"path\":{json.encode(track.path)}",
+    "\"search\":{search}",
+    "\"proposed_at\":{reply.json_at("proposed_at")}",
+  ]
+  "\{{fields.join(",")}}"
+}
+
+fn header_names(reply: Reply) -> List<Text> {
+  reply.header_text.lines().map(line => line.cut(':').0)
+}
+
+// No two seeds show the same dots, so this can't be played in two worlds. Instead, each reply has
+// to be just what a player could have written from their exposures.
+test "replies to links, and their order, are the same whatever the dots really are" with scenarios {
+  with_server(() => {
+    (olga, ann) = (sign_up("olga"), sign_up("ann"))
+    (a, b, star, specks) =
+      (known_asteroids()[0], known_asteroids()[1], known_star(), known_specks())
+    sky = play(olga, 3, [(ann, a + b + star + specks)])
+    kinds = [a, star, b, specks]
+    var views = List<Text>(), headers = Set<List<Text>>()
+    for first in kinds {
+      for second in kinds {
+        pair = [first[0], second[1]]
+        reply = propose(ann, sky, pair)
+        expect reply.status() == 201 and reply.body == blind_view(reply, pair, "candidate", 4)
+        expect ann.get("{sky}/links/{reply.text_at("id")}").body == reply.body
+        views.push(reply.body)
+        headers.add(header_names(reply))
+      }
+    }
+
+    expect headers.size == 1
+    refuted = propose(ann, sky, star[..3])
+    expect refuted.body == blind_view(refuted, star[..3], "refuted", 4)
+    views.push(refuted.body)
+    expect ann.get("{sky}/links").body
+      == `{"links":[` + views.reversed().join(",") + `],"next":null}`
+
+    // Each refusal has one wording, whether it's of two dots of an asteroid and a stray, or not.
+    var refusals = Set<Text>()
+    for i, dots in kinds {
+      stray = kinds[(i + 1) % 4]
+      for sent in [dots[..1], dots[..2] + [stray[1]], dots[..2] + [stray[2]]] {
+        reply = propose(ann, sky, sent)
+        expect reply.status() == 422
+        refusals.add(reply.body)
+      }
+    }
+
+    expect refusals.size == 3
   })
 }
 
