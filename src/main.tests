@@ -356,6 +356,71 @@ test "three refuted claims stop a player's claims until the next night" with sce
   })
 }
 
+test "links can be proposed after the last night, with three refuted claims in all" with scenarios {
+  with_server(() => {
+    (olga, ann, bo) = (sign_up("olga"), sign_up("ann"), sign_up("bo"))
+    (star, dots) = (known_star(), known_asteroids()[0])
+    sky = play(olga, 19, [(ann, star + dots), (bo, dots)])
+
+    // These are forgiven when the last night ends.
+    for i in 0..3 {
+      expect propose(ann, sky, [star[0], star[1], star[i + 3]]).text_at("status") == "refuted"
+    }
+
+    expect end_night(olga, sky, 20).json_at("tonight") == "null"
+    pair = propose(ann, sky, dots[..2])
+    expect pair.text_at("status") == "candidate" and pair.json_at("search") == "null"
+    expect ann.get("{sky}/links/{pair.text_at("id")}?night=3").int_at("search.night") == 3
+    expect propose(ann, sky, dots[..3]).text_at("status") == "discovered"
+    for i in 0..3 {
+      expect propose(ann, sky, star[i..i + 3]).text_at("status") == "refuted"
+    }
+
+    // Nothing gives her another try.
+    expect end_night(olga, sky, each(20, 21)).text_at("error") == "season_over"
+    kill()
+    move_clock(48h)
+    start([])
+    for claimed in [star[3..], dots[3..]] {
+      expect propose(ann, sky, claimed).text_at("error") == "too_many_refuted"
+    }
+
+    expect propose(ann, sky, star[..3]).status() == 200
+    expect propose(ann, sky, dots[3..5]).text_at("status") == "candidate"
+    expect propose(bo, sky, dots[3..]).text_at("status") == "already_known"
+    expect bo.get("{sky}/scores").json_at("scores")
+      == `[{"player":"ann","discoveries":1,"latest_object":1}]`
+  })
+}
+
+test "the last night's dots can be linked once the season is over" with scenarios {
+  with_server(() => {
+    (olga, ann) = (sign_up("olga"), sign_up("ann"))
+    sky = seed_sky(olga, `"seed":7,"nights":3,"cloud_percent":0,"night_seconds":60`)
+    heavens = Heavens {
+      ..known_heavens(),
+      nights: 3,
+      stars: 600,
+      asteroids: 200,
+      specks_per_night: 200,
+    }
+
+    dots = [1, 2, 3]
+      .flat_map(night => heavens.detections(night))
+      .filter(it => it.source == :asteroid(0))
+      .map(it => it.dot)
+    wait(1s)
+    for dot in dots {
+      expect point(ann, sky, dot.night, [Pointing { x: dot.x, y: dot.y }]).status() == 200
+      expect propose(ann, sky, dots).text_at("error") == "unknown_dot"
+      wait(60s)
+    }
+
+    expect ann.get(sky).json_at("tonight") == "null"
+    expect propose(ann, sky, dots).text_at("status") == "discovered"
+  })
+}
+
 test "the same dots again get the same link, and cost nothing" with scenarios {
   with_server(() => {
     (olga, ann) = (sign_up("olga"), sign_up("ann"))
