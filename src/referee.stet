@@ -30,8 +30,11 @@ pub fn record(
       and state.links.row((player.id, player.sky_id, result.id)) == result.link
   }
 
-  // A refusal comes before the dots are compared with the sky.
-  claim if fails { Track.finding never called }
+  // Only a limit refuses a link, and the dots aren't compared with the sky until that has passed.
+  claim if fails { check_limits failed _ }
+  claim before Track.finding(_) {
+    check_limits(_, player.sky.nights_ended, sighting.track.detections.size >= 3) returned _
+  }
 
   track = sighting.track
   mine = state.links.all().under((player.id, player.sky_id)).to_list()
@@ -39,20 +42,9 @@ pub fn record(
     return Recorded { id, link, is_new: false }
   }
 
-  // These come before the verdict, so that a refusal says nothing about the dots.
-  if mine.size >= max_links {
-    fail error.conflict("withdraw some of your links first", code: "too_many_links")
-  }
-
+  // This comes before the verdict, so that a refusal says nothing about the dots.
   nights_ended = player.sky.nights_ended
-  refuted = mine.count(((_, link)) => link.status is :refuted and link.nights_ended == nights_ended)
-  if track.is_complete() and refuted >= max_refuted_per_night {
-    fail error.conflict(
-      "{refuted} of your claims were refuted since the last night ended",
-      code: "too_many_refuted",
-    )
-  }
-
+  check_limits(mine, nights_ended, track.is_complete())
   status = settle(edit state, player, name, track, tx.now)
   if status is :discovered(_) | :already_known(_) {
     for (key, earlier) in mine {
@@ -64,6 +56,27 @@ pub fn record(
   id = tx.new_id()
   state.links.insert(player.link_key(id), link)
   Recorded { id, link, is_new: true }
+}
+
+// `mine` is the links that the player has in this sky.
+fn check_limits(mine: [((Text, Text, Text), Link)], nights_ended: Int, is_claim: Bool) {
+  claim fails
+    == (mine.size >= 2_000
+      or (is_claim
+        and mine.count(((_, it)) => it.status is :refuted and it.nights_ended == nights_ended)
+          >= 3))
+
+  if mine.size >= max_links {
+    fail error.conflict("withdraw some of your links first", code: "too_many_links")
+  }
+
+  refuted = mine.count(((_, link)) => link.status is :refuted and link.nights_ended == nights_ended)
+  if is_claim and refuted >= max_refuted_per_night {
+    fail error.conflict(
+      "{refuted} of your claims were refuted since the last night ended",
+      code: "too_many_refuted",
+    )
+  }
 }
 
 // Changes are saved one at a time, so "earlier" is the order in which they get here. No clock is
