@@ -7,3 +7,8 @@ limits src/main.stet
   // `including` lets an operator link a subfolder to another disk, which they name in MORE_DATA.
   may edit ($DATA or data) including $MORE_DATA
   nobody may use saved_state.Tx.skip_proof
+  // A route that called one of these could show a player more than their own exposures do.
+  only src/heavens may use src/heavens.Heavens.detections
+  only src/players may use src/heavens.Heavens.expose
+  only src/players, src/state may use src/heavens.Heavens.cloud
+  only src/referee, src/state may use src/tracks.Track.finding

@@ -467,6 +467,7 @@ test "the catalog lists a sky's discoveries in order, and a tie goes to who got 
     first = olga.get("{sky}/discoveries?limit=3")
     expect [0, 1, 2].map(i => first.text_at("discoveries.{i}.player")) == ["ann", "bo", "bo"]
     expect first.json_at("discoveries.0.dots") == json.encode(asteroids[3][..3])
+    expect first.text_at("next") == "3"  // A row's key would have the asteroid's hidden number.
     rest = olga.get("{sky}/discoveries?limit=1&from={first.text_at("next")}")
     expect rest.int_at("discoveries.0.object") == 4 and rest.json_at("next") == "null"
     expect olga.get("{earlier}/discoveries").int_at("discoveries.size") == 1
@@ -512,6 +513,25 @@ test "nobody else can tell where a player points, or what they have linked" with
 
     _ = end_night(olga, sky, 3)
     worlds.also_get(["{sky}/nights/3/pointings", "{sky}/nights/3/exposures"])
+  })
+}
+
+// Bo has seen what Ann has, so he can send the very links that she may have made.
+test "a rival can't tell that a player has linked the same dots, or been refuted" with scenarios {
+  set_time_limit(5m)
+  (dots, star) = (known_asteroids()[0][..2], known_star()[..3])
+  two_worlds.run(with_server, worlds => {
+    (olga, ann, bo) = (sign_up("olga"), sign_up("ann"), sign_up("bo"))
+    sky = play(olga, 3, [(ann, dots + star), (bo, dots + star)])
+    hers = worlds.secretly(owner: ann, outsiders: [bo], () => {
+      _ = propose(ann, sky, star)
+      propose(ann, sky, dots)
+    })
+
+    (his, refuted) = (propose(bo, sky, dots), propose(bo, sky, star))
+    expect his.status() == 201 and refuted.status() == 201
+    expect bo.delete("{sky}/links/{hers.text_at("id")}").status() == 404
+    expect bo.delete("{sky}/links/{his.text_at("id")}").status() == 204
   })
 }
 
