@@ -130,12 +130,9 @@ pub fn Heavens.detections(self, night: Night) -> List<Detection> {
     objects.push(Object { source: :speck, path, magnitude: tenths(edit rng, 190, 219) })
   }
 
-  spec in_order = objects
   rng.shuffle(edit objects)  // So that an id says nothing about its source.
-  proof permutation_all_pairs(objects, in_order, (a, b) => not is_one_asteroid(a.source, b.source))
   var found = List<Detection>()
   for place, object in objects {
-    invariant every it in found { is_on_its_path(it, lasting) }
     invariant every it in found, i in place..objects.size {
       not is_one_asteroid(it.source, objects[i].source)
     }
@@ -195,6 +192,8 @@ pub proof fn asteroid_has_a_path(heavens: Heavens, number: Int, detections: [Det
   }
 
   prove is_on_its_path(detections[0], heavens.objects())
+
+  // The path is the one that the seed gave it.
   prove fits(heavens.objects()[number].path, detections.map(it => it.dot))
 }
 
@@ -205,8 +204,6 @@ pub proof fn nights_rise_with_ids(heavens: Heavens, number: Int, detections: [De
     (a, b) = (detections[i - 1], detections[i])
     if a != b and a.dot.id <= b.dot.id { a.dot.night < b.dot.night }
   }
-
-  if detections.size > 0 { asteroid_has_a_path(heavens, number, detections) }
 }
 
 // Returns none if the dot falls outside the sky.

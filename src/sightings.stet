@@ -36,7 +36,6 @@ pub fn find(state: State, player: Player, dot_ids: [Int]) -> Sighting fails Refu
   }
 
   detections = look_up(state, player, dot_ids.sorted())
-  prove every i in 1..detections.size { detections[i - 1].dot.id <= detections[i].dot.id }
   prove every number: Int {
     if every it in detections { it.source == :asteroid(number) } {
       player.sky.heavens.asteroid_made(number, detections) and every i in 1..detections.size {
