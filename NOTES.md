@@ -19,7 +19,7 @@
 4. If my dots really are one asteroid, I'm never told that they don't fit, and the search area
    never misses it.
 5. Nobody gets extra pointings, sees a night's dots before it ends, changes their pointings
-   afterward, or links a dot that they weren't shown.
+   afterward, or links a dot that they weren't shown. Only the organizer ends a night early.
 6. No player can see the seed, what a dot really is, or another player's pointings and unconfirmed
    links.
 
@@ -35,7 +35,8 @@
 - A discovery's dots and path are public. Later dots of the same object don't update them.
 - Links can still be proposed after the last night. No more nights end, so from then on a player can
   afford only three refuted claims in all.
-- A timed night starts when the one before it really ended. So an outage ends at most one night.
+- A timed night starts when the one before it really ended. So an outage ends at most one night, and
+  a clock that's set back makes one longer.
 - Of players with equally many discoveries, the one who reached that count first is ranked higher.
 - A member may seed 100 skies, and keep 2,000 links in each sky that they play in. Skies and accounts
   can't be deleted.

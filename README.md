@@ -75,7 +75,8 @@ the page before. A refusal looks like `{"error":"no_path","message":"…"}`.
 | `specks_per_night` | 200 | 0 to 2,000 |
 | `cloud_percent` | 35 | 0 to 100 |
 
-Dots that fit no path get 422. Otherwise a link has its best `path`, and one of these statuses:
+Dots that fit no path get 422. Otherwise a link has the `path` that's closest by least squares (the
+straightest, among equals), and one of these statuses:
 
 | Status | Meaning |
 |-|-|
@@ -89,21 +90,52 @@ if it's off the sky). It's `too_vague` once one pointing can't cover it, which f
 nights in a row is six nights later.
 
 ## How sure you can be
-**Proved,** taking the store's word for how it keeps rows:
-- Every discovery has dots from at least three different nights, all within tolerance of its path,
-  and all made by one asteroid.
-- The first complete claim to an asteroid that's accepted gets the credit, a later one doesn't, and
-  no discovery is ever changed or removed.
-- Dots from different nights are fitted whenever any path is within tolerance of them all. The
-  search area holds every dot that such a path could make, and unless it's too vague, a pointing at
-  its aim covers all of it that's in the sky.
-- A player sets only their own pointings, only for tonight, and within the allowance. A night has no
-  exposures until it ends, and nights only go forward, one at a time.
+The numbers are those of the rules in NOTES.md. The proofs take the store's word for how it keeps
+rows, and sign-in's for who is calling. Those about saved rows hold for every route and for the
+timer, but don't look back at rows that an earlier version saved.
 
-**Checked at every change:** one dot never supports two confirmed objects. A unique index refuses it.
+**Proved**
+1. Every discovery has dots from at least three different nights, all within tolerance of its path,
+   and all really made by one asteroid of that sky. A link has just the dots whose ids were sent.
+2. An id names one dot, so one dot never supports two confirmed objects.
+3. The first complete claim to an asteroid that's accepted gets the credit, a later one doesn't, and
+   no discovery is ever changed or removed. Each saved link has the status that its dots deserve. A
+   `discovered` or `already_known` one has the number of its asteroid's discovery, and a `discovered`
+   one has that discovery's player and dots.
+4. Dots from different nights are fitted whenever any path is within tolerance of them all, and get
+   the closest such path. Two or more dots of one asteroid that you were shown are always fitted,
+   and then only the limits on links and on refuted claims can refuse them. The search area holds
+   every dot that a fitting path could make, and so the asteroid's own. Unless it's too vague, a
+   pointing at its aim covers all of it that's in the sky.
+5. A player sets only their own pointings, only for tonight, and within the allowance. Nights go
+   forward one at a time, only the organizer ends one before its time is up, and a night has no
+   exposures until it ends. A pointing shows just the dots that are in its field and bright enough
+   for its cloud, and an id is found only if one of your own pointings showed that dot.
+6. A sky that's made without a seed gets a new random one, of 63 bits. What's shown of a sky's
+   settings doesn't depend on its seed. Given the same dots and status, what's shown of an exposure,
+   a link or a discovery doesn't depend on what the dots really are. Nor does a link's path, or
+   whether it's refused with 422, and why. Two dots are always a `candidate`, and a claim isn't
+   compared with the sky until it has passed the limits.
 
-**Only tested:** how a seed becomes objects, clouds and dots, and so which asteroid made which dot;
-what a pointing shows; that a player can link only dots that they were shown; that the seed and other
-players' pointings and links stay hidden; that only the organizer or the timer ends a night; the
-limit on guessing; the scores; and that what was acknowledged survives a crash. In test/, a robot
-plays a whole season against the built server, and another script sends it the largest requests.
+**Checked at run time.** A link's dots are looked up in a read, and saved in a later write. The
+proofs don't follow the state from one to the other, so each write checks that its sky is the one
+that the dots came from, which the proofs of 1 and 2 rely on, and that the player was shown each
+dot. Unique indexes refuse a second discovery with the same number or, as a backstop, the same dot.
+
+**Only tested**
+- How a seed becomes objects and clouds: their numbers, speeds and magnitudes, that they make dots
+  at all, and that ids are shuffled.
+- That each route sends what the proved functions return, and nothing more. The proofs of 6 are
+  about those functions, so the order of the lists, their cursors and the headers are only tested,
+  as is that other players' pointings and links stay hidden.
+- Finding the player's earlier links, for the limits and for a repeated link, and what the limits
+  come to once the season is over.
+- That valid pointings are accepted, that a night does end when it should, the scores, and that what
+  was acknowledged survives a crash.
+
+In test/, a robot plays a whole season against the built server, and another script sends it the
+largest requests.
+
+**Not checked:** what the time that a reply takes gives away, or the count in the ids of links and
+skies that are made in the same millisecond. The sky's generator isn't a cryptographic one, and
+nothing shows that a seed can't be worked back from many dots.
