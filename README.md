@@ -100,8 +100,8 @@ timer, but don't look back at rows that an earlier version saved.
 2. An id names one dot, so one dot never supports two confirmed objects.
 3. The first complete claim to an asteroid that's accepted gets the credit, a later one doesn't, and
    no discovery is ever changed or removed. Each saved link has the status that its dots deserve. A
-   `discovered` or `already_known` one has the number of its asteroid's discovery, and a `discovered`
-   one has that discovery's player and dots.
+   `discovered` or `already_known` one has the number of its asteroid's discovery, and a
+   `discovered` one has that discovery's player and dots.
 4. Dots from different nights are fitted whenever any path is within tolerance of them all, and get
    the closest such path. Two or more dots of one asteroid that you were shown are always fitted,
    and then only the limits on links and on refuted claims can refuse them. The search area holds
@@ -125,9 +125,10 @@ dot. Unique indexes refuse a second discovery with the same number or, as a back
 **Only tested**
 - How a seed becomes objects and clouds: their numbers, speeds and magnitudes, that they make dots
   at all, and that ids are shuffled.
-- That each route sends what the proved functions return, and nothing more. The proofs of 6 are
-  about those functions, so the order of the lists, their cursors and the headers are only tested,
-  as is that other players' pointings and links stay hidden.
+- That a new sky is saved with the seed that was drawn, and that each route sends what the proved
+  functions return, and nothing more. The proofs of 6 are about those functions, so the order of the
+  lists, their cursors and the headers are only tested, as is that other players' pointings and
+  links stay hidden.
 - Finding the player's earlier links, for the limits and for a repeated link, and what the limits
   come to once the season is over.
 - That valid pointings are accepted, that a night does end when it should, the scores, and that what
