@@ -535,6 +535,37 @@ test "a rival can't tell that a player has linked the same dots, or been refuted
   })
 }
 
+// The part of an id that isn't random.
+fn count_in(id: Str) -> Int {
+  id.first_bytes(14).parse_digits(16) else panic("an id is in hex")
+}
+
+// two_worlds doesn't compare ids. The store's own count up while the time stands still, as it does
+// within a millisecond, or once the clock is set back.
+test "the ids that a player gets don't count a rival's links" with scenarios {
+  with_server(() => {
+    (olga, ann, bo) = (sign_up("olga"), sign_up("ann"), sign_up("bo"))
+    dots = known_asteroids()[0]
+    sky = play(olga, 4, [(ann, dots), (bo, dots)])
+    (kind, hidden_links) = (each("link", "sky"), each(0, 3))
+    move_clock(-30s)
+
+    var counts = List<Int>()
+    for turn in 0..2 {
+      made = if kind == "link" {
+        propose(bo, sky, dots[turn..turn + 2])
+      } else {
+        bo.post("/skies", `{"name":"Mine"}`)
+      }
+
+      counts.push(count_in(made.text_at("id")))
+      for i in 0..hidden_links { _ = propose(ann, sky, dots[i..i + 2]) }
+    }
+
+    expect counts[1] - counts[0] == 1
+  })
+}
+
 // The two worlds have different seeds, but all that Ann sees of either is cloud.
 test "a player who has been shown nothing can't tell one seed from another" with scenarios {
   set_time_limit(5m)
