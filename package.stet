@@ -12,3 +12,5 @@ limits src/main.stet
   only src/players may use src/heavens.Heavens.expose
   only src/players, src/state may use src/heavens.Heavens.cloud
   only src/referee, src/state may use src/tracks.Track.finding
+  // The store's ids share a counter, so a gap between two of them would count hidden rows.
+  only src/skies may use saved_state.Tx.new_id
