@@ -68,7 +68,7 @@ data Proposal is Json { dots: DotIds }
 
 fn propose(caller: SignedIn<Text>, request: Request, sky: Str, proposal: Proposal) -> Response {
   // What's judged and saved is the dots that were sent, in the sky that was named.
-  claim before referee.record(_, _, player, _, sighting) {
+  claim before referee.record(_, player, _, sighting, _) {
     player.sky_id == sky and any sightings.find(_, viewer, ids) returned found {
       found == sighting and ids == proposal.dots and viewer.id == caller.id and viewer.sky_id == sky
     }
@@ -83,7 +83,7 @@ fn propose(caller: SignedIn<Text>, request: Request, sky: Str, proposal: Proposa
   database.write(request, caller, (state, tx) => {
     player = players.admit(state, tx.user_id, sky)
     name = error.found(tx.members.get(tx.user_id)).name
-    saved = referee.record(edit state, edit tx, player, name, sighting)
+    saved = referee.record(edit state, player, name, sighting, tx.now)
     http.json_of(
       if saved.is_new { 201 } else { 200 },
       view(saved.id, saved.link, player.sky.tonight()),

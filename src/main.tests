@@ -566,6 +566,27 @@ test "the ids that a player gets don't count a rival's links" with scenarios {
   })
 }
 
+test "a withdrawn link's id isn't given out again, and links are paged newest first"
+    with scenarios {
+  with_server(() => {
+    (olga, ann, dots) = (sign_up("olga"), sign_up("ann"), known_asteroids()[0])
+    sky = play(olga, 4, [(ann, dots)])
+    oldest = propose(ann, sky, dots[..2]).text_at("id")
+    withdrawn = "{sky}/links/{propose(ann, sky, dots[1..3]).text_at("id")}"
+    expect ann.delete(withdrawn).status() == 204
+
+    kill()
+    move_clock(-2h)
+    start([])
+    newest = propose(ann, sky, dots[2..4]).text_at("id")
+    expect ann.delete(withdrawn).status() == 404
+    first = ann.get("{sky}/links?limit=1")
+    expect first.text_at("links.0.id") == newest
+    rest = ann.get("{sky}/links?from={first.text_at("next")}")
+    expect rest.text_at("links.0.id") == oldest and rest.int_at("links.size") == 1
+  })
+}
+
 // The two worlds have different seeds, but all that Ann sees of either is cloud.
 test "a player who has been shown nothing can't tell one seed from another" with scenarios {
   set_time_limit(5m)

@@ -1,6 +1,6 @@
 // Settles a proposed track, and awards the discovery if it's the first complete claim.
+import codec
 import error
-import server/saved_state { Tx }
 import ./players { Player }
 import ./sightings { Sighting }
 import ./state { Discovery, Link, State, Status }
@@ -12,15 +12,18 @@ pub const max_refuted_per_night = 3
 // For one player in one sky. It's more than all the links that can't be withdrawn.
 const max_links = 2_000
 
+// A link's id starts with a count of this many hex digits. Saved ids depend on it.
+const count_digits = 14
+
 pub data Recorded { id: Text, link: Link, is_new: Bool }
 
 // Saves the track as one of the player's links, unless they have proposed those very dots before.
 pub fn record(
   edit state: State,
-  edit tx: Tx,
   player: Player,
   name: Str,
   sighting: Sighting,
+  now: Moment,
 ) -> Recorded {
   require sighting.heavens == player.sky.heavens
 
@@ -45,17 +48,29 @@ pub fn record(
   // This comes before the verdict, so that a refusal says nothing about the dots.
   nights_ended = player.sky.nights_ended
   check_limits(mine, nights_ended, track.is_complete())
-  status = settle(edit state, player, name, track, tx.now)
+  status = settle(edit state, player, name, track, now)
   if status is :discovered(_) | :already_known(_) {
     for (key, earlier) in mine {
       if earlier.status is :candidate and track.includes(earlier.track) { state.links.remove(key) }
     }
   }
 
-  link = Link { track, status, proposed_at: tx.now, nights_ended }
-  id = tx.new_id()
+  link = Link { track, status, proposed_at: now, nights_ended }
+  id = next_id(mine)
   state.links.insert(player.link_key(id), link)
   Recorded { id, link, is_new: true }
+}
+
+// Returns an id that sorts after those of `mine`, so that the newest link is listed first. It
+// counts only this player's links, and ends at random so that a withdrawn link's id isn't given out
+// again.
+fn next_id(mine: [((Text, Text, Text), Link)]) -> Text {
+  var count = 0
+  if mine.last() is some(((_, _, latest), _)) {
+    count = latest.first_bytes(count_digits).parse_digits(16) else panic("an id starts in hex")
+  }
+
+  (count + 1).hex(count_digits) + codec.hex(Random.bytes(9))
 }
 
 // `mine` is the links that the player has in this sky.
