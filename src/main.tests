@@ -470,6 +470,7 @@ test "the catalog lists a sky's discoveries in order, and a tie goes to who got 
     expect first.text_at("next") == "3"  // A row's key would have the asteroid's hidden number.
     rest = olga.get("{sky}/discoveries?limit=1&from={first.text_at("next")}")
     expect rest.int_at("discoveries.0.object") == 4 and rest.json_at("next") == "null"
+    expect olga.get("{sky}/discoveries?limit=3&from=").body == first.body
     expect olga.get("{earlier}/discoveries").int_at("discoveries.size") == 1
 
     scores = olga.get("{sky}/scores")
