@@ -480,6 +480,32 @@ test "the catalog lists a sky's discoveries in order, and a tie goes to who got 
   })
 }
 
+test "one loop pages through any list, and gets each row once" with scenarios {
+  with_server(() => {
+    (olga, ann, asteroids) = (sign_up("olga"), sign_up("ann"), known_asteroids()[..3])
+    sky = play(olga, 3, [(ann, asteroids.flat_map(dots => dots))])
+    for dots in asteroids { _ = propose(ann, sky, dots[..3]) }
+    for _ in 0..2 { _ = seed_sky(olga, `"nights":3`) }
+
+    name = each("skies", "links", "discoveries")
+    list = if name == "skies" { "/skies" } else { "{sky}/{name}" }
+    whole = ann.get(list)
+    expect whole.int_at("{name}.size") == 3
+    for limit in 1..=4 {
+      var from = "", rows = List<Text>()
+      loop {
+        page = ann.get("{list}?limit={limit}&from={from}")
+        expect page.status() == 200 and rows.size < 3
+        for i in 0..page.int_at("{name}.size") { rows.push(page.json_at("{name}.{i}")) }
+        if page.json_at("next") == "null" { break }
+        from = page.text_at("next")
+      }
+
+      expect "[{rows.join(",")}]" == whole.json_at(name)
+    }
+  })
+}
+
 test "whatever fails, an acknowledged discovery is kept, and a retry doesn't move the credit"
     with scenarios {
   with_server(() => {
