@@ -39,7 +39,7 @@ pub proof fn view_hides_sources(discovery: Discovery, track: Track) {
 
 // A table's own cursor would show a row's key, which has the asteroid's hidden number. So this
 // list's cursor is just the number of the last object on the page before.
-data After is http.Query { from: Int = 0, limit: PageSize = 50 }
+data After is http.Query { from: Int?, limit: PageSize = 50 }
 
 data Discoveries { discoveries: List<DiscoveryView>, next: Text? }
 Discoveries is Json { writes_null = true }
@@ -47,7 +47,7 @@ Discoveries is Json { writes_null = true }
 fn list(_: SignedIn<Text>, request: Request, sky: Str, wanted: After) -> Discoveries {
   database.read(request, state => {
     _ = error.found(state.skies.get(sky))
-    rows = state.discoveries.all_by(it => it.number).under(sky).after((sky, wanted.from))
+    rows = state.discoveries.all_by(it => it.number).under(sky).after((sky, wanted.from else 0))
     found = rows.limit(wanted.limit + 1).values()
     next = if found.size > wanted.limit { some("{found[wanted.limit - 1].number}") } else { none }
     Discoveries { discoveries: found.first_items(wanted.limit).map(view), next }
