@@ -41,6 +41,7 @@ pub fn record(
 
   track = sighting.track
   mine = state.links.all().under((player.id, player.sky_id)).to_list()
+  prove mine.all((((owner, _, _), _)) => owner == player.id)
   if mine.first_where(((_, link)) => link.track == track) is some(((_, _, id), link)) {
     return Recorded { id, link, is_new: false }
   }
