@@ -42,6 +42,18 @@ pub fn for_night(track: Track, night: Night) -> Search {
     }
   }
 
+  // A player isn't told to give up on an area that one pointing could cover.
+  claim if result.too_vague {
+    min(result.x.high, 4_999) - max(result.x.low, 0) > 500
+      or min(result.y.high, 4_999) - max(result.y.low, 0) > 500
+  }
+
+  // Nor are they sent to look outside it, or on another night.
+  claim result.night == night
+  claim if result.aim is some(aim) {
+    result.x.low <= aim.x <= result.x.high and result.y.low <= aim.y <= result.y.high
+  }
+
   area = paths.search_area(track.dots(), night) else panic("a track's dots fit its path")
   (x, y) = (area.x, area.y)
   (columns, rows) = (part_in_sky(x), part_in_sky(y))
