@@ -160,6 +160,7 @@ pub State is saved_state.Stored {
         and before.skies.get(sky_id) is some(sky)
         and sky.is_open_to(player)
         and night == sky.nights_ended + 1
+        and night <= sky.heavens.nights
         and new_queue is some(queue)
         and queue.pointings.size <= sky.pointings_per_night
     })

@@ -55,6 +55,7 @@ fn broken_by(user_id: Str, make_edit: fn(edit State), now: Moment = Moment.epoch
   var before = State {}
   before.skies.put("sky", new_sky(1))
   before.skies.put("timed", Sky { ..new_sky(1), night_seconds: 600 })
+  before.skies.put("over", Sky { ..new_sky(1), nights_ended: 9 })
   before.skies.put("cloudy", Sky {
     ..new_sky(1),
     heavens: Heavens { ..new_sky(1).heavens, cloud_percent: 100 },
@@ -123,9 +124,9 @@ test "only the organizer ends a night before its time is up, and the next begins
   expect add_sky("olga", 0, Moment.epoch() + 1s) == rule
 }
 
-fn set_queue(user_id: Str, player: Str, night: Int, size: Size) -> Text {
+fn set_queue(user_id: Str, player: Str, night: Int, size: Size, sky_id: Str = "sky") -> Text {
   pointings = List.filled(size, Pointing { x: 1, y: 1 })
-  broken_by(user_id, state => state.queues.put((player, "sky", night), Queue { pointings }))
+  broken_by(user_id, state => state.queues.put((player, sky_id, night), Queue { pointings }))
 }
 
 test "a player sets only their own pointings, for tonight, within the allowance" {
@@ -133,6 +134,7 @@ test "a player sets only their own pointings, for tonight, within the allowance"
   expect set_queue("ann", "ann", 4, 2) == nothing
   expect set_queue("ann", "ann", 4, 3) == rule
   expect set_queue("ann", "ann", each(3, 5), 2) == rule
+  expect set_queue("ann", "ann", 10, 2, "over") == rule
   expect set_queue("bo", "ann", 4, 2) == rule
   expect set_queue("olga", "olga", 4, 2) == rule
 }
