@@ -187,6 +187,16 @@ pub State is saved_state.Stored {
 
     tx.guard_rule("a player links only dots that they were shown", dots_were_shown)
 
+    // The limit on refuted claims counts by this, so a wrong one would make guessing free.
+    links_are_dated = links.all_changes(before.links, ((_, sky_id, _), _, new_link) => {
+      link = new_link else return true
+      before.skies.get(sky_id)?.nights_ended == link.nights_ended
+    })
+
+    kept_links_are_dated =
+      tx.keeps_rule("a link counts against the night that it's proposed in", links_are_dated)
+    proved require kept_links_are_dated
+
     verdicts_stand = links.all_old_rows(before.links, link => link.status.can_be_withdrawn())
     kept_verdicts_stand =
       tx.keeps_rule("a refuted or credited link is never changed or removed", verdicts_stand)

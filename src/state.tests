@@ -171,6 +171,14 @@ test "a player links only dots that they were shown" {
   expect broken_by("cy", state => state.discoveries.put(("timed", 1), unseen)) == rule
 }
 
+test "a link counts against the night that it's proposed in" {
+  rule = "a link counts against the night that it's proposed in"
+  for (nights_ended, broken) in [(2, rule), (3, nothing), (4, rule)] {
+    link = Link { ..link_with(:candidate), nights_ended }
+    expect broken_by("ann", state => state.links.put(("ann", "sky", "1"), link)) == broken
+  }
+}
+
 test "a refuted or credited link is never changed or removed" {
   rule = "a refuted or credited link is never changed or removed"
   (status, broken) = each(
