@@ -40,7 +40,7 @@ call $ann GET $sky/scores
 - Stars stay put, and a speck lasts one night. An asteroid moves 60 to 150 units a night along one
   axis, and drifts and curves along the other. It may enter or leave the sky.
 - A path gives each axis as `start + speed·n + curve·n²` on night n, in whole numbers, with a
-  `curve` from -5 to 5.
+  `curve` from -5 to 5. So even two dots may fit no path, if they're 18 or more nights apart.
 - A pointing's cloud is `clear` (it shows down to magnitude 22), `thin` (21), `thick` (20) or
   `overcast` (nothing).
 
@@ -114,8 +114,8 @@ timer, but don't look back at rows that an earlier version saved.
 6. A sky that's made without a seed gets a new random one, of 63 bits. What's shown of a sky's
    settings doesn't depend on its seed. Given the same dots and status, what's shown of an exposure,
    a link or a discovery doesn't depend on what the dots really are. Nor does a link's path, or
-   whether it's refused with 422, and why. Two dots are always a `candidate`, and a claim isn't
-   compared with the sky until it has passed the limits.
+   whether it's refused with 422, and why. Two dots that fit are always a `candidate`, and a claim
+   isn't compared with the sky until it has passed the limits.
 
 **Checked at run time.** A link's dots are looked up in a read, and saved in a later write. The
 proofs don't follow the state from one to the other, so each write checks that its sky is the one

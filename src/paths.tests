@@ -20,6 +20,13 @@ test "a third dot fits up to the limit of curve and tolerance, and no further" {
   }
 }
 
+test "two dots that are 18 or more nights apart may fit no path, since speeds are whole" {
+  for (gap, misfits) in [(17, 0), (18, 1), (99, 82)] {
+    pairs = List.filled_by(gap, moved => [dot(1, 1000, 9), dot(1 + gap, 1000 + moved, 9)])
+    expect pairs.count(pair => best_path(pair) is none) == misfits
+  }
+}
+
 test "the search area grows each night, and shrinks with each dot" {
   two = [dot(1, 1000, 2000), dot(2, 1100, 2000)]
   expect search_area(two, 3)
