@@ -1,10 +1,26 @@
 # Notes
 
 ## Open questions about the spec
+- **Should an organizer be able to choose the seed?** Here they can, so that a sky can be played
+  again. But a player can try seeds against their own clouds and stars, and so get round rule 6. A
+  seed of nine digits takes about 15 seconds on one core. The alternatives are to drop the setting,
+  or to mix in a secret of the server's, so that a seed repeats a sky only on that server.
+- **Does a random seed have to withstand a determined cheat?** Here it has 63 bits, which are too
+  many to try, but the library says never to use this generator for secrets. New skies could get a
+  cryptographic one, if the old one were kept for the games that are under way.
+- **Who may have an account?** Here anyone who can reach the server may have as many as they like,
+  and each has its own pointings and three refuted claims a night. So 25 of them see all of a default
+  sky, and an organizer who chose the seed can play under another name. A name can also look like
+  someone else's, by using another alphabet. The alternative is to join by invitation.
+- **How much may one member store?** Here the limit on links is for each sky, and a member can play
+  in any number of skies. So one member can fill the server's memory, by about 3 MB a sky, and new
+  links and sign-ups are then refused. A limit on the total would in time stop an honest player,
+  unless finished skies were deleted, and wouldn't help while accounts are free.
 - **Is a fit enough for a discovery?** The spec says what a discovery *needs*. But a fixed star fits
   a path, and so do three specks that happen to line up. Here a claim that fits is also checked
   against the seeded sky, and is refuted unless all its dots are one asteroid. So that guessing
-  doesn't pay, three refuted claims stop a player's claims until the next night.
+  doesn't pay, three refuted claims stop a player's claims until the next night, or for good
+  once the season is over. Even a true claim is then refused, so a rival's later one gets the credit.
 - **What happens when a prediction grows too vague?** Here nothing is forfeited. The search area
   outgrows a pointing and is marked so, but a player who finds the object anyway may still claim it.
 - **Who ends a night?** Here the organizer does, or a timer that they set.
@@ -35,6 +51,8 @@
 - A discovery's dots and path are public. Later dots of the same object don't update them.
 - Links can still be proposed after the last night. No more nights end, so from then on a player can
   afford only three refuted claims in all.
+- A night that's past the season's last never ends, so asking for its exposures always gets
+  `night_not_ended`.
 - A timed night starts when the one before it really ended. So an outage ends at most one night, and
   a clock that's set back makes one longer.
 - Of players with equally many discoveries, the one who reached that count first is ranked higher.

@@ -66,7 +66,7 @@ the page before. A refusal looks like `{"error":"no_path","message":"…"}`.
 | A sky's setting | Default | Range |
 |-|-|-|
 | `name` | required | 1 to 80 characters |
-| `seed` | secret and random | Any 64-bit integer. If you choose one, you can't play, and it should be hard to guess |
+| `seed` | secret and random | Any 64-bit integer. If you choose one, you can't play. For a real game leave it out, since a player can find a short one, like the example's, in seconds |
 | `nights` | 20 | 3 to 100 |
 | `night_seconds` | no timer | 1 second to a year |
 | `pointings_per_night` | 4 | 1 to 10 |
@@ -101,12 +101,14 @@ timer, but don't look back at rows that an earlier version saved.
 3. The first complete claim to an asteroid that's accepted gets the credit, a later one doesn't, and
    no discovery is ever changed or removed. Each saved link has the status that its dots deserve. A
    `discovered` or `already_known` one has the number of its asteroid's discovery, and a
-   `discovered` one has that discovery's player and dots.
+   `discovered` one has that discovery's player and dots. A link counts against the night that it
+   was proposed in.
 4. Dots from different nights are fitted whenever any path is within tolerance of them all, and get
    the closest such path. Two or more dots of one asteroid that you were shown are always fitted,
    and then only the limits on links and on refuted claims can refuse them. The search area holds
-   every dot that a fitting path could make, and so the asteroid's own. Unless it's too vague, a
-   pointing at its aim covers all of it that's in the sky.
+   every dot that a fitting path could make, and so the asteroid's own. Its aim is inside it, and a
+   pointing there covers all of it that's in the sky, unless it's too vague. It's called that only
+   if that part is wider or taller than a pointing.
 5. A player sets only their own pointings, only for tonight, and within the allowance. Nights go
    forward one at a time, only the organizer ends one before its time is up, and a night has no
    exposures until it ends. A pointing shows just the dots that are in its field and bright enough
@@ -128,15 +130,19 @@ dot. Unique indexes refuse a second discovery with the same number or, as a back
 - That a new sky is saved with the seed that was drawn, and that each route sends what the proved
   functions return, and nothing more. The proofs of 6 are about those functions, so the order of the
   lists, their cursors and the headers are only tested, as is that other players' pointings and
-  links stay hidden.
-- Finding the player's earlier links, for the limits and for a repeated link, and what the limits
-  come to once the season is over.
+  links stay hidden, and that ids don't count them.
+- That the search area is no larger than it has to be.
+- That a discovery is shown under its player's name, and that an organizer who chose the seed can't
+  play.
+- Finding the player's earlier links, for the limits, for a repeated link and for the candidates
+  that a claim replaces, and what the limits come to once the season is over.
 - That valid pointings are accepted, that a night does end when it should, the scores, and that what
   was acknowledged survives a crash.
 
 In test/, a robot plays a whole season against the built server, and another script sends it the
 largest requests.
 
-**Not checked:** what the time that a reply takes gives away, or the count in the ids of links and
-skies that are made in the same millisecond. The sky's generator isn't a cryptographic one, and
-nothing shows that a seed can't be worked back from many dots.
+**Not checked:** what the time that a reply takes gives away. The sky's generator isn't a
+cryptographic one, and nothing shows that a random seed can't be worked back from many dots. A
+"player" above is an account, and one person can have many. NOTES.md has the questions that those
+two raise.
