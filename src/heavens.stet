@@ -191,8 +191,6 @@ pub proof fn asteroid_has_a_path(heavens: Heavens, number: Int, detections: [Det
     if a.dot.night == b.dot.night { a == b }
   }
 
-  prove is_on_its_path(detections[0], heavens.objects())
-
   // The path is the one that the seed gave it.
   prove fits(heavens.objects()[number].path, detections.map(it => it.dot))
 }
