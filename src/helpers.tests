@@ -40,7 +40,11 @@ pub fn shown_dots(player: TestClient, sky: Str, night: Int) -> List<Dot> {
 }
 
 pub fn propose(player: TestClient, sky: Str, dots: [Dot]) -> Reply {
-  player.post("{sky}/links", json.object().put("dots", dots.map(dot => dot.id)).finish())
+  propose_ids(player, sky, dots.map(dot => dot.id))
+}
+
+pub fn propose_ids(player: TestClient, sky: Str, ids: [Int]) -> Reply {
+  player.post("{sky}/links", json.object().put("dots", ids).finish())
 }
 
 // A sky whose contents the tests know. It's sparse, since some of them send thousands of requests.

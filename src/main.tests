@@ -3,13 +3,13 @@ import json
 import tasks
 import server/access_test { Customer }
 import server/request_search
-import server/scenarios { Reply, anonymous, kill, move_clock, start, wait }
+import server/scenarios { Reply, TestClient, anonymous, checkpoint, kill, move_clock, start, wait }
 import server/two_worlds
 import ./dots { Dot, Magnitude, Night }
 import ./heavens { Cloud, Detection, Heavens, Pointing, Seed }
 import ./helpers {
   end_night, known_asteroids, known_heavens, known_specks, known_star, log_in, play, point, propose,
-  seed_sky, shown_dots, sign_up,
+  propose_ids, seed_sky, shown_dots, sign_up,
 }
 import ./searches
 import ./tracks { Track }
@@ -390,6 +390,163 @@ test "links can be proposed after the last night, with three refuted claims in a
     expect propose(bo, sky, dots[3..]).text_at("status") == "already_known"
     expect bo.get("{sky}/scores").json_at("scores")
       == `[{"player":"ann","discoveries":1,"latest_object":1}]`
+  })
+}
+
+// In the sky of README.md's example, these are four stars and an asteroid.
+const star_a = [10973, 20470, 30174]
+const star_b = [10276, 20630, 30328]
+const star_c = [10059, 20247, 30733]
+const star_d = [10925, 20025, 30388]
+const mover = [10128, 20044, 30955]
+
+// Seeds that sky, has each player see those dots, and ends this many nights.
+fn play_example(organizer: TestClient, players: [TestClient], nights: Int) -> Text {
+  sky = seed_sky(organizer, `"seed":2027`)
+  for night in 1..=nights {
+    for player in players {
+      if night <= 2 { _ = point(player, sky, night, [middle]) }
+      if night == 3 {
+        _ = point(player, sky, night, [Pointing { x: 2435, y: 2353 }, middle])
+      }
+    }
+
+    expect end_night(organizer, sky, night).status() == 200
+  }
+
+  sky
+}
+
+fn time_of(link: Reply) -> Moment { json.decode<Moment>(link.json_at("proposed_at")) }
+
+fn set_clock(to: Moment) { move_clock(to - Moment.from_ms(checkpoint().at)) }
+
+fn is_new(link: Reply, status: Str) -> Bool {
+  link.status() == 201 and link.text_at("status") == status
+}
+
+fn says_to_wait(reply: Reply, until: Moment) -> Bool {
+  reply.status() == 409
+    and reply.text_at("error") == "too_many_refuted"
+    and reply.text_at("message").contains(json.encode(until).trim_chars(`"`))
+}
+
+// Has three claims refuted, an hour apart, and returns the time of the first.
+fn guess_hourly(player: TestClient, sky: Str) -> Moment {
+  first = propose_ids(player, sky, star_a)
+  expect is_new(first, "refuted")
+  for i, star in [star_b, star_c] {
+    set_clock(time_of(first) + 1h * (i + 1))
+    expect is_new(propose_ids(player, sky, star), "refuted")
+  }
+
+  time_of(first)
+}
+
+test "after the season, three refuted claims stop a player until the first is 24 hours old"
+    with scenarios {
+  with_server(() => {
+    (olga, ann) = (sign_up("olga"), sign_up("ann"))
+    sky = play_example(olga, [ann], 20)
+    began = guess_hourly(ann, sky)
+    set_clock(began + 3h)
+    expect says_to_wait(propose_ids(ann, sky, mover), began + 24h)
+
+    kill()
+    start([])
+    for early in [1s, 1ms] {
+      set_clock(began + 24h - early)
+      expect says_to_wait(propose_ids(ann, sky, mover), began + 24h)
+    }
+
+    set_clock(began + 24h)
+    claimed = propose_ids(ann, sky, mover)
+    expect is_new(claimed, "discovered") and claimed.int_at("object") == 1
+    expect time_of(claimed) == began + 24h
+  })
+}
+
+test "after the season, each refuted claim counts for its own 24 hours, and stays in the list"
+    with scenarios {
+  with_server(() => {
+    (olga, ann) = (sign_up("olga"), sign_up("ann"))
+    sky = play_example(olga, [ann], 20)
+    began = guess_hourly(ann, sky)
+    set_clock(began + 24h)
+    expect is_new(propose_ids(ann, sky, star_d), "refuted")
+    set_clock(began + 24h + 30m)
+    expect says_to_wait(propose_ids(ann, sky, mover), began + 25h)
+    set_clock(began + 25h)
+    expect is_new(propose_ids(ann, sky, mover), "discovered")
+
+    listed = ann.get("{sky}/links")
+    expect listed.int_at("links.size") == 5
+    for i in 1..5 {
+      expect listed.text_at("links.{i}.status") == "refuted"
+      expect ann.delete("{sky}/links/{listed.text_at("links.{i}.id")}").text_at("error") == "final"
+    }
+  })
+}
+
+test "repeats, candidates and refused claims don't make the wait longer" with scenarios {
+  with_server(() => {
+    (olga, ann) = (sign_up("olga"), sign_up("ann"))
+    sky = play_example(olga, [ann], 20)
+    began = guess_hourly(ann, sky)
+    set_clock(began + 23h)
+    again = propose_ids(ann, sky, star_a)
+    expect again.status() == 200 and again.text_at("status") == "refuted"
+    expect is_new(propose_ids(ann, sky, mover[..2]), "candidate")
+    (wrong, right) = (propose_ids(ann, sky, star_d), propose_ids(ann, sky, mover))
+    expect says_to_wait(wrong, began + 24h) and says_to_wait(right, began + 24h)
+    expect wrong.body == right.body
+
+    set_clock(began + 24h)
+    expect is_new(propose_ids(ann, sky, mover), "discovered")
+  })
+}
+
+test "a claim that has to wait reserves nothing" with scenarios {
+  with_server(() => {
+    (olga, ann, bo) = (sign_up("olga"), sign_up("ann"), sign_up("bo"))
+    sky = play_example(olga, [ann, bo], 20)
+    began = guess_hourly(ann, sky)
+    set_clock(began + 3h)
+    expect says_to_wait(propose_ids(ann, sky, mover), began + 24h)
+    set_clock(began + 4h)
+    his = propose_ids(bo, sky, mover)
+    expect is_new(his, "discovered") and his.int_at("object") == 1
+    set_clock(began + 24h)
+    hers = propose_ids(ann, sky, mover)
+    expect is_new(hers, "already_known") and hers.int_at("object") == 1
+  })
+}
+
+test "during the season, only the night's end lifts the limit" with scenarios {
+  with_server(() => {
+    (olga, ann) = (sign_up("olga"), sign_up("ann"))
+    sky = play_example(olga, [ann], 19)
+    _ = guess_hourly(ann, sky)
+    refused = propose_ids(ann, sky, mover)
+    expect refused.status() == 409 and refused.text_at("error") == "too_many_refuted"
+    expect refused.text_at("message") == "3 of your claims were refuted since the last night ended"
+    wait(48h)
+    expect propose_ids(ann, sky, mover).body == refused.body
+    _ = end_night(olga, sky, 20)
+    expect is_new(propose_ids(ann, sky, mover), "discovered")
+  })
+}
+
+test "claims that were refuted just before the last night ended don't count after it"
+    with scenarios {
+  with_server(() => {
+    (olga, ann) = (sign_up("olga"), sign_up("ann"))
+    sky = play_example(olga, [ann], 19)
+    for star in [star_a, star_b, star_c] { expect is_new(propose_ids(ann, sky, star), "refuted") }
+    wait(1m)
+    _ = end_night(olga, sky, 20)
+    expect is_new(propose_ids(ann, sky, star_d), "refuted")
+    expect is_new(propose_ids(ann, sky, mover), "discovered")
   })
 }
 
