@@ -39,6 +39,28 @@ pub fn record(
     check_limits(_, player.sky.nights_ended, sighting.track.detections.size >= 3) returned _
   }
 
+  // After the season, waiting is always enough. Once my refuted claims are 24 hours old, only
+  // having 2,000 other links can stop me, however many of them there were.
+  spec had = (old state).links.all().under((player.id, player.sky_id)).to_list()
+  spec nights = player.sky.heavens.nights
+  claim if player.sky.nights_ended == nights
+      and had.all(((_, it)) => not is_late_miss(it, nights) or now - it.proposed_at >= 24h)
+      and had.count(((_, it)) => not is_late_miss(it, nights)) < 2_000 {
+    succeeds
+  }
+
+  // Nor does guessing pay then. No 24 hours that I get a new verdict in already have three of my
+  // refuted claims, whatever the clock has done.
+  claim every from: Moment {
+    if player.sky.nights_ended == nights
+        and succeeds
+        and result.is_new
+        and result.link.status is not :candidate
+        and 0s <= now - from < 24h {
+      had.count(((_, it)) => is_late_miss(it, nights) and 0s <= it.proposed_at - from < 24h) < 3
+    }
+  }
+
   track = sighting.track
   mine = state.links.all().under((player.id, player.sky_id)).to_list()
   prove mine.all((((owner, _, _), _)) => owner == player.id)
@@ -60,6 +82,11 @@ pub fn record(
   id = next_id(mine)
   state.links.insert(player.link_key(id), link)
   Recorded { id, link, is_new: true }
+}
+
+// Whether the link is a claim that was refuted after a season of this many nights.
+spec fn is_late_miss(link: Link, nights: Int) -> Bool {
+  link.status is :refuted and link.nights_ended == nights
 }
 
 // Returns an id that sorts after those of `mine`, so that the newest link is listed first. It
