@@ -19,8 +19,8 @@
 - **Is a fit enough for a discovery?** The spec says what a discovery *needs*. But a fixed star fits
   a path, and so do three specks that happen to line up. Here a claim that fits is also checked
   against the seeded sky, and is refuted unless all its dots are one asteroid. So that guessing
-  doesn't pay, three refuted claims stop a player's claims until the next night, or for good
-  once the season is over. Even a true claim is then refused, so a rival's later one gets the credit.
+  doesn't pay, three refuted claims stop a player's claims until the next night, or for up to
+  24 hours once the season is over. Even a true claim is then refused, so a rival's later one gets the credit.
 - **What happens when a prediction grows too vague?** Here nothing is forfeited. The search area
   outgrows a pointing and is marked so, but a player who finds the object anyway may still claim it.
 - **Who ends a night?** Here the organizer does, or a timer that they set.
@@ -38,6 +38,10 @@
    afterward, or links a dot that they weren't shown. Only the organizer ends a night early.
 6. No player can see the seed, what a dot really is, or another player's pointings and unconfirmed
    links.
+7. After the season, refuted claims never stop my claims for more than 24 hours from the last of
+   them.
+8. Guessing doesn't pay. A player has at most three claims refuted in one sky between one night's end
+   and the next, and after the season, in any 24 hours. A refusal tells them nothing about the dots.
 
 ## Other rules
 - An object makes one dot a night. Every pointing that catches it gets that same dot, with the same
@@ -49,12 +53,13 @@
   nothing.
 - A confirmed link replaces those of its player's candidates whose dots it includes.
 - A discovery's dots and path are public. Later dots of the same object don't update them.
-- Links can still be proposed after the last night. No more nights end, so from then on a player can
-  afford only three refuted claims in all.
+- The 24 hours of a refuted claim go by the server's clock. If that's set back, a claim that's now
+  dated in the future still counts, until 24 hours after its `proposed_at`.
 - A night that's past the season's last never ends, so asking for its exposures always gets
   `night_not_ended`.
 - A timed night starts when the one before it really ended. So an outage ends at most one night, and
   a clock that's set back makes one longer.
 - Of players with equally many discoveries, the one who reached that count first is ranked higher.
-- A member may seed 100 skies, and keep 2,000 links in each sky that they play in. Skies and accounts
-  can't be deleted.
+- A member may seed 100 skies, and keep 2,000 links in each sky that they play in. A claim that was
+  refuted after the season is one of those only for its 24 hours, or in time such claims would fill
+  the list and break rule 7. Skies and accounts can't be deleted.

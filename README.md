@@ -83,7 +83,14 @@ straightest, among equals), and one of these statuses:
 | `candidate` | It has two nights. Find a third dot, and propose all three |
 | `discovered` | It has three or more nights of an asteroid, and yours is the first such claim |
 | `already_known` | The same, but an earlier claim has the credit. `object` says which |
-| `refuted` | Its dots fit a path, but aren't one asteroid. After three of these, you can't claim until another night ends |
+| `refuted` | Its dots fit a path, but aren't one asteroid. Three of these pause your claims |
+
+A claim is a link of three or more nights. While three refuted ones count against you in a sky, a new
+claim there gets 409 `too_many_refuted`. Candidates don't, and nor do dots that you've already linked.
+- During the season, a refuted claim counts until the next night ends, however long that takes.
+- You can still claim after the last night has ended. A claim that's refuted then counts for 24 hours
+  from its `proposed_at`, and at exactly 24 hours it stops. The 409's message says when you can claim
+  again.
 
 A link's `search` has the `x` and `y` ranges that its next dot has to be in, and where to `aim` (null
 if it's off the sky). It's `too_vague` once one pointing can't cover it, which for dots from two

@@ -356,7 +356,7 @@ test "three refuted claims stop a player's claims until the next night" with sce
   })
 }
 
-test "links can be proposed after the last night, with three refuted claims in all" with scenarios {
+test "links can be proposed after the last night, until three claims are refuted" with scenarios {
   with_server(() => {
     (olga, ann, bo) = (sign_up("olga"), sign_up("ann"), sign_up("bo"))
     (star, dots) = (known_star(), known_asteroids()[0])
@@ -376,10 +376,10 @@ test "links can be proposed after the last night, with three refuted claims in a
       expect propose(ann, sky, star[i..i + 3]).text_at("status") == "refuted"
     }
 
-    // Nothing gives her another try.
+    // Neither another night nor a restart gives her another try.
     expect end_night(olga, sky, each(20, 21)).text_at("error") == "season_over"
     kill()
-    move_clock(48h)
+    move_clock(23h)
     start([])
     for claimed in [star[3..], dots[3..]] {
       expect propose(ann, sky, claimed).text_at("error") == "too_many_refuted"

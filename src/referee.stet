@@ -3,13 +3,17 @@ import codec
 import error
 import ./players { Player }
 import ./sightings { Sighting }
-import ./state { Discovery, Link, State, Status }
+import ./state { Discovery, Link, Sky, State, Status }
 import ./tracks { Track }
 
 // A claim's verdict comes from the hidden sky, so without a limit it would pay to guess.
-pub const max_refuted_per_night = 3
+pub const max_refuted = 3
 
-// For one player in one sky. It's more than all the links that can't be withdrawn.
+// Once the season is over, no night's end will forgive a refuted claim, so it lapses after this.
+const lapse_time = 24h
+
+// For one player in one sky, leaving out lapsed claims, which may go on growing for ever. It's more
+// than all the other links that can't be withdrawn.
 const max_links = 2_000
 
 // A link's id starts with a count of this many hex digits. Saved ids depend on it.
@@ -36,7 +40,7 @@ pub fn record(
   // Only a limit refuses a link, and the dots aren't compared with the sky until that has passed.
   claim if fails { check_limits failed _ }
   claim before Track.finding(_) {
-    check_limits(_, player.sky.nights_ended, sighting.track.detections.size >= 3) returned _
+    check_limits(_, player.sky, now, sighting.track.detections.size >= 3) returned _
   }
 
   // After the season, waiting is always enough. Once my refuted claims are 24 hours old, only
@@ -69,8 +73,7 @@ pub fn record(
   }
 
   // This comes before the verdict, so that a refusal says nothing about the dots.
-  nights_ended = player.sky.nights_ended
-  check_limits(mine, nights_ended, track.is_complete())
+  check_limits(mine, player.sky, now, track.is_complete())
   status = settle(edit state, player, name, track, now)
   if status is :discovered(_) | :already_known(_) {
     for (key, earlier) in mine {
@@ -78,7 +81,7 @@ pub fn record(
     }
   }
 
-  link = Link { track, status, proposed_at: now, nights_ended }
+  link = Link { track, status, proposed_at: now, nights_ended: player.sky.nights_ended }
   id = next_id(mine)
   state.links.insert(player.link_key(id), link)
   Recorded { id, link, is_new: true }
@@ -102,24 +105,50 @@ fn next_id(mine: [((Text, Text, Text), Link)]) -> Text {
 }
 
 // `mine` is the links that the player has in this sky.
-fn check_limits(mine: [((Text, Text, Text), Link)], nights_ended: Int, is_claim: Bool) {
-  claim fails
-    == (mine.size >= 2_000
-      or (is_claim
-        and mine.count(((_, it)) => it.status is :refuted and it.nights_ended == nights_ended)
-          >= 3))
+fn check_limits(mine: [((Text, Text, Text), Link)], sky: Sky, now: Moment, is_claim: Bool) {
+  spec nights = sky.heavens.nights
+  spec kept = mine.count(((_, it)) => not is_late_miss(it, nights) or now - it.proposed_at < 24h)
+  spec held_against = if sky.nights_ended < nights {
+    mine.count(((_, it)) => it.status is :refuted and it.nights_ended == sky.nights_ended)
+  } else {
+    mine.count(((_, it)) => is_late_miss(it, nights) and now - it.proposed_at < 24h)
+  }
 
-  if mine.size >= max_links {
+  claim fails == (kept >= 2_000 or (is_claim and held_against >= 3))
+
+  if mine.count(((_, link)) => not has_lapsed(link, sky, now)) >= max_links {
     fail error.conflict("withdraw some of your links first", code: "too_many_links")
   }
 
-  refuted = mine.count(((_, link)) => link.status is :refuted and link.nights_ended == nights_ended)
-  if is_claim and refuted >= max_refuted_per_night {
+  refuted = mine.filter(((_, link)) => {
+    link.status is :refuted
+      and link.nights_ended == sky.nights_ended
+      and not has_lapsed(link, sky, now)
+  })
+
+  if not is_claim or refuted.size < max_refuted { return }
+  if sky.tonight() is not none {
     fail error.conflict(
-      "{refuted} of your claims were refuted since the last night ended",
+      "{refuted.size} of your claims were refuted since the last night ended",
       code: "too_many_refuted",
     )
   }
+
+  // If the clock was set back, there may be more than the limit, and in any order.
+  times = refuted.map(((_, link)) => link.proposed_at).sorted()
+  free_at = times[times.size - max_refuted] + lapse_time
+  fail error.conflict(
+    "{refuted.size} of your claims were refuted lately, so you can claim again from {free_at}",
+    code: "too_many_refuted",
+  )
+}
+
+// A claim that's dated after `now` hasn't lapsed, or setting the clock back would give more
+// guesses.
+fn has_lapsed(link: Link, sky: Sky, now: Moment) -> Bool {
+  link.status is :refuted
+    and link.nights_ended == sky.heavens.nights
+    and now - link.proposed_at >= lapse_time
 }
 
 // Changes are saved one at a time, so "earlier" is the order in which they get here. No clock is
