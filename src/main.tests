@@ -8,8 +8,8 @@ import server/two_worlds
 import ./dots { Dot, Magnitude, Night }
 import ./heavens { Cloud, Detection, Heavens, Pointing, Seed }
 import ./helpers {
-  end_night, known_asteroids, known_heavens, known_specks, known_star, log_in, play, point, propose,
-  propose_ids, seed_sky, shown_dots, sign_up,
+  end_night, known_asteroids, known_heavens, known_settings, known_specks, known_star, log_in, play,
+  point, propose, propose_ids, seed_sky, shown_dots, sign_up,
 }
 import ./searches
 import ./tracks { Track }
@@ -547,6 +547,43 @@ test "claims that were refuted just before the last night ended don't count afte
     _ = end_night(olga, sky, 20)
     expect is_new(propose_ids(ann, sky, star_d), "refuted")
     expect is_new(propose_ids(ann, sky, mover), "discovered")
+  })
+}
+
+test "after the season, claims that come together get just the tries that are free, in that sky"
+    with scenarios {
+  with_server(() => {
+    (olga, ann) = (sign_up("olga"), sign_up("ann"))
+    (sky, other) = (play_example(olga, [ann], 20), play_example(olga, [ann], 20))
+    stars = [star_a, star_b, star_c, star_d]
+    replies = simulate(only: [], () => tasks.map_index(4, i => propose_ids(ann, sky, stars[i])))
+    (refuted, refused) =
+      (replies.filter(it => is_new(it, "refuted")), replies.filter(it => it.status() == 409))
+    expect refuted.size == 3 and refused.size == 1
+    expect says_to_wait(refused[0], refuted.map(time_of).sorted()[0] + 24h)
+    expect is_new(propose_ids(ann, other, mover), "discovered")
+  })
+}
+
+test "after the season, neither short nights nor a clock that's set back give another try"
+    with scenarios {
+  with_server(() => {
+    (olga, ann, star) = (sign_up("olga"), sign_up("ann"), known_star())
+    sky = seed_sky(olga, known_settings + `,"night_seconds":60`)
+    wait(1s)
+    for dot in star {
+      _ = point(ann, sky, dot.night, [Pointing { x: dot.x, y: dot.y }])
+      wait(60s)
+    }
+
+    wait(15m)
+    expect ann.get(sky).json_at("tonight") == "null"
+    guesses = [0, 1, 2].map(i => propose(ann, sky, star[i..i + 3]))
+    expect guesses.all(it => is_new(it, "refuted"))
+    for step in [5m, -2h, -48h] {
+      move_clock(step)
+      expect says_to_wait(propose(ann, sky, star[3..]), time_of(guesses[0]) + 24h)
+    }
   })
 }
 

@@ -45,3 +45,65 @@ test "two years of wrong guesses after the season don't use up a player's links"
   expect propose(edit state, mover[..2], next_day).status == :candidate
   expect propose(edit state, mover[..3], next_day).status == :discovered(1)
 }
+
+test "a refuted claim makes room for another link only if it's from after the season, and a day old" {
+  (nights_ended, age) = (each(19, 20), each(24h - 1ms, 24h))
+  var state = game_after(nights_ended)
+  _ = propose(edit state, known_star(), Moment.epoch())
+  pair = propose(edit state, known_star()[..2], Moment.epoch())
+  for i in 3..=2_000 { state.links.put(("ann", "sky", i.hex(32)), pair) }
+
+  (mover, now) = (known_asteroids()[0], Moment.epoch() + age)
+  if nights_ended == 20 and age == 24h {
+    expect propose(edit state, mover[..2], now).status == :candidate
+  }
+
+  expect propose(edit state, mover[2..4], now) fails error.Error { code: "too_many_links", .. }
+}
+
+// A few steps of these sizes often land on the very end of a claim's 24 hours.
+table Step   | time: Duration {
+  same_time  | 0s
+  hour       | 1h
+  half_a_day | 12h
+  day        | 24h
+  tick_back  | -1ms
+  hours_back | -13h
+  days_back  | -48h
+}
+
+// The model is the times of the refuted claims. It finds the end of a wait by trying each time at
+// which one stops counting.
+test "after the season, a guess is refused while three count, and is told when they won't" (
+  steps: List<Step>,
+) {
+  var mine = List<((Text, Text, Text), Link)>(), model = List<Moment>()
+  var state = game_after(20), now = Moment.from_seconds(1_800_000_000)
+  (sky, guess) = (players.admit(state, "ann", "sky").sky, propose(edit state, known_star(), now))
+  for step in steps {
+    now += step.time
+    if model.count(time => now < time + 24h) < 3 {
+      check_limits(mine, sky, now, true)
+      mine.push((("ann", "sky", "{mine.size}"), Link { ..guess, proposed_at: now }))
+      model.push(now)
+      continue
+    }
+
+    ends = model.map(time => time + 24h)
+    free_at = ends.filter(end => ends.count(other => end < other) < 3).min()
+      else panic("the last end is free")
+    expect check_limits(mine, sky, now, true) fails error.Error {
+      code: "too_many_refuted",
+      reason,
+      ..,
+    } and reason.ends_with("from {free_at}")
+
+    expect check_limits(mine, sky, free_at - 1ms, true) fails error.Error {
+      code: "too_many_refuted",
+      ..,
+    }
+
+    check_limits(mine, sky, free_at, true)
+    check_limits(mine, sky, now, false)
+  }
+}
