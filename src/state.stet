@@ -197,6 +197,16 @@ pub State is saved_state.Stored {
       tx.keeps_rule("a link counts against the night that it's proposed in", links_are_dated)
     proved require kept_links_are_dated
 
+    // After the season it counts by this too. An early time would cut a wait short, and a late one
+    // would stretch it.
+    links_are_timed = links.all_changes(before.links, (_, _, new_link) => {
+      link = new_link else return true
+      link.proposed_at == tx.now
+    })
+
+    kept_links_are_timed = tx.keeps_rule("a link has the time that it's saved at", links_are_timed)
+    proved require kept_links_are_timed
+
     verdicts_stand = links.all_old_rows(before.links, link => link.status.can_be_withdrawn())
     kept_verdicts_stand =
       tx.keeps_rule("a refuted or credited link is never changed or removed", verdicts_stand)

@@ -179,6 +179,14 @@ test "a link counts against the night that it's proposed in" {
   }
 }
 
+test "a link has the time that it's saved at" {
+  rule = "a link has the time that it's saved at"
+  for (offset, broken) in [(-1ms, rule), (0s, nothing), (1ms, rule)] {
+    link = Link { ..link_with(:candidate), proposed_at: Moment.epoch() + offset }
+    expect broken_by("ann", state => state.links.put(("ann", "sky", "1"), link)) == broken
+  }
+}
+
 test "a refuted or credited link is never changed or removed" {
   rule = "a refuted or credited link is never changed or removed"
   (status, broken) = each(
