@@ -69,6 +69,7 @@ pub fn record(
   mine = state.links.all().under((player.id, player.sky_id)).to_list()
   prove mine.all((((owner, _, _), _)) => owner == player.id)
   if mine.first_where(((_, link)) => link.track == track) is some(((_, _, id), link)) {
+    prove state.links.row((player.id, player.sky_id, id)) == link
     return Recorded { id, link, is_new: false }
   }
 
