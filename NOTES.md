@@ -1,10 +1,6 @@
 # Notes
 
 ## Open questions about the spec
-- **Should an organizer be able to choose the seed?** Here they can, so that a sky can be played
-  again. But a player can try seeds against their own clouds and stars, and so get round rule 6. A
-  seed of nine digits takes about 15 seconds on one core. The alternatives are to drop the setting,
-  or to mix in a secret of the server's, so that a seed repeats a sky only on that server.
 - **Does a random seed have to withstand a determined cheat?** Here it has 63 bits, which are too
   many to try, but the library says never to use this generator for secrets. New skies could get a
   cryptographic one, if the old one were kept for the games that are under way.
@@ -37,7 +33,8 @@
 5. Nobody gets extra pointings, sees a night's dots before it ends, changes their pointings
    afterward, or links a dot that they weren't shown. Only the organizer ends a night early.
 6. No player can see the seed, what a dot really is, or another player's pointings and unconfirmed
-   links.
+   links. That secrecy of the seed and the dots is promised only where the seed wasn't chosen. A
+   practice sky's seed is never sent either, but it may be worked out, and the whole sky with it.
 7. After the season, refuted claims never stop my claims for more than 24 hours from the last of
    them.
 8. Guessing doesn't pay. A player has at most three claims refuted in one sky between one night's end

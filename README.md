@@ -51,7 +51,7 @@ every route below needs. `POST /logout` ends it, and `GET /healthz` says that th
 | Route | What it does |
 |-|-|
 | `POST /skies` | Seeds a sky, with the caller as its organizer |
-| `GET /skies`, `GET /skies/:sky` | Shows settings, and which night is `tonight` (null once the season is over) |
+| `GET /skies`, `GET /skies/:sky` | Shows settings, whether it's for `practice`, and which night is `tonight` (null once the season is over) |
 | `POST /skies/:sky/nights/:night/end` | Ends tonight. Only for the organizer |
 | `PUT`, `GET /skies/:sky/nights/:night/pointings` | Replaces your `pointings` for tonight, or shows any night's |
 | `GET /skies/:sky/nights/:night/exposures` | Shows each pointing's cloud and dots, once the night has ended |
@@ -66,7 +66,7 @@ the page before. A refusal looks like `{"error":"no_path","message":"…"}`.
 | A sky's setting | Default | Range |
 |-|-|-|
 | `name` | required | 1 to 80 characters |
-| `seed` | secret and random | Any 64-bit integer. If you choose one, you can't play. For a real game leave it out, since a player can find a short one, like the example's, in seconds |
+| `seed` | secret and random | Any 64-bit integer. Choosing one lets a sky be played again, but makes it a practice sky, which you can't play in |
 | `nights` | 20 | 3 to 100 |
 | `night_seconds` | no timer | 1 second to a year |
 | `pointings_per_night` | 4 | 1 to 10 |
@@ -74,6 +74,11 @@ the page before. A refusal looks like `{"error":"no_path","message":"…"}`.
 | `asteroids` | 200 | 1 to 1,000 |
 | `specks_per_night` | 200 | 0 to 2,000 |
 | `cloud_percent` | 35 | 0 to 100 |
+
+Wherever a sky's settings are shown, `practice` is `true` if its organizer chose the seed, and `false`
+otherwise. It can't be set. Play is the same in both kinds, and the seed is never sent. But **a
+practice sky's seed may be worked out** from a player's own exposures, in seconds if it's short like
+the example's. Secrecy is promised only for the other skies, so for a real game leave `seed` out.
 
 Dots that fit no path get 422. Otherwise a link has the `path` that's closest by least squares (the
 straightest, among equals), and one of these statuses:
@@ -139,8 +144,8 @@ dot. Unique indexes refuse a second discovery with the same number or, as a back
   lists, their cursors and the headers are only tested, as is that other players' pointings and
   links stay hidden, and that ids don't count them.
 - That the search area is no larger than it has to be.
-- That a discovery is shown under its player's name, and that an organizer who chose the seed can't
-  play.
+- That a discovery is shown under its player's name, that an organizer who chose the seed can't
+  play, and that such a sky is shown as `practice`.
 - Finding the player's earlier links, for the limits, for a repeated link and for the candidates
   that a claim replaces, and what the limits come to once the season is over.
 - That valid pointings are accepted, that a night does end when it should, the scores, and that what

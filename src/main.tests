@@ -42,6 +42,30 @@ test "a sky needs a member, settings in range and room in the quota" with scenar
   })
 }
 
+test "wherever a sky is shown, it's for practice just if its seed was chosen" with scenarios {
+  with_server(() => {
+    (olga, ann) = (sign_up("olga"), sign_up("ann"))
+    (seed, practice) = each(
+      (`,"seed":2027`, "true"),
+      (`,"seed":0`, "true"),
+      ("", "false"),
+      (`,"seed":null`, "false"),
+    )
+    made = olga.post("/skies", `{"name":"Spring"` + seed + "}")
+    sky = "/skies/{made.text_at("id")}"
+    expect made.json_at("practice") == practice
+    expect end_night(olga, sky, 1).json_at("practice") == practice
+
+    kill()
+    start([])
+    expect ann.get(sky).json_at("practice") == practice
+    expect ann.get("/skies").json_at("skies.0.practice") == practice
+    for wanted in [`,"practice":true}`, `,"practice":false}`] {
+      expect olga.post("/skies", `{"name":"Spring"` + seed + wanted).status() == 400
+    }
+  })
+}
+
 test "any member can page through the skies, newest first" with scenarios {
   with_server(() => {
     (olga, ann) = (sign_up("olga"), sign_up("ann"))

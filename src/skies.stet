@@ -36,6 +36,7 @@ data NewSky is Json {
 data SkyView {
   id: Text,
   name: Text,
+  practice: Bool,  // A seed that was chosen may be short enough for a player to work out.
   nights: Int,
   tonight: Int?,
   night_ends_at: Moment?,
@@ -55,6 +56,7 @@ fn view(id: Str, sky: Sky) -> SkyView {
   SkyView {
     id,
     name: sky.name,
+    practice: sky.organizer_knows_seed,
     nights: sky.heavens.nights,
     tonight: sky.tonight(),
     night_ends_at: sky.night_ends_at(),
