@@ -1,27 +1,7 @@
 # Notes
 
 ## Open questions about the spec
-- **Does a random seed have to withstand a determined cheat?** Here it has 63 bits, which are too
-  many to try, but the library says never to use this generator for secrets. New skies could get a
-  cryptographic one, if the old one were kept for the games that are under way.
-- **Who may have an account?** Here anyone who can reach the server may have as many as they like,
-  and each has its own pointings and three refuted claims a night. So 25 of them see all of a default
-  sky, and an organizer who chose the seed can play under another name. A name can also look like
-  someone else's, by using another alphabet. The alternative is to join by invitation.
-- **How much may one member store?** Here the limit on links is for each sky, and a member can play
-  in any number of skies. So one member can fill the server's memory, by about 3 MB a sky, and new
-  links and sign-ups are then refused. A limit on the total would in time stop an honest player,
-  unless finished skies were deleted, and wouldn't help while accounts are free.
-- **Is a fit enough for a discovery?** The spec says what a discovery *needs*. But a fixed star fits
-  a path, and so do three specks that happen to line up. Here a claim that fits is also checked
-  against the seeded sky, and is refuted unless all its dots are one asteroid. So that guessing
-  doesn't pay, three refuted claims stop a player's claims until the next night, or for up to
-  24 hours once the season is over. Even a true claim is then refused, so a rival's later one gets the credit.
-- **What happens when a prediction grows too vague?** Here nothing is forfeited. The search area
-  outgrows a pointing and is marked so, but a player who finds the object anyway may still claim it.
-- **Who ends a night?** Here the organizer does, or a timer that they set.
-- **Who may organize, and who may play?** Here any member may do both, in any sky, except that an
-  organizer who chose a sky's seed can't play in it.
+None.
 
 ## Rules that must always hold
 1. A discovery has dots from three different nights that fit one path within tolerance, and they
@@ -41,11 +21,18 @@
    and the next, and after the season, in any 24 hours. A refusal tells them nothing about the dots.
 
 ## Other rules
+- Any member may organize and play, except that they can't play in a sky whose seed they chose.
+- The organizer ends a night, or a timer that they set does.
+- A fit isn't enough for a discovery, since a star fits a path too. A claim is checked against the
+  real sky, and is refuted unless all its dots are one asteroid.
+- Nothing is forfeited when a prediction grows too vague. A player who finds the object anyway may
+  still claim it.
 - An object makes one dot a night. Every pointing that catches it gets that same dot, with the same
   id, whoever made the pointing.
 - Cloud comes in patches of 1,000 units square, which are the same for everyone and new each night. A
   pointing has the cloud of the patch at its center.
-- "Earlier" is the order in which complete claims were saved. A candidate reserves nothing.
+- "Earlier" is the order in which complete claims were saved. A candidate reserves nothing. Nor does
+  a claim that a limit refuses, so a rival may get the credit in the meantime.
 - Proposing the same dots again returns the link that the player already has, with 200, and costs
   nothing.
 - A confirmed link replaces those of its player's candidates whose dots it includes.

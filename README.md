@@ -4,6 +4,9 @@ An observing game, served over HTTP. An organizer seeds a sky with stars, specks
 Players queue a few pointings each night, get back lists of dots, and link the dots that they think
 are one object, before its predicted position grows too vague.
 
+It's for colleagues who trust each other, on a network of their own. Anyone who can reach it may join,
+as often as they like, and there's no limit on a member's total storage.
+
     stet build
     tmp/main    # serves http://127.0.0.1:8080, and saves in data/; HOST, PORT and DATA change those
 
@@ -156,5 +159,5 @@ largest requests.
 
 **Not checked:** what the time that a reply takes gives away. The sky's generator isn't a
 cryptographic one, and nothing shows that a random seed can't be worked back from many dots. A
-"player" above is an account, and one person can have many. NOTES.md has the questions that those
-two raise.
+"player" above is an account, and one person can have many, each with its own pointings and
+guesses.
