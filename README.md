@@ -94,7 +94,7 @@ straightest, among equals), and one of these statuses:
 | `refuted` | Its dots fit a path, but aren't one asteroid. Three of these pause your claims |
 
 A claim is a link of three or more nights. While three refuted ones count against you in a sky, a new
-claim there gets 409 `too_many_refuted`. Candidates don't, and nor do dots that you've already linked.
+claim there gets 409 `too_many_refuted`. That never stops a candidate, or the same dots again.
 - During the season, a refuted claim counts until the next night ends, however long that takes.
 - You can still claim after the last night has ended. A claim that's refuted then counts for 24 hours
   from its `proposed_at`, and at exactly 24 hours it stops. The 409's message says when you can claim
@@ -107,7 +107,8 @@ nights in a row is six nights later.
 ## How sure you can be
 The numbers are those of the rules in NOTES.md. The proofs take the store's word for how it keeps
 rows, and sign-in's for who is calling. Those about saved rows hold for every route and for the
-timer, but don't look back at rows that an earlier version saved.
+timer, but don't look back at rows that an earlier version saved. Those of 7 and 8 are about the one
+function that adds links today, and do cover such rows.
 
 **Proved**
 1. Every discovery has dots from at least three different nights, all within tolerance of its path,
@@ -116,8 +117,8 @@ timer, but don't look back at rows that an earlier version saved.
 3. The first complete claim to an asteroid that's accepted gets the credit, a later one doesn't, and
    no discovery is ever changed or removed. Each saved link has the status that its dots deserve. A
    `discovered` or `already_known` one has the number of its asteroid's discovery, and a
-   `discovered` one has that discovery's player and dots. A link counts against the night that it
-   was proposed in.
+   `discovered` one has that discovery's player and dots. A link is saved with the night and the
+   time that it was proposed in.
 4. Dots from different nights are fitted whenever any path is within tolerance of them all, and get
    the closest such path. Two or more dots of one asteroid that you were shown are always fitted,
    and then only the limits on links and on refuted claims can refuse them. The search area holds
@@ -129,10 +130,14 @@ timer, but don't look back at rows that an earlier version saved.
    exposures until it ends. A pointing shows just the dots that are in its field and bright enough
    for its cloud, and an id is found only if one of your own pointings showed that dot.
 6. A sky that's made without a seed gets a new random one, of 63 bits. What's shown of a sky's
-   settings doesn't depend on its seed. Given the same dots and status, what's shown of an exposure,
-   a link or a discovery doesn't depend on what the dots really are. Nor does a link's path, or
-   whether it's refused with 422, and why. Two dots that fit are always a `candidate`, and a claim
-   isn't compared with the sky until it has passed the limits.
+   settings doesn't depend on what its seed is. Given the same dots and status, what's shown of an
+   exposure, a link or a discovery doesn't depend on what the dots really are. Nor does a link's
+   path, or whether it's refused with 422, and why. Two dots that fit are always a `candidate`, and a
+   claim isn't compared with the sky until it has passed the limits.
+7. After the season, once the claims of yours that were refuted since it ended are all 24 hours old,
+   no link is refused by a limit unless you have 2,000 other links in that sky.
+8. After the season, no new claim of yours gets a verdict in any 24 hours in which three have already
+   been refuted since it ended. This and 7 go by the server's clock.
 
 **Checked at run time.** A link's dots are looked up in a read, and saved in a later write. The
 proofs don't follow the state from one to the other, so each write checks that its sky is the one
@@ -149,8 +154,10 @@ dot. Unique indexes refuse a second discovery with the same number or, as a back
 - That the search area is no larger than it has to be.
 - That a discovery is shown under its player's name, that an organizer who chose the seed can't
   play, and that such a sky is shown as `practice`.
-- Finding the player's earlier links, for the limits, for a repeated link and for the candidates
-  that a claim replaces, and what the limits come to once the season is over.
+- Finding the player's earlier links: for the limits, apart from 7 and 8, for a repeated link and for
+  the candidates that a claim replaces.
+- The time that a refusal says you can claim again from, and that refusals read alike whatever the
+  dots are.
 - That valid pointings are accepted, that a night does end when it should, the scores, and that what
   was acknowledged survives a crash.
 
