@@ -38,8 +38,14 @@ fn main() {
   Console.print("a link of 100 dots took {Clock.monotonic() - began}")
   ensure(game.propose(ann, longest + [star]).status == 400, "101 dots are refused")
 
+  for i in 1..=2 {
+    ensure(game.propose(ann, longest[i..]).status == 201, "there are three tries")
+  }
+
+  ensure(game.propose(ann, longest[3..]).body.contains("claim again from"), "a fourth has to wait")
+
   // Any two dots from one night and the next fit a path.
-  for i in 1..2_000 {
+  for i in 3..2_000 {
     reply = game.propose(ann, [nights[98][i / 50], nights[99][i % 50]])
     ensure(reply.status == 201, "there's room for 2,000 links")
   }
