@@ -169,6 +169,7 @@ fn settle(edit state: State, player: Player, name: Str, track: Track, now: Momen
     }
   }
 
+  claim (result is :candidate) == (track.detections.size < 3)
   claim if result is not :discovered(_) { identical(state, old state) }
 
   match track.finding() {
