@@ -19,6 +19,12 @@ None.
    them.
 8. Guessing doesn't pay. A player has at most three claims refuted in one sky between one night's end
    and the next, and after the season, in any 24 hours. A refusal tells them nothing about the dots.
+9. A star is never marked `transient`.
+10. If my link really is one asteroid, its `matches` never miss a dot of that asteroid that I was
+    shown, on another night that isn't too vague. If the asteroid is in the catalog, `could_be` has
+    it.
+11. A blink and a link's matches are only advice. They depend only on my own exposures, my link and
+    the public catalog, and they save nothing, count toward no limit and change no verdict.
 
 ## Other rules
 - Any member may organize and play, except that they can't play in a sky whose seed they chose.
@@ -37,10 +43,17 @@ None.
   nothing.
 - A confirmed link replaces those of its player's candidates whose dots it includes.
 - A discovery's dots and path are public. Later dots of the same object don't update them.
+- A link's `could_be` compares it with just the dots that the catalog shows for each object.
+- A refuted link shows no `search`, but its matches leave out the nights on which it would be too
+  vague, as for any other link.
+- A blink's `?mark=` may name a mark twice. A bad list gets its 400 before the sky or the night is
+  looked at, as any bad query does.
+- In the fullest sky, after 100 nights of ten pointings, a blink and a link's matches each answer
+  within two seconds.
 - The 24 hours of a refuted claim go by the server's clock. If that's set back, a claim that's now
   dated in the future still counts, until 24 hours after its `proposed_at`.
-- A night that's past the season's last never ends, so asking for its exposures always gets
-  `night_not_ended`.
+- A night that's past the season's last never ends, so asking for its exposures or its blink
+  always gets `night_not_ended`.
 - A timed night starts when the one before it really ended. So an outage ends at most one night, and
   a clock that's set back makes one longer.
 - Of players with equally many discoveries, the one who reached that count first is ranked higher.
