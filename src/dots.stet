@@ -15,6 +15,13 @@ pub type Magnitude = Decimal(1)
 
 pub data Dot is Json { id: Int, night: Night, x: Coordinate, y: Coordinate, magnitude: Magnitude }
 
+// How far apart the magnitudes of two dots of one object can be.
+pub const max_magnitude_gap: Magnitude = 0.4
+
+pub fn Dot.is_alike(self, other: Dot) -> Bool {
+  (@magnitude - other.magnitude).abs() <= max_magnitude_gap
+}
+
 pub type Axis = x | y
 
 pub fn Dot.on(self, axis: Axis) -> Coordinate {

@@ -10,6 +10,7 @@ import server/http
 import server/members
 import server/saved_state
 import ./accounts
+import ./advice
 import ./catalog
 import ./links
 import ./observing
@@ -22,6 +23,7 @@ fn add_routes(edit router: http.Router<Text>) {
   observing.add_routes(edit router)
   links.add_routes(edit router)
   catalog.add_routes(edit router)
+  advice.add_routes(edit router)
   router.health("/healthz", () => true)
 }
 

@@ -757,7 +757,7 @@ test "nobody else can tell where a player points, or what they have linked" with
     })
 
     _ = end_night(olga, sky, 3)
-    worlds.also_get(["{sky}/nights/3/pointings", "{sky}/nights/3/exposures"])
+    worlds.also_get(["pointings", "exposures", "blink"].map(it => "{sky}/nights/3/{it}"))
   })
 }
 
@@ -870,7 +870,7 @@ test "a player who has been shown nothing can't tell one seed from another" with
       expect propose(anonymous(), sky, [dot]).status() == 401
     }
 
-    worlds.also_get(["{sky}/nights/1/exposures"])
+    worlds.also_get(["{sky}/nights/1/exposures", "{sky}/nights/1/blink"])
   })
 }
 
@@ -946,6 +946,133 @@ test "replies to links, and their order, are the same whatever the dots really a
   })
 }
 
+// Has the player point here on this night, and ends it.
+fn observe(organizer: TestClient, player: TestClient, sky: Str, night: Int, pointings: [Pointing]) {
+  expect point(player, sky, night, pointings).status() == 200
+  expect end_night(organizer, sky, night).status() == 200
+}
+
+// Plays nights `first` to `last` of the example's sky. Bo points as Ann does on nights 1, 5 and 8.
+fn follow_mover(
+  olga: TestClient,
+  ann: TestClient,
+  bo: TestClient,
+  sky: Str,
+  first: Int,
+  last: Int,
+) {
+  for night in first..=last {
+    pointings: List<Pointing> = match night {
+      1 | 2 => [middle]
+      3 => [Pointing { x: 2435, y: 2353 }, middle]
+      5 => [Pointing { x: 2311, y: 2309 }]
+      8 => [Pointing { x: 2125, y: 2243 }]
+      else => []
+    }
+
+    if night is 1 | 5 | 8 { expect point(bo, sky, night, pointings).status() == 200 }
+    observe(olga, ann, sky, night, pointings)
+  }
+}
+
+// Returns a line for each of the list's dots, with these of its fields.
+fn columns(reply: Reply, list: Str, fields: [Str]) -> List<Text> {
+  List.filled_by(reply.int_at("{list}.size"), i => {
+    fields.map(field => reply.json_at("{list}.{i}.{field}").replace(`"`, "")).join(" ")
+  })
+}
+
+fn blink(player: TestClient, sky: Str, night: Int) -> List<Text> {
+  columns(player.get("{sky}/nights/{night}/blink"), "dots", ["id", "mark", "twin"])
+}
+
+test "a night's dots are unchecked, until another night of the player's own tells them apart"
+    with scenarios {
+  with_server(() => {
+    (olga, ann, bo) = (sign_up("olga"), sign_up("ann"), sign_up("bo"))
+    sky = seed_sky(olga, `"seed":2027`)
+    follow_mover(olga, ann, bo, sky, 1, 1)
+
+    // Pointings that are only queued don't count.
+    _ = point(ann, sky, 2, [middle])
+    unchecked = [10059, 10276, 10973, 10128, 10676, 10107, 10925].map(id => "{id} unchecked null")
+    expect blink(ann, sky, 1) == unchecked[..]
+    early = ann.get("{sky}/nights/2/blink")
+    expect early.status() == 409 and early.text_at("error") == "night_not_ended"
+
+    follow_mover(olga, ann, bo, sky, 2, 2)
+    expect blink(ann, sky, 1) == [
+      "10059 fixed 20247",
+      "10276 fixed 20630",
+      "10973 fixed 20470",
+      "10128 transient null",
+      "10676 transient null",
+      "10107 transient null",
+      "10925 fixed 20025",
+    ]
+
+    expect blink(bo, sky, 1) == unchecked[..]
+    expect bo.get("{sky}/nights/2/blink").body == `{"dots":[]}`
+    hers = olga.get("{sky}/nights/1/blink")
+    expect hers.status() == 403 and hers.text_at("error") == "knows_seed"
+  })
+}
+
+test "a blink is refused just as the night's exposures are" with scenarios {
+  with_server(() => {
+    (olga, ann) = (sign_up("olga"), sign_up("ann"))
+    (sky, over) = (play_example(olga, [ann], 2), play_example(olga, [ann], 20))
+    refusals: List<(TestClient, Text, Int)> = [
+      (anonymous(), "{sky}/nights/1", 401),
+      (olga, "{sky}/nights/3", 403),
+      (ann, "/skies/nowhere/nights/1", 404),
+      (ann, "{sky}/nights/0", 404),
+      (ann, "{sky}/nights/101", 404),
+      (ann, "{sky}/nights/3", 409),
+      (ann, "{over}/nights/21", 409),
+    ]
+
+    for (caller, night, status) in refusals {
+      reply = caller.get("{night}/blink")
+      expect reply.status() == status and reply.body == caller.get("{night}/exposures").body
+    }
+  })
+}
+
+test "a blink has each dot once, with its usual fields, though fields overlap" with scenarios {
+  with_server(() => {
+    (olga, ann) = (sign_up("olga"), sign_up("ann"))
+    sky = play_example(olga, [ann], 3)
+    shown = shown_dots(ann, sky, 3)
+    listed = json.decode<List<Dot>>(ann.get("{sky}/nights/3/blink").json_at("dots"))
+    expect shown.size > 12 and listed.size == 12 and Set.of(listed) == Set.of(shown)
+  })
+}
+
+test "a dot is transient only if all the square around it was covered" with scenarios {
+  with_server(() => {
+    (olga, ann) = (sign_up("olga"), sign_up("ann"))
+    (x, mark) = each((2317, "transient"), (2316, "unchecked"))
+    sky = play_example(olga, [ann], 1)
+    observe(olga, ann, sky, 2, [Pointing { x, y: 2400 }])
+    expect blink(ann, sky, 1).has("10128 {mark} null")
+  })
+}
+
+test "a dot stays unchecked if cloud or the sky's edge could have hidden a star" with scenarios {
+  with_server(() => {
+    (olga, ann, edge) = (sign_up("olga"), sign_up("ann"), Pointing { x: 3250, y: 4800 })
+    sky = seed_sky(olga, `"seed":2027`)
+    observe(olga, ann, sky, 1, [edge])
+    for (night, mark) in [(2, "unchecked"), (3, "transient")] {
+      observe(olga, ann, sky, night, [edge])
+      (first, second) = (blink(ann, sky, 1), blink(ann, sky, 2))
+      expect second.has("20412 transient null") and second.has("20588 {mark} null")
+      expect first.has("10303 unchecked null") and first.has("10646 fixed 20414")
+    }
+  })
+}
+
 fn set_up_customer(name: Str) -> Customer {
   (owner, spare) = (sign_up(name), log_in(name))
   (organizer, dots) = (sign_up("{name}2"), known_asteroids()[0])
@@ -971,6 +1098,7 @@ test "each route keeps members apart" with scenarios {
     :shared_input("/skies/:sky/links", "sky"),
     :shared_input("/skies/:sky/links/:link", "sky"),
     :shared_input("/skies/:sky/nights/:night/exposures", "sky"),
+    :shared_input("/skies/:sky/nights/:night/blink", "sky"),
   ])
 }
 

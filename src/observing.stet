@@ -70,8 +70,12 @@ pub proof fn view_hides_sources(a: Exposure, b: Exposure) {
 
 fn show_exposures(caller: SignedIn<Text>, request: Request, sky: Str, night: Night) -> Exposures {
   database.read(request, state => {
-    exposures = players.admit(state, caller.id, sky).exposures(state, night)
-      else fail error.conflict("night {night} hasn't ended", code: "night_not_ended")
+    exposures =
+      players.admit(state, caller.id, sky).exposures(state, night) else fail not_ended(night)
     Exposures { exposures: exposures.map(view) }
   })
+}
+
+pub fn not_ended(night: Night) -> error.Error {
+  error.conflict("night {night} hasn't ended", code: "night_not_ended")
 }

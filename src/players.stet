@@ -1,7 +1,8 @@
 // Who may play in a sky, and what they have been shown there.
 import error
-import ./dots { Night }
+import ./dots { Dot, Night }
 import ./heavens { Detection, Exposure, Pointing, is_visible }
+import ./logbooks { Field, Logbook }
 import ./state { Sky, State }
 
 // A member who may play in this sky. Handlers reach a player's own rows through one of these.
@@ -56,4 +57,17 @@ pub fn Player.detection(self, state: State, dot_id: Int) -> Detection? {
   }
 
   none
+}
+
+// Returns what the player's exposures have shown, on all the nights that have ended.
+pub fn Player.logbook(self, state: State) -> Logbook {
+  var fields = List<Field>(), seen = Set<Dot>()
+  for night in 1..@sky.nights_ended + 1 {
+    for exposure in @exposures(state, night) else panic("the night has ended") {
+      fields.push(Field { night, pointing: exposure.pointing, limit: exposure.cloud.limit() })
+      seen.extend(exposure.detections.map(it => it.dot))
+    }
+  }
+
+  Logbook { fields, dots: seen.into_list() }
 }
