@@ -58,7 +58,7 @@ every route below needs. `POST /logout` ends it, and `GET /healthz` says that th
 | `POST /skies/:sky/nights/:night/end` | Ends tonight. Only for the organizer |
 | `PUT`, `GET /skies/:sky/nights/:night/pointings` | Replaces your `pointings` for tonight, or shows any night's |
 | `GET /skies/:sky/nights/:night/exposures` | Shows each pointing's cloud and dots, once the night has ended |
-| `GET /skies/:sky/nights/:night/blink` | Marks each of your dots of that night as `fixed`, `transient` or `unchecked` |
+| `GET /skies/:sky/nights/:night/blink` | Marks each of your dots of that night as `fixed`, `transient` or `unchecked`. `?mark=transient,unchecked` keeps only those |
 | `POST /skies/:sky/links` | Proposes that the `dots` with these ids, one a night, are one object |
 | `GET /skies/:sky/links`, `GET /skies/:sky/links/:link` | Shows your links, with their `search` for tonight. The second also takes `?night=N` |
 | `DELETE /skies/:sky/links/:link` | Withdraws a `candidate` or an `already_known` link |

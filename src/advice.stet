@@ -1,4 +1,5 @@
 // The routes that sift a player's dots for them. They only read.
+import error
 import format { Flat }
 import json { Json }
 import server/http { Request, SignedIn }
@@ -20,12 +21,31 @@ fn view(marked: Marked) -> MarkedView {
   MarkedView { dot: Flat(marked.dot), mark: marked.mark, twin: marked.twin }
 }
 
+// Without the option, an empty `?mark=` would be read as if it had been left out.
+data MarkFilter { mark: Text? }
+MarkFilter is http.Query { null_is_none = false }
+
+fn MarkFilter.marks(self) -> List<Mark> {
+  names = @mark else return Mark.all
+  names.split(',').map(name => {
+    error.check_field("mark", Mark.from_name(name), "must list fixed, transient or unchecked")
+  })
+}
+
 data Blink is Json { dots: List<MarkedView> }
 
-fn show_blink(caller: SignedIn<Text>, request: Request, sky: Str, night: Night) -> Blink {
+fn show_blink(
+  caller: SignedIn<Text>,
+  request: Request,
+  sky: Str,
+  night: Night,
+  wanted: MarkFilter,
+) -> Blink {
+  marks = wanted.marks()
   database.read(request, state => {
     player = players.admit(state, caller.id, sky)
     if night > player.sky.nights_ended { fail observing.not_ended(night) }
-    Blink { dots: blinks.blink(player.logbook(state), night).map(view) }
+    marked = blinks.blink(player.logbook(state), night)
+    Blink { dots: marked.filter(it => marks.has(it.mark)).map(view) }
   })
 }

@@ -982,8 +982,8 @@ fn columns(reply: Reply, list: Str, fields: [Str]) -> List<Text> {
   })
 }
 
-fn blink(player: TestClient, sky: Str, night: Int) -> List<Text> {
-  columns(player.get("{sky}/nights/{night}/blink"), "dots", ["id", "mark", "twin"])
+fn blink(player: TestClient, sky: Str, night: Int, query: Str = "") -> List<Text> {
+  columns(player.get("{sky}/nights/{night}/blink{query}"), "dots", ["id", "mark", "twin"])
 }
 
 test "a night's dots are unchecked, until another night of the player's own tells them apart"
@@ -1046,6 +1046,32 @@ test "a blink has each dot once, with its usual fields, though fields overlap" w
     shown = shown_dots(ann, sky, 3)
     listed = json.decode<List<Dot>>(ann.get("{sky}/nights/3/blink").json_at("dots"))
     expect shown.size > 12 and listed.size == 12 and Set.of(listed) == Set.of(shown)
+  })
+}
+
+test "a blink keeps just the marks that are listed, in any order" with scenarios {
+  with_server(() => {
+    (olga, ann) = (sign_up("olga"), sign_up("ann"))
+    sky = play_example(olga, [ann], 3)
+    expect blink(ann, sky, 3, "?mark=fixed")
+      == ["30733 fixed 10059", "30328 fixed 10276", "30174 fixed 10973", "30388 fixed 10925"]
+    for marks in ["unchecked,transient", "transient%2Cunchecked", "transient,unchecked,transient"] {
+      expect blink(ann, sky, 3, "?mark={marks}") == [
+        "30794 unchecked null",
+        "30345 unchecked null",
+        "30530 transient null",
+        "30481 transient null",
+        "30259 transient null",
+        "30955 transient null",
+        "30186 transient null",
+        "30157 unchecked null",
+      ]
+    }
+
+    expect blink(ann, sky, 3, "?mark=unchecked,fixed,transient") == blink(ann, sky, 3)
+    for bad in ["star", "", ",", "fixed,", "fixed,star", "Fixed", "fixed&mark=transient"] {
+      expect ann.get("{sky}/nights/3/blink?mark={bad}").status() == 400
+    }
   })
 }
 
