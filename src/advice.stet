@@ -6,12 +6,14 @@ import server/http { Request, SignedIn }
 import server/verbs { Verbs }
 import ./blinks { Mark, Marked }
 import ./dots { Dot, Night }
+import ./matches { Match }
 import ./observing
 import ./players
 import ./state { database }
 
 pub fn add_routes(edit router: http.Router<Text>) {
   router.read("GET /skies/:sky/nights/:night/blink", show_blink)
+  router.read("GET /skies/:sky/links/:link/matches", show_matches)
 }
 
 data MarkedView { dot: Flat<Dot>, mark: Mark, twin: Int? }
@@ -47,5 +49,20 @@ fn show_blink(
     if night > player.sky.nights_ended { fail observing.not_ended(night) }
     marked = blinks.blink(player.logbook(state), night)
     Blink { dots: marked.filter(it => marks.has(it.mark)).map(view) }
+  })
+}
+
+data MatchView is Json { marked: Flat<MarkedView>, offset: Int }
+data Matches is Json { matches: List<MatchView> }
+
+fn view_match(found: Match) -> MatchView {
+  MatchView { marked: Flat(view(found.marked)), offset: found.offset }
+}
+
+fn show_matches(caller: SignedIn<Text>, request: Request, sky: Str, link: Str) -> Matches {
+  database.read(request, state => {
+    player = players.admit(state, caller.id, sky)
+    track = error.found(state.links.get(player.link_key(link))).track
+    Matches { matches: matches.find(player.logbook(state), track).map(view_match) }
   })
 }

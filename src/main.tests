@@ -1099,6 +1099,81 @@ test "a dot stays unchecked if cloud or the sky's edge could have hidden a star"
   })
 }
 
+// Proposes the link, or finds it if the player has it already, and returns its path.
+fn link_of(player: TestClient, sky: Str, ids: [Int]) -> Text {
+  "{sky}/links/{propose_ids(player, sky, ids).text_at("id")}"
+}
+
+fn check_link(player: TestClient, sky: Str, ids: [Int]) -> Reply {
+  player.get("{link_of(player, sky, ids)}/matches")
+}
+
+fn matches_of(player: TestClient, sky: Str, ids: [Int]) -> List<Text> {
+  columns(check_link(player, sky, ids), "matches", ["id", "mark", "twin", "offset"])
+}
+
+test "a link's matches have its third dot, from a later night or an earlier one" with scenarios {
+  with_server(() => {
+    (olga, ann, bo) = (sign_up("olga"), sign_up("ann"), sign_up("bo"))
+    sky = seed_sky(olga, `"seed":2027`)
+    follow_mover(olga, ann, bo, sky, 1, 2)
+    _ = point(ann, sky, 3, [middle])
+    expect check_link(ann, sky, [10128, 20044]).json_at("matches") == "[]"
+
+    follow_mover(olga, ann, bo, sky, 3, 3)
+    expect check_link(ann, sky, [10128, 20044]).json_at("matches")
+      == `[{"id":30955,"night":3,"x":2430,"y":2361,"magnitude":20.5,`
+        + `"mark":"transient","twin":null,"offset":8}]`
+    expect matches_of(ann, sky, [20044, 30955]) == ["10128 transient null 8"]
+    for ids in [[10128, 20044], [20044, 30955]] {
+      expect bo.get("{link_of(ann, sky, ids)}/matches").status() == 404
+    }
+  })
+}
+
+test "a link's matches are refused just as the link is" with scenarios {
+  with_server(() => {
+    (olga, ann, bo) = (sign_up("olga"), sign_up("ann"), sign_up("bo"))
+    (sky, other) = (play_example(olga, [ann, bo], 3), play_example(olga, [ann], 3))
+    (link, withdrawn) = (link_of(ann, sky, mover[..2]), link_of(ann, sky, mover[1..]))
+    expect ann.delete(withdrawn).status() == 204
+    refusals: List<(TestClient, Text, Int)> = [
+      (anonymous(), link, 401),
+      (olga, link, 403),
+      (bo, link, 404),
+      (ann, withdrawn, 404),
+      (ann, link.replace(sky, other), 404),
+      (ann, link.replace(sky, "/skies/nowhere"), 404),
+    ]
+
+    for (caller, path, status) in refusals {
+      reply = caller.get("{path}/matches")
+      expect reply.status() == status and reply.body == caller.get(path).body
+    }
+  })
+}
+
+test "a fixed dot may match, but comes after the others" with scenarios {
+  with_server(() => {
+    (olga, ann) = (sign_up("olga"), sign_up("ann"))
+    sky = play_example(olga, [ann], 3)
+    expect matches_of(ann, sky, [10973, 20470])
+      == ["30481 transient null 15", "30174 fixed 10973 8"]
+    expect matches_of(ann, sky, [10276, 20630]) == ["30328 fixed 10276 10"]
+  })
+}
+
+test "a night that's too vague has no matches, though its dot may still be claimed" with scenarios {
+  with_server(() => {
+    (olga, ann, bo) = (sign_up("olga"), sign_up("ann"), sign_up("bo"))
+    sky = seed_sky(olga, `"seed":2027`)
+    follow_mover(olga, ann, bo, sky, 1, 8)
+    expect columns(check_link(ann, sky, [10128, 20044]), "matches", ["id", "offset"])
+      == ["50126 7", "30955 8"]
+    expect is_new(propose_ids(ann, sky, [10128, 20044, 80555]), "discovered")
+  })
+}
+
 fn set_up_customer(name: Str) -> Customer {
   (owner, spare) = (sign_up(name), log_in(name))
   (organizer, dots) = (sign_up("{name}2"), known_asteroids()[0])
@@ -1123,6 +1198,7 @@ test "each route keeps members apart" with scenarios {
     :shared_input("/skies/:sky/nights/:night/pointings", "sky"),
     :shared_input("/skies/:sky/links", "sky"),
     :shared_input("/skies/:sky/links/:link", "sky"),
+    :shared_input("/skies/:sky/links/:link/matches", "sky"),
     :shared_input("/skies/:sky/nights/:night/exposures", "sky"),
     :shared_input("/skies/:sky/nights/:night/blink", "sky"),
   ])
