@@ -61,7 +61,7 @@ every route below needs. `POST /logout` ends it, and `GET /healthz` says that th
 | `GET /skies/:sky/nights/:night/blink` | Marks each of your dots of that night as `fixed`, `transient` or `unchecked`. `?mark=transient,unchecked` keeps only those |
 | `POST /skies/:sky/links` | Proposes that the `dots` with these ids, one a night, are one object |
 | `GET /skies/:sky/links`, `GET /skies/:sky/links/:link` | Shows your links, with their `search` for tonight. The second also takes `?night=N` |
-| `GET /skies/:sky/links/:link/matches` | Shows which of your dots could extend the link |
+| `GET /skies/:sky/links/:link/matches` | Shows which of your dots could extend the link, and which confirmed objects it `could_be` |
 | `DELETE /skies/:sky/links/:link` | Withdraws a `candidate` or an `already_known` link |
 | `GET /skies/:sky/discoveries`, `GET /skies/:sky/scores` | Shows the confirmed objects, and who has the most |
 

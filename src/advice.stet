@@ -6,7 +6,7 @@ import server/http { Request, SignedIn }
 import server/verbs { Verbs }
 import ./blinks { Mark, Marked }
 import ./dots { Dot, Night }
-import ./matches { Match }
+import ./matches { Known, Match }
 import ./observing
 import ./players
 import ./state { database }
@@ -53,7 +53,7 @@ fn show_blink(
 }
 
 data MatchView is Json { marked: Flat<MarkedView>, offset: Int }
-data Matches is Json { matches: List<MatchView> }
+data Matches is Json { matches: List<MatchView>, could_be: List<Int> }
 
 fn view_match(found: Match) -> MatchView {
   MatchView { marked: Flat(view(found.marked)), offset: found.offset }
@@ -63,6 +63,11 @@ fn show_matches(caller: SignedIn<Text>, request: Request, sky: Str, link: Str) -
   database.read(request, state => {
     player = players.admit(state, caller.id, sky)
     track = error.found(state.links.get(player.link_key(link))).track
-    Matches { matches: matches.find(player.logbook(state), track).map(view_match) }
+    discoveries = state.discoveries.all().under(player.sky_id).values()
+    catalog = discoveries.map(it => Known { number: it.number, dots: it.track.dots() })
+    Matches {
+      matches: matches.find(player.logbook(state), track).map(view_match),
+      could_be: matches.could_be(catalog, track),
+    }
   })
 }

@@ -1118,7 +1118,7 @@ test "a link's matches have its third dot, from a later night or an earlier one"
     sky = seed_sky(olga, `"seed":2027`)
     follow_mover(olga, ann, bo, sky, 1, 2)
     _ = point(ann, sky, 3, [middle])
-    expect check_link(ann, sky, [10128, 20044]).json_at("matches") == "[]"
+    expect check_link(ann, sky, [10128, 20044]).body == `{"matches":[],"could_be":[]}`
 
     follow_mover(olga, ann, bo, sky, 3, 3)
     expect check_link(ann, sky, [10128, 20044]).json_at("matches")
@@ -1171,6 +1171,85 @@ test "a night that's too vague has no matches, though its dot may still be claim
     expect columns(check_link(ann, sky, [10128, 20044]), "matches", ["id", "offset"])
       == ["50126 7", "30955 8"]
     expect is_new(propose_ids(ann, sky, [10128, 20044, 80555]), "discovered")
+  })
+}
+
+test "a link could be a rival's discovery, whose dots don't become matches" with scenarios {
+  with_server(() => {
+    (olga, ann, bo) = (sign_up("olga"), sign_up("ann"), sign_up("bo"))
+    sky = seed_sky(olga, `"seed":2027`)
+    follow_mover(olga, ann, bo, sky, 1, 8)
+    his_matches: List<Text> = ["10128 unchecked null 42", "10107 transient null 91"]
+    expect matches_of(bo, sky, [50126, 80555]) == his_matches
+
+    // The same object is discovered first in another sky, whose catalog is its own.
+    expect is_new(propose_ids(ann, play_example(olga, [ann], 3), mover), "discovered")
+    expect check_link(bo, sky, [50126, 80555]).json_at("could_be") == "[]"
+
+    expect propose_ids(ann, sky, mover).int_at("object") == 1
+    for _ in 0..2 {
+      expect check_link(bo, sky, [50126, 80555]).json_at("could_be") == "[1]"
+      expect check_link(bo, sky, [10128, 50126]).json_at("could_be") == "[1]"
+      expect check_link(ann, sky, mover).json_at("could_be") == "[1]"
+      expect check_link(bo, sky, [50472, 80264]).json_at("could_be") == "[]"
+      expect matches_of(bo, sky, [50126, 80555]) == his_matches
+      kill()
+      start([])
+    }
+  })
+}
+
+test "advice is given after the season while claims are paused, and changes nothing"
+    with scenarios {
+  with_server(() => {
+    (olga, ann) = (sign_up("olga"), sign_up("ann"))
+    (sky, open) = (play_example(olga, [ann], 20), play_example(olga, [ann], 3))
+    pair = link_of(ann, sky, mover[..2])
+    began = guess_hourly(ann, sky)
+    listed = ann.get("{sky}/links").body
+    for _ in 0..4 {
+      expect ann.get("{pair}/matches").body == check_link(ann, open, mover[..2]).body
+      expect check_link(ann, sky, star_a).body == `{"matches":[],"could_be":[]}`
+      expect blink(ann, sky, 3) == blink(ann, open, 3) and blink(ann, sky, 20).is_empty()
+    }
+
+    expect ann.get("{sky}/links").body == listed
+    expect says_to_wait(propose_ids(ann, sky, mover), began + 24h)
+    set_clock(began + 24h)
+    expect is_new(propose_ids(ann, sky, mover), "discovered")
+  })
+}
+
+test "a refuted link has matches, though it shows no search" with scenarios {
+  with_server(() => {
+    (olga, ann, star) = (sign_up("olga"), sign_up("ann"), known_star())
+    sky = play(olga, 4, [(ann, star)])
+    expect is_new(propose(ann, sky, star[..3]), "refuted")
+    reply = check_link(ann, sky, star[..3].map(dot => dot.id))
+    expect columns(reply, "matches", ["id", "twin"]) == ["{star[3].id} {star[0].id}"]
+  })
+}
+
+test "advice that races the night's end and a rival's claim is from before or after each"
+    with scenarios {
+  with_server(() => {
+    (olga, ann, bo) = (sign_up("olga"), sign_up("ann"), sign_up("bo"))
+    dots = known_asteroids()[0]
+    sky = play(olga, 3, [(ann, dots[..2]), (bo, dots)])
+    link = link_of(ann, sky, [dots[0].id, dots[1].id])
+    _ = point(ann, sky, 4, [Pointing { x: dots[3].x, y: dots[3].y }])
+    replies = simulate(only: [], () => tasks.map_index(3, i => match i {
+      0 => ann.get("{link}/matches")
+      1 => end_night(olga, sky, 4)
+      else => propose(bo, sky, dots[..3])
+    }))
+
+    (raced, settled) = (replies[0], ann.get("{link}/matches"))
+    expect columns(settled, "matches", ["id"]) == ["{dots[3].id}"]
+    expect settled.json_at("could_be") == "[1]"
+    for list in ["matches", "could_be"] {
+      expect raced.json_at(list) == "[]" or raced.json_at(list) == settled.json_at(list)
+    }
   })
 }
 

@@ -31,3 +31,17 @@ fn could_extend(linked: [Dot], search: Search, dot: Dot) -> Bool {
 fn offset(path: Path, dot: Dot) -> Int {
   max((dot.x - path.x.at(dot.night)).abs(), (dot.y - path.y.at(dot.night)).abs())
 }
+
+// An object of the catalog, with only what every member may see of it.
+pub data Known { number: Int, dots: List<Dot> }
+
+// Returns the numbers of the objects that the track could be, in rising order.
+pub fn could_be(catalog: [Known], track: Track) -> List<Int> {
+  linked = track.dots()
+  catalog.filter(it => could_be_one(linked, it.dots)).map(it => it.number).sorted()
+}
+
+fn could_be_one(linked: [Dot], known: [Dot]) -> Bool {
+  linked.all(a => known.all(b => a.is_alike(b) and (a.night != b.night or a == b)))
+    and paths.best_path(linked + known) is not none
+}

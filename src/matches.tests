@@ -35,3 +35,28 @@ test "matches with equal offsets are in order of id" {
   others = [dot(4, 1305), dot(4, 1295, 2001), dot(1, 1000, 2005), dot(5, 1404)]
   expect matching(linked, others).map(it => it.id) == [51_404, 11_000, 41_295, 41_305]
 }
+
+test "a link could be an object if their dots fit, are all alike, and agree on each shared night" {
+  linked = [dot(1, 1000, magnitude: 19.9), dot(2, 1100, magnitude: 20.1)]
+  later = [dot(40, 4900), dot(41, 4999)]  // These nights are far too vague to search.
+  (third, counts) = each(
+    (linked[1], true),
+    (dot(2, 1101, magnitude: 20.1), false),
+    (dot(3, 1200, magnitude: 20.3), true),
+    (dot(3, 1200, magnitude: 20.4), false),
+    (dot(3, 1200, magnitude: 19.6), false),
+    (dot(3, 1200, 2030), false),
+  )
+
+  found = could_be([Known { number: 7, dots: [third] + later }], track_of(linked))
+  expect found.has(7) == counts
+}
+
+test "every object that a link could be is listed, in rising order" {
+  catalog = [3, 1, 2].map(number => Known {
+    number,
+    dots: [dot(number + 2, 1100 + number * 100), dot(9, 1800), dot(10, 1900)],
+  })
+
+  expect could_be(catalog, track_of([dot(1, 1000), dot(2, 1100)])) == [1, 2, 3]
+}
