@@ -5,6 +5,8 @@ import web
 import ./client { Dot, Game, Link, Point, ensure }
 
 data Links is Json { links: List<Link> }
+data Blink is Json { dots: List<Dot> }
+data Matches is Json { matches: List<Dot> }
 
 const fullest = `{"name":"Full","seed":1,"nights":100,"pointings_per_night":10,"stars":5000,`
   + `"asteroids":1000,"specks_per_night":2000,"cloud_percent":0}`
@@ -44,8 +46,22 @@ fn main() {
 
   ensure(game.propose(ann, longest[3..]).body.contains("claim again from"), "a fourth has to wait")
 
+  blink =
+    within_two_seconds("a blink", () => ann.get_json<Blink>("/skies/{game.sky}/nights/100/blink"))
+  ensure(blink.dots.size == Set.of(nights[99].map(dot => dot.id)).size, "a blink has every dot")
+
+  // The fewest dots leave the most to search, and the most dots take the longest to fit.
+  for (dots, least) in [([longest[49], longest[59]][..], 9), (longest[2..], 2)] {
+    link = json.decode<Link>(game.propose(ann, dots).body)
+    found = within_two_seconds("a check of {dots.size} dots", () => {
+      ann.get_json<Matches>("/skies/{game.sky}/links/{link.id}/matches").matches
+    })
+
+    ensure(found.count(dot => longest.has(dot)) >= least, "a star's other dots match")
+  }
+
   // Any two dots from one night and the next fit a path.
-  for i in 3..2_000 {
+  for i in 4..2_000 {
     reply = game.propose(ann, [nights[98][i / 50], nights[99][i % 50]])
     ensure(reply.status == 201, "there's room for 2,000 links")
   }
@@ -58,4 +74,13 @@ fn main() {
   _ = ann.request("/skies/{game.sky}/links/{page[0].id}", web.Request { method: "DELETE" })
   ensure(game.propose(ann, one_more).status == 201, "withdrawing a link makes room")
   ensure(exec.stop(server, :term, 10s) is :exited(0), "the server stops cleanly")
+}
+
+fn within_two_seconds<T, E>(what: Str, ask: fn() -> T fails E) -> T fails E {
+  began = Clock.monotonic()
+  answer = ask()
+  took = Clock.monotonic() - began
+  Console.print("{what} took {took}")
+  ensure(took < 2s, "{what} comes within two seconds")
+  answer
 }
