@@ -6,10 +6,11 @@ import server/http { Request, SignedIn }
 import server/verbs { Verbs }
 import ./blinks { Mark, Marked }
 import ./dots { Dot, Night }
+import ./heavens { Detection, star_comes_back }
 import ./matches { Known, Match }
 import ./observing
-import ./players
-import ./state { database }
+import ./players { Player }
+import ./state { State, database }
 
 pub fn add_routes(edit router: http.Router<Text>) {
   router.read("GET /skies/:sky/nights/:night/blink", show_blink)
@@ -70,4 +71,15 @@ fn show_matches(caller: SignedIn<Text>, request: Request, sky: Str, link: Str) -
       could_be: matches.could_be(catalog, track),
     }
   })
+}
+
+// A blink and a link's matches both get their marks from `mark`.
+pub proof fn star_is_never_transient(state: State, player: Player, star: Detection) {
+  require player.sky.heavens.has(star), star.source is :star
+  claim blinks.mark(player.logbook(state), star.dot).mark is not :transient
+
+  logbook = player.logbook(state)
+  if logbook.fields.first_where(field => blinks.checks(field, star.dot)) is some(field) {
+    star_comes_back(player.sky.heavens, star, field.night)
+  }
 }

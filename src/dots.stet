@@ -18,7 +18,12 @@ pub data Dot is Json { id: Int, night: Night, x: Coordinate, y: Coordinate, magn
 // How far apart the magnitudes of two dots of one object can be.
 pub const max_magnitude_gap: Magnitude = 0.4
 
+// The claims' own definition of "alike", which shares nothing with the code.
+pub spec fn are_alike(a: Dot, b: Dot) -> Bool { -4 <= a.magnitude.units - b.magnitude.units <= 4 }
+
 pub fn Dot.is_alike(self, other: Dot) -> Bool {
+  claim result == are_alike(self, other)
+
   (@magnitude - other.magnitude).abs() <= max_magnitude_gap
 }
 

@@ -6,7 +6,7 @@
 import json { Json }
 import random { Rng }
 import server/store
-import ./dots { Coordinate, Dot, Magnitude, Night, max_nights, sky_size, tolerance }
+import ./dots { Coordinate, Dot, Magnitude, Night, are_alike, max_nights, sky_size, tolerance }
 import ./paths { Curve, Motion, Path, fits, max_curve, passes_near }
 
 pub type SeasonLength = Int where 3 <= it <= max_nights
@@ -53,6 +53,10 @@ fn Heavens.objects(self) -> List<Object> {
     if it.source is :asteroid(number) { number == i }
   }
 
+  claim every it in result {
+    if it.source is :star { is_still(it.path.x) and is_still(it.path.y) }
+  }
+
   var rng = @seed.for_objects(), objects = List<Object>()
   for number in 0..@asteroids {
     path = asteroid_path(edit rng, @nights)
@@ -66,6 +70,8 @@ fn Heavens.objects(self) -> List<Object> {
 
   objects
 }
+
+spec fn is_still(motion: Motion) -> Bool { motion.speed == 0 and motion.curve == 0 }
 
 inline fn tenths(edit rng: Rng, low: Int, high: Int) -> Magnitude {
   Magnitude.units(rng.between(low, high))
@@ -118,10 +124,22 @@ pub fn Heavens.detections(self, night: Night) -> List<Detection> {
 
   claim every it in result { is_on_its_path(it, @objects()) }
 
+  // Each dot but a speck is of a lasting object, and each of those makes one unless it's at the
+  // edge.
+  claim every it in result {
+    it.source is :speck or @objects().any(object => object.made(it))
+  }
+
+  claim every object in @objects() {
+    if is_well_inside(object.path, night) { result.any(it => object.made(it)) }
+  }
+
   var rng = @seed.for_dots(night), objects = @objects()
   spec lasting = objects
   for _ in 0..@specks_per_night {
     invariant every it in objects { has_its_path(it, lasting) }
+    invariant every it in objects { it.source is :speck or lasting.has(it) }
+    invariant every it in lasting { objects.has(it) }
     invariant every i, it in objects {
       if it.source is :asteroid(number) { number == i }
     }
@@ -135,6 +153,11 @@ pub fn Heavens.detections(self, night: Night) -> List<Detection> {
   for place, object in objects {
     invariant every it in found, i in place..objects.size {
       not is_one_asteroid(it.source, objects[i].source)
+    }
+
+    invariant every it in found { it.source is :speck or lasting.any(maker => maker.made(it)) }
+    invariant every i in 0..place {
+      if is_well_inside(objects[i].path, night) { found.any(it => objects[i].made(it)) }
     }
 
     (x, y) = measure(edit rng, object.path, night) else continue
@@ -159,6 +182,18 @@ spec fn is_on_its_path(detection: Detection, lasting: [Object]) -> Bool {
   0 <= number < lasting.size
     and passes_near(lasting[number].path.x, dot.night, dot.x)
     and passes_near(lasting[number].path.y, dot.night, dot.y)
+}
+
+spec fn Object.made(self, detection: Detection) -> Bool {
+  dot = detection.dot
+  detection.source == @source
+    and passes_near(@path.x, dot.night, dot.x)
+    and passes_near(@path.y, dot.night, dot.y)
+    and -2 <= dot.magnitude.units - @magnitude.units <= 2
+}
+
+spec fn is_well_inside(path: Path, night: Night) -> Bool {
+  4 <= path.x.at(night) <= 4_995 and 4 <= path.y.at(night) <= 4_995
 }
 
 // Whether this sky really has this dot, from this source.
@@ -204,11 +239,31 @@ pub proof fn nights_rise_with_ids(heavens: Heavens, number: Int, detections: [De
   }
 }
 
+// A star that made a dot this far inside the sky makes one that's much the same on every night.
+pub proof fn star_comes_back(heavens: Heavens, star: Detection, night: Night) {
+  require heavens.has(star), star.source is :star
+  require 8 <= star.dot.x <= 4_991, 8 <= star.dot.y <= 4_991
+  claim any again: Detection {
+    heavens.has(again)
+      and again.dot.night == night
+      and are_alike(star.dot, again.dot)
+      and -8 <= again.dot.x - star.dot.x <= 8
+      and -8 <= again.dot.y - star.dot.y <= 8
+  }
+
+  object = heavens.objects().first_where(it => it.made(star)) else return
+  prove is_well_inside(object.path, night)
+  next = heavens.detections(night).first_where(it => object.made(it)) else return
+  prove heavens.has(next)
+}
+
 // Returns none if the dot falls outside the sky.
 fn measure(edit rng: Rng, path: Path, night: Night) -> (Coordinate, Coordinate)? {
   claim if result is some((x, y)) {
     passes_near(path.x, night, x) and passes_near(path.y, night, y)
   }
+
+  claim if is_well_inside(path, night) { result is not none }
 
   x = path.x.at(night) + rng.between(-tolerance, tolerance)
   y = path.y.at(night) + rng.between(-tolerance, tolerance)

@@ -29,6 +29,17 @@ pub fn Player.pointings(self, state: State, night: Night) -> List<Pointing> {
 pub fn Player.exposures(self, state: State, night: Night) -> List<Exposure>? {
   claim (result is none) == (night > @sky.nights_ended)
 
+  // They show just the dots of this night that the player has seen.
+  claim if result is some(exposures) {
+    every exposure in exposures, it in exposure.detections { @has_seen(state, it) }
+  }
+
+  claim every it: Detection {
+    if it.dot.night == night and @has_seen(state, it) {
+      result is some(exposures) and exposures.any(exposure => exposure.detections.has(it))
+    }
+  }
+
   if night > @sky.nights_ended { return none }
   @sky.heavens.expose(night, @pointings(state, night))
 }
@@ -59,11 +70,51 @@ pub fn Player.detection(self, state: State, dot_id: Int) -> Detection? {
   none
 }
 
+// Whether this is one of the player's own pointings on a night that has ended, with its real limit.
+pub spec fn Player.has_exposed(self, state: State, field: Field) -> Bool {
+  field.night <= @sky.nights_ended
+    and state.queues.row((@id, @sky_id, field.night)) is some(queue)
+    and queue.pointings.has(field.pointing)
+    and field.limit == @sky.heavens.cloud(field.night, field.pointing).limit()
+}
+
 // Returns what the player's exposures have shown, on all the nights that have ended.
 pub fn Player.logbook(self, state: State) -> Logbook {
+  // It has just the dots that the player has seen, each once, and only fields of their own.
+  claim every it: Detection {
+    if @has_seen(state, it) { result.dots.has(it.dot) }
+  }
+
+  claim every dot in result.dots {
+    any it: Detection { it.dot == dot and @has_seen(state, it) }
+  }
+
+  claim every i in 0..result.dots.size, j in 0..i { result.dots[i] != result.dots[j] }
+  claim every field in result.fields { @has_exposed(state, field) }
+
   var fields = List<Field>(), seen = Set<Dot>()
   for night in 1..@sky.nights_ended + 1 {
-    for exposure in @exposures(state, night) else panic("the night has ended") {
+    invariant every it: Detection {
+      if it.dot.night < night and @has_seen(state, it) { seen.has(it.dot) }
+    }
+
+    invariant every dot in seen {
+      any it: Detection { it.dot == dot and @has_seen(state, it) }
+    }
+
+    invariant every field in fields { @has_exposed(state, field) }
+
+    exposures = @exposures(state, night) else panic("the night has ended")
+    spec before = seen
+    for at, exposure in exposures {
+      invariant every dot in before { seen.has(dot) }
+      invariant every i in 0..at, it in exposures[i].detections { seen.has(it.dot) }
+      invariant every dot in seen {
+        any it: Detection { it.dot == dot and @has_seen(state, it) }
+      }
+
+      invariant every field in fields { @has_exposed(state, field) }
+
       fields.push(Field { night, pointing: exposure.pointing, limit: exposure.cloud.limit() })
       seen.extend(exposure.detections.map(it => it.dot))
     }
