@@ -10,7 +10,9 @@ import ./heavens { Detection, star_comes_back }
 import ./matches { Known, Match }
 import ./observing
 import ./players { Player }
-import ./state { State, database }
+import ./searches
+import ./state { Sky, State, database }
+import ./tracks { Track }
 
 pub fn add_routes(edit router: http.Router<Text>) {
   router.read("GET /skies/:sky/nights/:night/blink", show_blink)
@@ -64,13 +66,22 @@ fn show_matches(caller: SignedIn<Text>, request: Request, sky: Str, link: Str) -
   database.read(request, state => {
     player = players.admit(state, caller.id, sky)
     track = error.found(state.links.get(player.link_key(link))).track
-    discoveries = state.discoveries.all().under(player.sky_id).values()
-    catalog = discoveries.map(it => Known { number: it.number, dots: it.track.dots() })
     Matches {
       matches: matches.find(player.logbook(state), track).map(view_match),
-      could_be: matches.could_be(catalog, track),
+      could_be: matches.could_be(catalog_of(state, player.sky_id), track),
     }
   })
+}
+
+fn catalog_of(state: State, sky_id: Text) -> List<Known> {
+  claim every asteroid: Int {
+    if state.discoveries.row((sky_id, asteroid)) is some(made) {
+      result.any(it => it.number == made.number and it.dots == made.track.dots())
+    }
+  }
+
+  discoveries = state.discoveries.all().under(sky_id).values()
+  discoveries.map(it => Known { number: it.number, dots: it.track.dots() })
 }
 
 // A blink and a link's matches both get their marks from `mark`.
@@ -82,4 +93,47 @@ pub proof fn star_is_never_transient(state: State, player: Player, star: Detecti
   if logbook.fields.first_where(field => blinks.checks(field, star.dot)) is some(field) {
     star_comes_back(player.sky.heavens, star, field.night)
   }
+}
+
+// If my link is one asteroid, each other dot of it that I was shown is a match, or is too vague.
+pub proof fn matches_never_miss(
+  state: State,
+  player: Player,
+  track: Track,
+  asteroid: Int,
+  other: Detection,
+) {
+  require player.sky.heavens.asteroid_made(asteroid, track.detections)
+  require player.has_seen(state, other), other.source == :asteroid(asteroid)
+  require not track.detections.has(other)
+  claim if searches.for_night(track, other.dot.night) returns search {
+    if player.logbook(state) returns logbook {
+      if matches.find(logbook, track) returns found {
+        search.too_vague or found.any(it => it.marked.dot == other.dot)
+      }
+    }
+  }
+
+  matches.asteroid_agrees(player.sky.heavens, asteroid, track, [other])
+  prove matches.extends(track.dots(), other.dot)
+}
+
+// And if that asteroid has been discovered, by anyone, the link could be it.
+pub proof fn could_be_never_misses(
+  state: State,
+  sky_id: Text,
+  sky: Sky,
+  track: Track,
+  asteroid: Int,
+) {
+  require state.has_real_dots(), state.skies.row(sky_id) == sky
+  require sky.heavens.asteroid_made(asteroid, track.detections)
+  claim if state.discoveries.row((sky_id, asteroid)) is some(made) {
+    if catalog_of(state, sky_id) returns catalog {
+      if matches.could_be(catalog, track) returns numbers { numbers.has(made.number) }
+    }
+  }
+
+  found = state.discoveries.row((sky_id, asteroid)) else return
+  matches.asteroid_agrees(sky.heavens, asteroid, track, found.track.detections)
 }

@@ -230,6 +230,13 @@ pub proof fn asteroid_has_a_path(heavens: Heavens, number: Int, detections: [Det
   prove fits(heavens.objects()[number].path, detections.map(it => it.dot))
 }
 
+pub proof fn asteroid_dots_are_alike(heavens: Heavens, number: Int, detections: [Detection]) {
+  require heavens.asteroid_made(number, detections)
+  claim every a in detections, b in detections { are_alike(a.dot, b.dot) }
+
+  prove every it in detections { heavens.objects()[number].made(it) }
+}
+
 // So putting an asteroid's dots in order of id puts them in order of night.
 pub proof fn nights_rise_with_ids(heavens: Heavens, number: Int, detections: [Detection]) {
   require heavens.asteroid_made(number, detections)

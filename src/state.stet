@@ -264,7 +264,7 @@ pub State is saved_state.Stored {
 }
 
 // Each link's dots are really in its sky, and each discovery's were really made by its asteroid.
-spec fn State.has_real_dots(self) -> Bool { @has_real_links() and @has_real_discoveries() }
+pub spec fn State.has_real_dots(self) -> Bool { @has_real_links() and @has_real_discoveries() }
 
 spec fn State.has_real_links(self) -> Bool {
   every player: Text, sky_id: Text, id: Text {
