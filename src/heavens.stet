@@ -137,9 +137,7 @@ pub fn Heavens.detections(self, night: Night) -> List<Detection> {
   var rng = @seed.for_dots(night), objects = @objects()
   spec lasting = objects
   for _ in 0..@specks_per_night {
-    invariant every it in objects { has_its_path(it, lasting) }
     invariant every it in objects { it.source is :speck or lasting.has(it) }
-    invariant every it in lasting { objects.has(it) }
     invariant every i, it in objects {
       if it.source is :asteroid(number) { number == i }
     }
@@ -170,11 +168,6 @@ pub fn Heavens.detections(self, night: Night) -> List<Detection> {
 }
 
 spec fn is_one_asteroid(a: Source, b: Source) -> Bool { a is :asteroid(_) and a == b }
-
-spec fn has_its_path(object: Object, lasting: [Object]) -> Bool {
-  :asteroid(number) = object.source else return true
-  0 <= number < lasting.size and object.path == lasting[number].path
-}
 
 spec fn is_on_its_path(detection: Detection, lasting: [Object]) -> Bool {
   :asteroid(number) = detection.source else return true
@@ -233,8 +226,6 @@ pub proof fn asteroid_has_a_path(heavens: Heavens, number: Int, detections: [Det
 pub proof fn asteroid_dots_are_alike(heavens: Heavens, number: Int, detections: [Detection]) {
   require heavens.asteroid_made(number, detections)
   claim every a in detections, b in detections { are_alike(a.dot, b.dot) }
-
-  prove every it in detections { heavens.objects()[number].made(it) }
 }
 
 // So putting an asteroid's dots in order of id puts them in order of night.
@@ -259,7 +250,6 @@ pub proof fn star_comes_back(heavens: Heavens, star: Detection, night: Night) {
   }
 
   object = heavens.objects().first_where(it => it.made(star)) else return
-  prove is_well_inside(object.path, night)
   next = heavens.detections(night).first_where(it => object.made(it)) else return
   prove heavens.has(next)
 }

@@ -109,10 +109,4 @@ pub proof fn advice_hides_sources(logbook: Logbook, catalog: [Known], a: Track, 
   }
 
   claim could_be(catalog, a) == could_be(catalog, b)
-
-  prove every night: Night {
-    if searches.for_night(a, night) returns one {
-      if searches.for_night(b, night) returns other { one == other }
-    }
-  }
 }

@@ -102,8 +102,6 @@ pub fn Player.logbook(self, state: State) -> Logbook {
       any it: Detection { it.dot == dot and @has_seen(state, it) }
     }
 
-    invariant every field in fields { @has_exposed(state, field) }
-
     exposures = @exposures(state, night) else panic("the night has ended")
     spec before = seen
     for at, exposure in exposures {
