@@ -80,8 +80,17 @@ fn catalog_of(state: State, sky_id: Text) -> List<Known> {
     }
   }
 
-  discoveries = state.discoveries.all().under(sky_id).values()
-  discoveries.map(it => Known { number: it.number, dots: it.track.dots() })
+  claim every it in result {
+    any asteroid: Int {
+      state.discoveries.row((sky_id, asteroid)) is some(made)
+        and it.number == made.number
+        and it.dots == made.track.dots()
+    }
+  }
+
+  rows = state.discoveries.all().under(sky_id).to_list()
+  prove every row in rows { state.discoveries.row((sky_id, row.0.1)) == row.1 }
+  rows.map(((_, made)) => Known { number: made.number, dots: made.track.dots() })
 }
 
 // A blink and a link's matches both get their marks from `mark`.

@@ -80,7 +80,8 @@ pub spec fn Player.has_exposed(self, state: State, field: Field) -> Bool {
 
 // Returns what the player's exposures have shown, on all the nights that have ended.
 pub fn Player.logbook(self, state: State) -> Logbook {
-  // It has just the dots that the player has seen, each once, and only fields of their own.
+  // It has just the dots that the player has seen, each once, and just the fields that they
+  // exposed.
   claim every it: Detection {
     if @has_seen(state, it) { result.dots.has(it.dot) }
   }
@@ -90,7 +91,7 @@ pub fn Player.logbook(self, state: State) -> Logbook {
   }
 
   claim every i in 0..result.dots.size, j in 0..i { result.dots[i] != result.dots[j] }
-  claim every field in result.fields { @has_exposed(state, field) }
+  claim every field: Field { result.fields.has(field) == @has_exposed(state, field) }
 
   var fields = List<Field>(), seen = Set<Dot>()
   for night in 1..@sky.nights_ended + 1 {
@@ -102,9 +103,23 @@ pub fn Player.logbook(self, state: State) -> Logbook {
       any it: Detection { it.dot == dot and @has_seen(state, it) }
     }
 
+    invariant every field: Field {
+      if field.night < night and @has_exposed(state, field) { fields.has(field) }
+    }
+
     exposures = @exposures(state, night) else panic("the night has ended")
     spec before = seen
+    spec earlier = fields
     for at, exposure in exposures {
+      invariant every field in earlier { fields.has(field) }
+      invariant every i in 0..at {
+        fields.has(Field {
+          night,
+          pointing: exposures[i].pointing,
+          limit: exposures[i].cloud.limit(),
+        })
+      }
+
       invariant every dot in before { seen.has(dot) }
       invariant every i in 0..at, it in exposures[i].detections { seen.has(it.dot) }
       invariant every dot in seen {
