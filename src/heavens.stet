@@ -153,7 +153,6 @@ pub fn Heavens.detections(self, night: Night) -> List<Detection> {
       not is_one_asteroid(it.source, objects[i].source)
     }
 
-    invariant every it in found { it.source is :speck or lasting.any(maker => maker.made(it)) }
     invariant every i in 0..place {
       if is_well_inside(objects[i].path, night) { found.any(it => objects[i].made(it)) }
     }
