@@ -29,9 +29,13 @@ observe() {  # night, x, y
 
 observe 1 2500 2500
 observe 2 2500 2500
-# Stars are in both lists, and specks in only one. Two dots of similar magnitude might be a mover:
-call $ann POST $sky/links '{"dots":[10128,20044]}'  # a candidate, with an aim for night 3
+# Blinking weeds out the stars. Of what's left, two dots of similar magnitude might be a mover:
+call $ann GET "$sky/nights/1/blink?mark=transient,unchecked"
+call $ann GET "$sky/nights/2/blink?mark=transient,unchecked"
+link=$sky/links/$(call $ann POST $sky/links '{"dots":[10128,20044]}' | field id)
+call $ann GET $link  # a candidate, with an aim for night 3
 observe 3 2435 2353
+call $ann GET $link/matches  # its one match is dot 30955
 call $ann POST $sky/links '{"dots":[10128,20044,30955]}'  # discovered
 call $ann GET $sky/scores
 ```
@@ -106,6 +110,34 @@ A link's `search` has the `x` and `y` ranges that its next dot has to be in, and
 if it's off the sky). It's `too_vague` once one pointing can't cover it, which for dots from two
 nights in a row is six nights later.
 
+## Sifting your dots
+A blink and a link's matches are only advice. They save nothing, count toward no limit and aren't
+paged, and they work after the season and while your claims are paused. *Your dots* are those that
+your own pointings showed in this sky, on nights that have ended. Two dots are *alike* if their
+magnitudes differ by 0.4 or less.
+
+**A blink** is refused just as that night's exposures are. Its `dots` has each of your dots of that
+night once, brightest first and then by id, with the first `mark` that applies:
+
+| Mark | Meaning |
+|-|-|
+| `fixed` | One of your dots from another night is alike, and within 8 units on each axis. `twin` is the lowest id of those, and is null for the other marks |
+| `transient` | On another night you'd have seen it, had it been a star. One pointing of yours covered the whole square that reaches 8 units each way from it, with a limit at least 0.4 fainter, and that square is wholly in the sky |
+| `unchecked` | You can't tell yet |
+
+Earlier and later nights both count, so a mark may change as nights end. `?mark=` takes marks in any
+order, with commas between them. An empty list or an unknown mark gets 400.
+
+**A link's matches** are refused just as showing the link is, and are given whatever its status.
+- `matches` has each of your dots that's alike with every dot of the link, fits one path together
+  with them, and is from a night on which the link has no dot and its search isn't too vague. Each is
+  written as in a blink, with its `offset` from the link's `path`, on the axis where that's farther.
+  The `fixed` ones come last, and each group is in order of offset and then of id.
+- `could_be` has the numbers of the catalog's objects that the link could be, in rising order. An
+  object counts if its dots and the link's fit one path together, each of its dots is alike with each
+  of the link's, and they have the same dot on any night that they share. Vagueness makes no
+  difference here.
+
 ## How sure you can be
 The numbers are those of the rules in NOTES.md. The proofs take the store's word for how it keeps
 rows, and sign-in's for who is calling. Those about saved rows hold for every route and for the
@@ -140,6 +172,13 @@ function that adds links today, and do cover such rows.
    no link is refused by a limit unless you have 2,000 other links in that sky.
 8. After the season, no new claim of yours gets a verdict in any 24 hours in which three have already
    been refuted since it ended. This and 7 go by the server's clock.
+9. A star is never marked `transient`. A blink has just your dots of that night, and each dot in a
+   blink or in `matches` has the mark and the twin that the table above gives.
+10. If your link is one asteroid, `matches` has each other dot of it that you were shown, unless that
+    night is too vague, and `could_be` has its discovery. Each list has just what meets its rule.
+11. Advice is worked out from just the dots that you were shown, your own pointings and their limits
+    on nights that have ended, your link, and the numbers and dots of this sky's discoveries. It
+    doesn't depend on what the link's dots really are.
 
 **Checked at run time.** A link's dots are looked up in a read, and saved in a later write. The
 proofs don't follow the state from one to the other, so each write checks that its sky is the one
@@ -150,10 +189,13 @@ dot. Unique indexes refuse a second discovery with the same number or, as a back
 - How a seed becomes objects and clouds: their numbers, speeds and magnitudes, that they make dots
   at all, and that ids are shuffled.
 - That a new sky is saved with the seed that was drawn, and that each route sends what the proved
-  functions return, and nothing more. The proofs of 6 are about those functions, so the order of the
-  lists, their cursors and the headers are only tested, as is that other players' pointings and
-  links stay hidden, and that ids don't count them.
+  functions return, and nothing more. The proofs of 6 and 9 to 11 are about those functions, so the
+  order of the lists, their cursors and the headers are only tested, as is that other players'
+  pointings and links stay hidden, and that ids don't count them.
 - That the search area is no larger than it has to be.
+- The order of a blink and of `matches`, that they list no dot twice, the offsets and the `?mark=`
+  filter. Also that advice is refused when it should be, changes nothing, and comes within two
+  seconds in the fullest sky. A slow model checks it in generated games.
 - That a discovery is shown under its player's name, that an organizer who chose the seed can't
   play, and that such a sky is shown as `practice`.
 - Finding the player's earlier links: for the limits, apart from 7 and 8, for a repeated link and for
