@@ -19,12 +19,16 @@ None.
    them.
 8. Guessing doesn't pay. A player has at most three claims refuted in one sky between one night's end
    and the next, and after the season, in any 24 hours. A refusal tells them nothing about the dots.
+   Withdrawing or sweeping a refuted link gives no try back.
 9. A star is never marked `transient`.
 10. If my link really is one asteroid, its `matches` never miss a dot of that asteroid that I was
     shown, on another night that isn't too vague. If the asteroid is in the catalog, `could_be` has
     it.
 11. A blink and a link's matches are only advice. They depend only on my own exposures, my link and
     the public catalog, and they save nothing, count toward no limit and change no verdict.
+12. A sweep never removes a `discovered` or `already_known` link, a candidate that one pointing could
+    still follow up tonight, or a link of another player or another sky.
+13. Neither a sweep nor a withdrawal changes the catalog or the scores.
 
 ## Other rules
 - Any member may organize and play, except that they can't play in a sky whose seed they chose.
@@ -40,7 +44,11 @@ None.
 - "Earlier" is the order in which complete claims were saved. A candidate reserves nothing. Nor does
   a claim that a limit refuses, so a rival may get the credit in the meantime.
 - Proposing the same dots again returns the link that the player already has, with 200, and costs
-  nothing.
+  nothing. Once that link has been withdrawn or swept, they make a new one with a new id. So the dots
+  of a refuted link that has gone are a new claim: it waits while claims are paused, and otherwise is
+  refuted and counted again.
+- A refuted link may be withdrawn or swept at any time. That makes room among the 2,000 links at once,
+  but the claim counts toward the three for just as long as if the link had stayed.
 - A confirmed link replaces those of its player's candidates whose dots it includes.
 - A discovery's dots and path are public. Later dots of the same object don't update them.
 - A link's `could_be` compares it with just the dots that the catalog shows for each object.
