@@ -12,6 +12,7 @@ import ./searches { Search }
 import ./sightings { Refusal }
 import ./state { Link, database }
 import ./tracks { Track }
+import ./withdrawals
 
 pub fn add_routes(edit router: http.Router<Text>) {
   router.write("POST /skies/:sky/links", propose)
@@ -140,12 +141,7 @@ fn show(
 
 fn withdraw(caller: SignedIn<Text>, request: Request, sky: Str, link: Str) -> Response {
   database.write(request, caller, (state, tx) => {
-    key = players.admit(state, tx.user_id, sky).link_key(link)
-    if not error.found(state.links.get(key)).status.can_be_withdrawn() {
-      fail error.conflict("a refuted or credited link can't be withdrawn", code: "final")
-    }
-
-    state.links.remove(key)
+    withdrawals.withdraw(edit state, players.admit(state, tx.user_id, sky), link)
     http.empty(204)
   })
 }

@@ -1,5 +1,6 @@
 // These tests run the real server on a simulated network, disk and clock.
 import json
+import sim
 import tasks
 import server/access_test { Customer }
 import server/request_search
@@ -366,9 +367,12 @@ test "three refuted claims stop a player's claims until the next night" with sce
     sky = play(olga, 6, [(ann, star + dots), (bo, star)])
     replies = simulate(only: [], () => tasks.map_index(4, i => propose(ann, sky, star[i..i + 3])))
     expect replies.map(reply => reply.status()).sorted() == [201, 201, 201, 409]
+    withdraws = each(false, true)
     for reply in replies.filter(it => it.status() == 201) {
       expect reply.text_at("status") == "refuted" and reply.json_at("search") == "null"
-      expect ann.delete("{sky}/links/{reply.text_at("id")}").text_at("error") == "final"
+      if withdraws {
+        expect ann.delete("{sky}/links/{reply.text_at("id")}").status() == 204
+      }
     }
 
     // A true claim gets the same refusal as a false one.
@@ -507,7 +511,7 @@ test "after the season, each refuted claim counts for its own 24 hours, and stay
     expect listed.int_at("links.size") == 5
     for i in 1..5 {
       expect listed.text_at("links.{i}.status") == "refuted"
-      expect ann.delete("{sky}/links/{listed.text_at("links.{i}.id")}").text_at("error") == "final"
+      expect ann.delete("{sky}/links/{listed.text_at("links.{i}.id")}").status() == 204
     }
   })
 }
@@ -1250,6 +1254,124 @@ test "advice that races the night's end and a rival's claim is from before or af
     for list in ["matches", "could_be"] {
       expect raced.json_at(list) == "[]" or raced.json_at(list) == settled.json_at(list)
     }
+  })
+}
+
+// The links that the tests of withdrawing and sweeping call by letter.
+const lettered: Map<Char, List<Int>> = Map.of_pairs([
+  ('A', [10128, 20044, 30955]),
+  ('B', [10973, 20470, 30174]),
+  ('C', [10276, 20630]),
+  ('D', [20470, 30481]),
+  ('E', [20412, 30883]),
+])
+
+fn dots_of(letter: Char) -> List<Int> { lettered.get(letter) else panic("there's no such link") }
+
+// Plays this many nights of the example's sky. After the third, Ann proposes A to E, and Bo A to C.
+fn play_lettered(olga: TestClient, ann: TestClient, bo: TestClient, nights: Int) -> Text {
+  (sky, fields) = (seed_sky(olga, `"seed":2027`), [middle, Pointing { x: 3250, y: 4800 }])
+  for night in 1..=3 {
+    expect point(bo, sky, night, fields.first_items(night)).status() == 200
+    observe(olga, ann, sky, night, fields.first_items(night))
+  }
+
+  for (player, verdict, pairs) in [(ann, "discovered", "CDE"), (bo, "already_known", "C")] {
+    expect is_new(propose_ids(player, sky, dots_of('A')), verdict)
+    expect is_new(propose_ids(player, sky, dots_of('B')), "refuted")
+    for pair in pairs.chars {
+      expect is_new(propose_ids(player, sky, dots_of(pair)), "candidate")
+    }
+  }
+
+  for night in 4..=nights { expect end_night(olga, sky, night).status() == 200 }
+  sky
+}
+
+// Returns the letters of the player's links, as they're listed.
+fn letters(player: TestClient, sky: Str) -> Text {
+  listed = player.get("{sky}/links")
+  var found = ""
+  for i in 0..listed.int_at("links.size") {
+    ids = json.decode<List<Dot>>(listed.json_at("links.{i}.dots")).map(dot => dot.id)
+    found.push_char(lettered.keys().first_where(it => dots_of(it) == ids) else '?')
+  }
+
+  found
+}
+
+// Returns the catalog and the scores.
+fn standings(member: TestClient, sky: Str) -> List<Text> {
+  ["discoveries", "scores"].map(list => member.get("{sky}/{list}").json_at(list))
+}
+
+test "a player can withdraw their own refuted link, but not a discovery" with scenarios {
+  with_server(() => {
+    (olga, ann, bo) = (sign_up("olga"), sign_up("ann"), sign_up("bo"))
+    sky = play_lettered(olga, ann, bo, 4)
+    (refuted, before) = (link_of(ann, sky, dots_of('B')), standings(olga, sky))
+    expect bo.delete(refuted).status() == 404
+    expect ann.delete(refuted).status() == 204
+    for reply in [ann.get(refuted), ann.get("{refuted}/matches"), ann.delete(refuted)] {
+      expect reply.status() == 404
+    }
+
+    credited = ann.delete(link_of(ann, sky, dots_of('A')))
+    expect credited.status() == 409 and credited.text_at("error") == "final"
+    expect bo.delete(link_of(bo, sky, dots_of('A'))).status() == 204
+    expect letters(ann, sky) == "EDCA" and letters(bo, sky) == "CB"
+    expect standings(olga, sky) == before
+  })
+}
+
+// Takes the player's one refuted link off their list.
+fn discard(player: TestClient, sky: Str, link: Reply) {
+  expect is_new(link, "refuted")
+  expect player.delete("{sky}/links/{link.text_at("id")}").status() == 204
+}
+
+test "refuted links that have gone still count until the night ends, each time that they were sent"
+    with scenarios {
+  with_server(() => {
+    (olga, ann, bo) = (sign_up("olga"), sign_up("ann"), sign_up("bo"))
+    (sky, other) = (play_example(olga, [ann, bo], 3), play_example(olga, [ann], 3))
+    for star in [star_a, star_b, star_a] { discard(ann, sky, propose_ids(ann, sky, star)) }
+
+    kill()
+    start([])
+    for ids in [star_a, star_c, mover] {
+      expect propose_ids(ann, sky, ids).text_at("error") == "too_many_refuted"
+    }
+
+    expect is_new(propose_ids(bo, sky, star_a), "refuted")
+    expect is_new(propose_ids(ann, other, star_a), "refuted")
+    _ = end_night(olga, sky, 4)
+    expect is_new(propose_ids(ann, sky, mover), "discovered")
+  })
+}
+
+test "after the season, a refuted link that has gone counts for just its own 24 hours"
+    with scenarios {
+  sim.set_max_delay(0ms)  // or a claim that's sent 1 ms early may arrive on time
+  with_server(() => {
+    (olga, ann) = (sign_up("olga"), sign_up("ann"))
+    sky = play_example(olga, [ann], 20)
+    first = propose_ids(ann, sky, star_a)
+    began = time_of(first)
+    set_clock(began + 1h)
+    discard(ann, sky, first)
+    discard(ann, sky, propose_ids(ann, sky, star_b))
+    third = propose_ids(ann, sky, star_c)
+    set_clock(began + 24h - 1ms)
+    expect says_to_wait(propose_ids(ann, sky, mover), began + 24h)
+    set_clock(began + 24h)
+    expect is_new(propose_ids(ann, sky, mover), "discovered")
+
+    // One that had lapsed when it went counts again if the clock is set back.
+    set_clock(began + 30h)
+    discard(ann, sky, third)
+    set_clock(began + 2h)
+    expect says_to_wait(propose_ids(ann, sky, star_d), began + 24h)
   })
 }
 

@@ -3,7 +3,7 @@ import codec
 import error
 import ./players { Player }
 import ./sightings { Sighting }
-import ./state { Discovery, Link, Sky, State, Status }
+import ./state { Discovery, Link, Refutation, Sky, State, Status }
 import ./tracks { Track }
 
 // A claim's verdict comes from the hidden sky, so without a limit it would pay to guess.
@@ -40,28 +40,32 @@ pub fn record(
   // Only a limit refuses a link, and the dots aren't compared with the sky until that has passed.
   claim if fails { check_limits failed _ }
   claim before Track.finding(_) {
-    check_limits(_, player.sky, now, sighting.track.detections.size >= 3) returned _
+    check_limits(_, _, player.sky, now, sighting.track.detections.size >= 3) returned _
   }
 
   // After the season, waiting is always enough. Once my refuted claims are 24 hours old, only
   // having 2,000 other links can stop me, however many of them there were.
   spec had = (old state).links.all().under((player.id, player.sky_id)).to_list()
+  spec gone = (old state).withdrawn.all().under((player.id, player.sky_id)).values()
   spec nights = player.sky.heavens.nights
   claim if player.sky.nights_ended == nights
       and had.all(((_, it)) => not is_late_miss(it, nights) or now - it.proposed_at >= 24h)
+      and gone.all(it => it.nights_ended != nights or now - it.proposed_at >= 24h)
       and had.count(((_, it)) => not is_late_miss(it, nights)) < 2_000 {
     succeeds
   }
 
   // Nor does guessing pay then. No 24 hours that I get a new verdict in already have three of my
-  // refuted claims, whatever the clock has done.
+  // refuted claims, whatever the clock has done, and whichever of them I have withdrawn.
   claim every from: Moment {
     if player.sky.nights_ended == nights
         and succeeds
         and result.is_new
         and result.link.status is not :candidate
         and 0s <= now - from < 24h {
-      had.count(((_, it)) => is_late_miss(it, nights) and 0s <= it.proposed_at - from < 24h) < 3
+      had.count(((_, it)) => is_late_miss(it, nights) and 0s <= it.proposed_at - from < 24h)
+          + gone.count(it => it.nights_ended == nights and 0s <= it.proposed_at - from < 24h)
+        < 3
     }
   }
 
@@ -74,7 +78,8 @@ pub fn record(
   }
 
   // This comes before the verdict, so that a refusal says nothing about the dots.
-  check_limits(mine, player.sky, now, track.is_complete())
+  withdrawn = state.withdrawn.all().under((player.id, player.sky_id)).values()
+  check_limits(mine, withdrawn, player.sky, now, track.is_complete())
   status = settle(edit state, player, name, track, now)
   if status is :discovered(_) | :already_known(_) {
     for (key, earlier) in mine {
@@ -105,27 +110,35 @@ fn next_id(mine: [((Text, Text, Text), Link)]) -> Text {
   (count + 1).hex(count_digits) + codec.hex(Random.bytes(9))
 }
 
-// `mine` is the links that the player has in this sky.
-fn check_limits(mine: [((Text, Text, Text), Link)], sky: Sky, now: Moment, is_claim: Bool) {
+// `mine` is the links that the player has in this sky, and `withdrawn` is what's left of their
+// other refuted claims there.
+fn check_limits(
+  mine: [((Text, Text, Text), Link)],
+  withdrawn: [Refutation],
+  sky: Sky,
+  now: Moment,
+  is_claim: Bool,
+) {
   spec nights = sky.heavens.nights
   spec kept = mine.count(((_, it)) => not is_late_miss(it, nights) or now - it.proposed_at < 24h)
   spec held_against = if sky.nights_ended < nights {
     mine.count(((_, it)) => it.status is :refuted and it.nights_ended == sky.nights_ended)
+      + withdrawn.count(it => it.nights_ended == sky.nights_ended)
   } else {
     mine.count(((_, it)) => is_late_miss(it, nights) and now - it.proposed_at < 24h)
+      + withdrawn.count(it => it.nights_ended == nights and now - it.proposed_at < 24h)
   }
 
   claim fails == (kept >= 2_000 or (is_claim and held_against >= 3))
 
-  if mine.count(((_, link)) => not has_lapsed(link, sky, now)) >= max_links {
+  listed = mine.filter_map(((_, link)) => link.refutation())
+  if mine.size - listed.count(it => has_lapsed(it, sky, now)) >= max_links {
     fail error.conflict("withdraw some of your links first", code: "too_many_links")
   }
 
-  refuted = mine.filter(((_, link)) => {
-    link.status is :refuted
-      and link.nights_ended == sky.nights_ended
-      and not has_lapsed(link, sky, now)
-  })
+  refuted = (listed + withdrawn).filter(
+    it => it.nights_ended == sky.nights_ended and not has_lapsed(it, sky, now)
+  )
 
   if not is_claim or refuted.size < max_refuted { return }
   if sky.tonight() is not none {
@@ -136,7 +149,7 @@ fn check_limits(mine: [((Text, Text, Text), Link)], sky: Sky, now: Moment, is_cl
   }
 
   // If the clock was set back, there may be more than the limit, and in any order.
-  times = refuted.map(((_, link)) => link.proposed_at).sorted()
+  times = refuted.map(it => it.proposed_at).sorted()
   free_at = times[times.size - max_refuted] + lapse_time
   fail error.conflict(
     "{refuted.size} of your claims were refuted lately, so you can claim again from {free_at}",
@@ -146,10 +159,8 @@ fn check_limits(mine: [((Text, Text, Text), Link)], sky: Sky, now: Moment, is_cl
 
 // A claim that's dated after `now` hasn't lapsed, or setting the clock back would give more
 // guesses.
-fn has_lapsed(link: Link, sky: Sky, now: Moment) -> Bool {
-  link.status is :refuted
-    and link.nights_ended == sky.heavens.nights
-    and now - link.proposed_at >= lapse_time
+fn has_lapsed(refutation: Refutation, sky: Sky, now: Moment) -> Bool {
+  refutation.nights_ended == sky.heavens.nights and now - refutation.proposed_at >= lapse_time
 }
 
 // Changes are saved one at a time, so "earlier" is the order in which they get here. No clock is

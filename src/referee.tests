@@ -4,6 +4,7 @@ import ./heavens { Pointing }
 import ./helpers { known_asteroids, known_heavens, known_star }
 import ./sightings
 import ./state { Queue, Sky }
+import ./withdrawals
 
 // Ann has seen the known star and asteroid on the first six nights of twenty.
 fn game_after(nights_ended: Int) -> State {
@@ -61,6 +62,20 @@ test "a refuted claim makes room for another link only if it's from after the se
   expect propose(edit state, mover[2..4], now) fails error.Error { code: "too_many_links", .. }
 }
 
+test "a refuted link that's withdrawn makes room for one more, though its claim still counts" {
+  var state = game_after(each(19, 20))
+  (mover, now) = (known_asteroids()[0], Moment.epoch())
+  (guess, pair) =
+    (propose(edit state, known_star(), now), propose(edit state, known_star()[..2], now))
+  state.links.put(("ann", "sky", 3.hex(32)), guess)
+  for i in 4..=2_000 { state.links.put(("ann", "sky", i.hex(32)), pair) }
+  expect propose(edit state, mover[..2], now) fails error.Error { code: "too_many_links", .. }
+
+  withdrawals.withdraw(edit state, players.admit(state, "ann", "sky"), 3.hex(32))
+  expect propose(edit state, mover[..2], now).status == :candidate
+  expect propose(edit state, mover[2..4], now) fails error.Error { code: "too_many_links", .. }
+}
+
 // A few steps of these sizes often land on the very end of a claim's 24 hours.
 table Step   | time: Duration {
   same_time  | 0s
@@ -73,18 +88,26 @@ table Step   | time: Duration {
 }
 
 // The model is the times of the refuted claims. It finds the end of a wait by trying each time at
-// which one stops counting.
+// which one stops counting. Each step also says whether its guess is withdrawn, which the model
+// ignores.
 test "after the season, a guess is refused while three count, and is told when they won't" (
-  steps: List<Step>,
+  steps: List<(Step, Bool)>,
 ) {
-  var mine = List<((Text, Text, Text), Link)>(), model = List<Moment>()
+  var mine = List<((Text, Text, Text), Link)>()
+  var withdrawn = List<Refutation>()
+  var model = List<Moment>()
   var state = game_after(20), now = Moment.from_seconds(1_800_000_000)
   (sky, guess) = (players.admit(state, "ann", "sky").sky, propose(edit state, known_star(), now))
-  for step in steps {
+  for (step, is_withdrawn) in steps {
     now += step.time
     if model.count(time => now < time + 24h) < 3 {
-      check_limits(mine, sky, now, true)
-      mine.push((("ann", "sky", "{mine.size}"), Link { ..guess, proposed_at: now }))
+      check_limits(mine, withdrawn, sky, now, true)
+      if is_withdrawn {
+        withdrawn.push(Refutation { proposed_at: now, nights_ended: 20 })
+      } else {
+        mine.push((("ann", "sky", "{mine.size}"), Link { ..guess, proposed_at: now }))
+      }
+
       model.push(now)
       continue
     }
@@ -92,18 +115,18 @@ test "after the season, a guess is refused while three count, and is told when t
     ends = model.map(time => time + 24h)
     free_at = ends.filter(end => ends.count(other => end < other) < 3).min()
       else panic("the last end is free")
-    expect check_limits(mine, sky, now, true) fails error.Error {
+    expect check_limits(mine, withdrawn, sky, now, true) fails error.Error {
       code: "too_many_refuted",
       reason,
       ..,
     } and reason.ends_with("from {free_at}")
 
-    expect check_limits(mine, sky, free_at - 1ms, true) fails error.Error {
+    expect check_limits(mine, withdrawn, sky, free_at - 1ms, true) fails error.Error {
       code: "too_many_refuted",
       ..,
     }
 
-    check_limits(mine, sky, free_at, true)
-    check_limits(mine, sky, now, false)
+    check_limits(mine, withdrawn, sky, free_at, true)
+    check_limits(mine, withdrawn, sky, now, false)
   }
 }

@@ -59,11 +59,19 @@ pub data Queue { pointings: List<Pointing> }
 // The last two hold the object's number in the sky's catalog.
 pub type Status = candidate | refuted | discovered(Int) | already_known(Int)
 
-// A discovery's link is the record of its claim, and a refuted one counts against its player.
-pub fn Status.can_be_withdrawn(self) -> Bool { self is :candidate | :already_known(_) }
+// A discovery's link is the record of its claim.
+pub fn Status.can_be_withdrawn(self) -> Bool { self is not :discovered(_) }
 
 // A player's proposal, and what came of it.
 pub data Link { track: Track, status: Status, proposed_at: Moment, nights_ended: Int }
+
+// What the limit on guessing needs to know of a refuted claim.
+pub data Refutation { proposed_at: Moment, nights_ended: Int }
+
+pub fn Link.refutation(self) -> Refutation? {
+  if @status is not :refuted { return none }
+  Refutation { proposed_at: @proposed_at, nights_ended: @nights_ended }
+}
 
 // A confirmed object. `number` counts a sky's discoveries in the order that they were made.
 pub data Discovery {
@@ -92,6 +100,8 @@ pub type State {
   pub queues: store.Table<(Text, Text, Int), Queue> = store.Table(),
   // By player, sky and id.
   pub links: store.Table<(Text, Text, Text), Link> = store.Table(),
+  // What's left of each refuted link that has been withdrawn, by the key that it had.
+  pub withdrawn: store.Table<(Text, Text, Text), Refutation> = store.Table(),
   // By sky and asteroid, so that an asteroid can't be discovered twice.
   pub discoveries: store.Table<(Text, Int), Discovery, store.InMemory, DiscoveryIndexes> =
     store.Table(),
@@ -117,7 +127,7 @@ pub State is saved_state.Stored {
 
   fn rules(before: State, after: State, edit tx: Tx) {
     // A new table won't compile until it's listed here.
-    State { skies, queues, links, discoveries } = after
+    State { skies, queues, links, withdrawn, discoveries } = after
 
     only_time_passes = skies.all_changes(before.skies, (_, old_sky, new_sky) => {
       was = old_sky else return true
@@ -209,8 +219,36 @@ pub State is saved_state.Stored {
 
     verdicts_stand = links.all_old_rows(before.links, link => link.status.can_be_withdrawn())
     kept_verdicts_stand =
-      tx.keeps_rule("a refuted or credited link is never changed or removed", verdicts_stand)
+      tx.keeps_rule("a credited link is never changed or removed", verdicts_stand)
     proved require kept_verdicts_stand
+
+    // By this rule and the next, a refuted claim is always in just one of the two tables. Losing
+    // one would make guessing free, and adding one would stretch a wait.
+    refutations_stay = links.all_changes(before.links, (key, old_link, new_link) => {
+      was = old_link else return true
+      refutation = was.refutation() else return true
+      new_link is none and not before.withdrawn.has(key) and withdrawn.get(key) == refutation
+    })
+
+    kept_refutations_stay = tx.keeps_rule(
+      "a refuted link is never changed, and leaves its refutation when it goes",
+      refutations_stay,
+    )
+    proved require kept_refutations_stay
+
+    // Even one that has lapsed is kept, since it counts again if the clock is set back.
+    refutations_are_real = withdrawn.all_changes(before.withdrawn, (key, old_row, new_row) => {
+      old_row is none
+        and before.links.get(key) is some(link)
+        and link.refutation() == new_row
+        and not links.has(key)
+    })
+
+    kept_refutations_are_real = tx.keeps_rule(
+      "a refutation is left only by its link, and is never changed or removed",
+      refutations_are_real,
+    )
+    proved require kept_refutations_are_real
 
     verdicts_are_true = links.all_changes(before.links, ((player, sky_id, _), _, new_link) => {
       link = new_link else return true

@@ -47,6 +47,8 @@ fn link_with(status: Status) -> Link {
   Link { track: track_from([:star; 2]), status, proposed_at: Moment.epoch(), nights_ended: 3 }
 }
 
+const refutation = Refutation { proposed_at: Moment.epoch(), nights_ended: 3 }
+
 const nothing = "no rule"
 
 // Returns the first rule that `user_id` breaks by this edit to a game that's under way. The tests
@@ -73,6 +75,8 @@ fn broken_by(user_id: Str, make_edit: fn(edit State), now: Moment = Moment.epoch
   for status in [Status.candidate, :refuted, :discovered(1), :already_known(1)] {
     before.links.put(("ann", "sky", "{status}"), link_with(status))
   }
+
+  before.withdrawn.put(("ann", "sky", "gone"), refutation)
 
   var after = copy before, tx = saved_state.fake_tx(user_id, now)
   make_edit(edit after)
@@ -187,15 +191,48 @@ test "a link has the time that it's saved at" {
   }
 }
 
-test "a refuted or credited link is never changed or removed" {
-  rule = "a refuted or credited link is never changed or removed"
+test "a credited link is never changed or removed" {
+  rule = "a credited link is never changed or removed"
   (status, broken) = each(
     (Status.candidate, nothing),
     (Status.already_known(1), nothing),
-    (Status.refuted, rule),
+    (Status.refuted, refutations_stay),
     (Status.discovered(1), rule),
   )
   expect broken_by("ann", state => state.links.remove(("ann", "sky", "{status}"))) == broken
+}
+
+const refutations_stay = "a refuted link is never changed, and leaves its refutation when it goes"
+
+// Removes Ann's link that has this status, and leaves this in its place.
+fn withdraw(status: Status, left: Refutation) -> Text {
+  broken_by("ann", state => {
+    state.links.remove(("ann", "sky", "{status}"))
+    state.withdrawn.put(("ann", "sky", "{status}"), left)
+  })
+}
+
+test "a refuted link is never changed, and leaves its refutation when it goes" {
+  expect withdraw(:refuted, refutation) == nothing
+  expect withdraw(:refuted, Refutation { ..refutation, nights_ended: 2 }) == refutations_stay
+  backdated = Refutation { ..refutation, proposed_at: Moment.epoch() - 1ms }
+  expect withdraw(:refuted, backdated) == refutations_stay
+  expect broken_by("ann", state => {
+    state.links.put(("ann", "sky", "{Status.refuted}"), link_with(:candidate))
+    state.withdrawn.put(("ann", "sky", "{Status.refuted}"), refutation)
+  }) == refutations_stay
+}
+
+test "a refutation is left only by its link, and is never changed or removed" {
+  rule = "a refutation is left only by its link, and is never changed or removed"
+  expect withdraw(:candidate, refutation) == rule
+  for id in ["{Status.refuted}", "unknown"] {
+    expect broken_by("ann", state => state.withdrawn.put(("ann", "sky", id), refutation)) == rule
+  }
+
+  earlier = Refutation { ..refutation, nights_ended: 2 }
+  expect broken_by("ann", state => state.withdrawn.put(("ann", "sky", "gone"), earlier)) == rule
+  expect broken_by("ann", state => state.withdrawn.remove(("ann", "sky", "gone"))) == rule
 }
 
 const verdicts_are_true =
