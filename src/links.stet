@@ -19,6 +19,7 @@ pub fn add_routes(edit router: http.Router<Text>) {
   router.read("GET /skies/:sky/links", list)
   router.read("GET /skies/:sky/links/:link", show)
   router.write("DELETE /skies/:sky/links/:link", withdraw)
+  router.write("POST /skies/:sky/sweep", sweep)
 }
 
 data LinkView {
@@ -143,5 +144,15 @@ fn withdraw(caller: SignedIn<Text>, request: Request, sky: Str, link: Str) -> Re
   database.write(request, caller, (state, tx) => {
     withdrawals.withdraw(edit state, players.admit(state, tx.user_id, sky), link)
     http.empty(204)
+  })
+}
+
+data Swept is Json { removed: Int }
+
+fn sweep(caller: SignedIn<Text>, request: Request, sky: Str) -> Response {
+  // The searches are worked out in the write, since a link that's dead tonight may not be tomorrow.
+  database.write(request, caller, (state, tx) => {
+    removed = withdrawals.sweep(edit state, players.admit(state, tx.user_id, sky))
+    http.json_of(200, Swept { removed })
   })
 }

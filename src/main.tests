@@ -781,6 +781,7 @@ test "a rival can't tell that a player has linked the same dots, or been refuted
     expect his.status() == 201 and refuted.status() == 201
     expect bo.delete("{sky}/links/{hers.text_at("id")}").status() == 404
     expect bo.delete("{sky}/links/{his.text_at("id")}").status() == 204
+    expect sweep(bo, sky) == 1
   })
 }
 
@@ -1324,10 +1325,104 @@ test "a player can withdraw their own refuted link, but not a discovery" with sc
   })
 }
 
+// Returns how many links went.
+fn sweep(player: TestClient, sky: Str) -> Int {
+  reply = player.post("{sky}/sweep", "")
+  removed = reply.int_at("removed")
+  expect reply.status() == 200 and reply.body == json.object().put("removed", removed).finish()
+  removed
+}
+
+test "a sweep removes just the caller's links in that sky that are dead tonight" with scenarios {
+  with_server(() => {
+    (olga, ann, bo) = (sign_up("olga"), sign_up("ann"), sign_up("bo"))
+    (nights_ended, hers, his) = each(
+      (4, "DCA", "CA"),    // E is off the sky.
+      (6, "EDCA", "CA"),   // E's search reaches back into it.
+      (7, "EDA", "A"),     // C is too vague.
+      (8, "A", "A"),       // So are all the others.
+      (20, "EDCA", "CA"),  // There's no tonight.
+    )
+    (sky, other) = (play_lettered(olga, ann, bo, nights_ended), play_lettered(olga, ann, bo, 8))
+    before = standings(olga, sky)
+    expect sweep(ann, sky) == 5 - hers.size and letters(ann, sky) == hers
+    expect sweep(ann, sky) == 0
+    expect letters(bo, sky) == "CBA" and letters(ann, other) == "EDCBA"
+    expect sweep(bo, sky) == 3 - his.size and letters(bo, sky) == his
+    expect standings(olga, sky) == before
+  })
+}
+
+test "a swept link is gone for good, and its dots make a new one" with scenarios {
+  with_server(() => {
+    (olga, ann, bo) = (sign_up("olga"), sign_up("ann"), sign_up("bo"))
+    sky = play_lettered(olga, ann, bo, 4)
+    swept = ['E', 'B'].map(letter => link_of(ann, sky, dots_of(letter)))
+    expect ann.get(swept[0]).json_at("search.y") == `{"low":5006,"high":5114}`
+    expect sweep(ann, sky) == 2
+
+    kill()
+    start([])
+    expect letters(ann, sky) == "DCA"
+    expect is_new(propose_ids(ann, sky, dots_of('E')), "candidate")
+    expect is_new(propose_ids(ann, sky, dots_of('B')), "refuted")
+    expect letters(ann, sky) == "BEDCA"
+    for link in swept {
+      for reply in [ann.get(link), ann.get("{link}/matches"), ann.delete(link)] {
+        expect reply.status() == 404
+      }
+    }
+  })
+}
+
+test "a sweep is refused just as the list of links is" with scenarios {
+  with_server(() => {
+    (olga, ann, bo) = (sign_up("olga"), sign_up("ann"), sign_up("bo"))
+    sky = play_lettered(olga, ann, bo, 4)
+    expect sweep(sign_up("cy"), sky) == 0
+    expect olga.post("{sky}/sweep", "").text_at("error") == "knows_seed"
+    refusals: List<(TestClient, Text, Int)> = [
+      (anonymous(), sky, 401),
+      (olga, sky, 403),
+      (ann, "/skies/nowhere", 404),
+    ]
+    for (caller, path, status) in refusals {
+      reply = caller.post("{path}/sweep", "")
+      expect reply.status() == status and reply.body == caller.get("{path}/links").body
+    }
+
+    expect letters(ann, sky) == "EDCBA"
+  })
+}
+
+// B is dead already, and C dies as night 7 ends.
+test "sweeps that race a withdrawal and the night's end remove each link once" with scenarios {
+  with_server(() => {
+    (olga, ann, bo) = (sign_up("olga"), sign_up("ann"), sign_up("bo"))
+    sky = play_lettered(olga, ann, bo, 6)
+    refuted = link_of(ann, sky, dots_of('B'))
+    replies = simulate(only: [], () => tasks.map_index(4, i => match i {
+      0 => ann.delete(refuted)
+      1 => end_night(olga, sky, 7)
+      else => ann.post("{sky}/sweep", "")
+    }))
+
+    expect replies[0].status() is 204 | 404 and replies[1].status() == 200
+    removed = replies.count(it => it.status() == 204) + replies[2..].sum(it => it.int_at("removed"))
+    left = letters(ann, sky)
+    expect (removed == 1 and left == "EDCA") or (removed == 2 and left == "EDA")
+  })
+}
+
+type Removal = withdraw | sweep
+
 // Takes the player's one refuted link off their list.
-fn discard(player: TestClient, sky: Str, link: Reply) {
+fn discard(player: TestClient, sky: Str, link: Reply, how: Removal) {
   expect is_new(link, "refuted")
-  expect player.delete("{sky}/links/{link.text_at("id")}").status() == 204
+  match how {
+    :withdraw => expect player.delete("{sky}/links/{link.text_at("id")}").status() == 204
+    :sweep => expect sweep(player, sky) == 1
+  }
 }
 
 test "refuted links that have gone still count until the night ends, each time that they were sent"
@@ -1335,7 +1430,8 @@ test "refuted links that have gone still count until the night ends, each time t
   with_server(() => {
     (olga, ann, bo) = (sign_up("olga"), sign_up("ann"), sign_up("bo"))
     (sky, other) = (play_example(olga, [ann, bo], 3), play_example(olga, [ann], 3))
-    for star in [star_a, star_b, star_a] { discard(ann, sky, propose_ids(ann, sky, star)) }
+    how = each(Removal.all)
+    for star in [star_a, star_b, star_a] { discard(ann, sky, propose_ids(ann, sky, star), how) }
 
     kill()
     start([])
@@ -1357,10 +1453,10 @@ test "after the season, a refuted link that has gone counts for just its own 24 
     (olga, ann) = (sign_up("olga"), sign_up("ann"))
     sky = play_example(olga, [ann], 20)
     first = propose_ids(ann, sky, star_a)
-    began = time_of(first)
+    (began, how) = (time_of(first), each(Removal.all))
     set_clock(began + 1h)
-    discard(ann, sky, first)
-    discard(ann, sky, propose_ids(ann, sky, star_b))
+    discard(ann, sky, first, how)
+    discard(ann, sky, propose_ids(ann, sky, star_b), how)
     third = propose_ids(ann, sky, star_c)
     set_clock(began + 24h - 1ms)
     expect says_to_wait(propose_ids(ann, sky, mover), began + 24h)
@@ -1369,7 +1465,7 @@ test "after the season, a refuted link that has gone counts for just its own 24 
 
     // One that had lapsed when it went counts again if the clock is set back.
     set_clock(began + 30h)
-    discard(ann, sky, third)
+    discard(ann, sky, third, how)
     set_clock(began + 2h)
     expect says_to_wait(propose_ids(ann, sky, star_d), began + 24h)
   })
@@ -1377,8 +1473,9 @@ test "after the season, a refuted link that has gone counts for just its own 24 
 
 fn set_up_customer(name: Str) -> Customer {
   (owner, spare) = (sign_up(name), log_in(name))
-  (organizer, dots) = (sign_up("{name}2"), known_asteroids()[0])
-  sky = play(organizer, 3, [(owner, dots)])
+  (organizer, dots, star) = (sign_up("{name}2"), known_asteroids()[0], known_star())
+  sky = play(organizer, 3, [(owner, dots + star)])
+  _ = propose(owner, sky, star[..3])
   _ = propose(owner, sky, dots[..3])
   _ = propose(owner, sky, dots[..2])
   Customer {
@@ -1398,6 +1495,7 @@ test "each route keeps members apart" with scenarios {
     :shared("GET /skies/:sky/scores"),
     :shared_input("/skies/:sky/nights/:night/pointings", "sky"),
     :shared_input("/skies/:sky/links", "sky"),
+    :shared_input("/skies/:sky/sweep", "sky"),
     :shared_input("/skies/:sky/links/:link", "sky"),
     :shared_input("/skies/:sky/links/:link/matches", "sky"),
     :shared_input("/skies/:sky/nights/:night/exposures", "sky"),
