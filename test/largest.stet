@@ -7,6 +7,7 @@ import ./client { Dot, Game, Link, Point, ensure }
 data Links is Json { links: List<Link> }
 data Blink is Json { dots: List<Dot> }
 data Matches is Json { matches: List<Dot> }
+data Swept is Json { removed: Int }
 
 const fullest = `{"name":"Full","seed":1,"nights":100,"pointings_per_night":10,"stars":5000,`
   + `"asteroids":1000,"specks_per_night":2000,"cloud_percent":0}`
@@ -73,7 +74,32 @@ fn main() {
   Console.print("a page of {page.size} links took {Clock.monotonic() - listed}")
   _ = ann.request("/skies/{game.sky}/links/{page[0].id}", web.Request { method: "DELETE" })
   ensure(game.propose(ann, one_more).status == 201, "withdrawing a link makes room")
+  sweep_a_full_list(Game(olga, fullest), ann, fields)
   ensure(exec.stop(server, :term, 10s) is :exited(0), "the server stops cleanly")
+}
+
+// Dots from two nights in a row fit the most paths, so their searches take the longest.
+fn sweep_a_full_list(game: Game, player: web.Client, fields: [Point]) {
+  var nights = List<List<Dot>>()
+  for night in 1..=99 {
+    if night <= 2 { game.point(player, night, fields) }
+    game.end_night(night)
+    if night <= 2 {
+      nights.push(game.exposures(player, night).flat_map(it => it.dots))
+    }
+  }
+
+  for i in 0..2_000 {
+    reply = game.propose(player, [nights[0][i / 50], nights[1][i % 50]])
+    ensure(reply.status == 201, "there's room for 2,000 links")
+  }
+
+  swept = within_two_seconds("a sweep of 2,000 links", () => {
+    json.decode<Swept>(player.post("/skies/{game.sky}/sweep", :empty).body)
+  })
+
+  ensure(swept.removed == 2_000, "they're all dead by the last night")
+  ensure(game.propose(player, [nights[0][0], nights[1][0]]).status == 201, "a sweep makes room")
 }
 
 fn within_two_seconds<T, E>(what: Str, ask: fn() -> T fails E) -> T fails E {
