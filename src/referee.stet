@@ -67,6 +67,11 @@ pub fn record(
           + gone.count(it => it.nights_ended == nights and 0s <= it.proposed_at - from < 24h)
         < 3
     }
+  } by {
+    prove had.count(((_, it)) => is_late_miss(it, nights) and 0s <= it.proposed_at - from < 24h)
+      <= had.count(((_, it)) => is_late_miss(it, nights) and now - it.proposed_at < 24h)
+    prove gone.count(it => it.nights_ended == nights and 0s <= it.proposed_at - from < 24h)
+      <= gone.count(it => it.nights_ended == nights and now - it.proposed_at < 24h)
   }
 
   track = sighting.track
@@ -131,15 +136,17 @@ fn check_limits(
 
   claim fails == (kept >= 2_000 or (is_claim and held_against >= 3))
 
-  listed = mine.filter_map(((_, link)) => link.refutation())
-  if mine.size - listed.count(it => has_lapsed(it, sky, now)) >= max_links {
+  in_use =
+    mine.count(((_, link)) => not (link.refutation() is some(it) and has_lapsed(it, sky, now)))
+  if in_use >= max_links {
     fail error.conflict("withdraw some of your links first", code: "too_many_links")
   }
 
-  refuted = (listed + withdrawn).filter(
-    it => it.nights_ended == sky.nights_ended and not has_lapsed(it, sky, now)
-  )
-
+  listed = mine.filter_map(((_, link)) => link.refutation())
+  prove listed.count(it => still_counts(it, sky, now))
+    == mine.count(((_, link)) => link.refutation() is some(it) and still_counts(it, sky, now))
+  refuted = (listed + withdrawn).filter(it => still_counts(it, sky, now))
+  prove refuted.size == held_against
   if not is_claim or refuted.size < max_refuted { return }
   if sky.tonight() is not none {
     fail error.conflict(
@@ -155,6 +162,10 @@ fn check_limits(
     "{refuted.size} of your claims were refuted lately, so you can claim again from {free_at}",
     code: "too_many_refuted",
   )
+}
+
+fn still_counts(refutation: Refutation, sky: Sky, now: Moment) -> Bool {
+  refutation.nights_ended == sky.nights_ended and not has_lapsed(refutation, sky, now)
 }
 
 // A claim that's dated after `now` hasn't lapsed, or setting the clock back would give more
