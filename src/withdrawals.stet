@@ -121,6 +121,7 @@ proof fn covers_corners(pointing: Pointing, area: Search) {
   require follows_up(pointing, area)
   claim fits_one_field(area)
 
+  // The pointing has to cover these two opposite corners of the part that's in the sky.
   prove is_inside(area, max(area.x.low, 0), max(area.y.low, 0))
   prove is_inside(area, min(area.x.high, 4_999), min(area.y.high, 4_999))
 }
