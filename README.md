@@ -66,7 +66,8 @@ every route below needs. `POST /logout` ends it, and `GET /healthz` says that th
 | `POST /skies/:sky/links` | Proposes that the `dots` with these ids, one a night, are one object |
 | `GET /skies/:sky/links`, `GET /skies/:sky/links/:link` | Shows your links, with their `search` for tonight. The second also takes `?night=N` |
 | `GET /skies/:sky/links/:link/matches` | Shows which of your dots could extend the link, and which confirmed objects it `could_be` |
-| `DELETE /skies/:sky/links/:link` | Withdraws a `candidate` or an `already_known` link |
+| `DELETE /skies/:sky/links/:link` | Withdraws a link, with 204. A `discovered` one gets 409 `final` |
+| `POST /skies/:sky/sweep` | Withdraws all your dead links in that sky, and says how many, as in `{"removed":2}` |
 | `GET /skies/:sky/discoveries`, `GET /skies/:sky/scores` | Shows the confirmed objects, and who has the most |
 
 The lists of skies, links and discoveries take `?limit=` (up to 200), and `?from=` with the `next` of
@@ -100,15 +101,30 @@ straightest, among equals), and one of these statuses:
 | `refuted` | Its dots fit a path, but aren't one asteroid. Three of these pause your claims |
 
 A claim is a link of three or more nights. While three refuted ones count against you in a sky, a new
-claim there gets 409 `too_many_refuted`. That never stops a candidate, or the same dots again.
+claim there gets 409 `too_many_refuted`. That never stops a candidate, or the dots of a link that you
+still have.
 - During the season, a refuted claim counts until the next night ends, however long that takes.
 - You can still claim after the last night has ended. A claim that's refuted then counts for 24 hours
   from its `proposed_at`, and at exactly 24 hours it stops. The 409's message says when you can claim
   again.
+- Withdrawing or sweeping a refuted link gives no try back. Its claim counts for just as long.
 
 A link's `search` has the `x` and `y` ranges that its next dot has to be in, and where to `aim` (null
 if it's off the sky). It's `too_vague` once one pointing can't cover it, which for dots from two
 nights in a row is six nights later.
+
+## Clearing your list
+You can withdraw any link but a `discovered` one. **A sweep** withdraws all your dead links in a sky
+at once. It needs no body, and is refused just as listing your links is. A link is dead if it's:
+- `refuted`, or
+- a `candidate` whose search for tonight is `too_vague`, or has no `aim`. Only tonight's search
+  matters, even if a later one would reach back into the sky.
+
+Once the season is over there's no tonight, so a sweep leaves every candidate.
+
+A link that goes either way isn't listed, its id gets 404, and it's no longer one of the 2,000 that
+you may keep in a sky. Proposing its dots again makes a new link with a new id, so a refuted one's
+dots cost another try.
 
 ## Sifting your dots
 A blink and a link's matches are only advice. They save nothing, count toward no limit and aren't
@@ -142,7 +158,8 @@ order, with commas between them. An empty list or an unknown mark gets 400.
 The numbers are those of the rules in NOTES.md. The proofs take the store's word for how it keeps
 rows, and sign-in's for who is calling. Those about saved rows hold for every route and for the
 timer, but don't look back at rows that an earlier version saved. Those of 7 and 8 are about the one
-function that adds links today, and do cover such rows.
+function that adds links today, and those of 12 and 13 about the two that withdraw and sweep, and all
+four do cover such rows.
 
 **Proved**
 1. Every discovery has dots from at least three different nights, all within tolerance of its path,
@@ -171,7 +188,9 @@ function that adds links today, and do cover such rows.
 7. After the season, once the claims of yours that were refuted since it ended are all 24 hours old,
    no link is refused by a limit unless you have 2,000 other links in that sky.
 8. After the season, no new claim of yours gets a verdict in any 24 hours in which three have already
-   been refuted since it ended. This and 7 go by the server's clock.
+   been refuted since it ended, even if you have withdrawn or swept them. This and 7 go by the
+   server's clock. A refuted link that goes always leaves its night and its time, which are kept for
+   good, and nothing else leaves such a record.
 9. A star is never marked `transient`. A blink has just your dots of that night, and each dot in a
    blink or in `matches` has the mark and the twin that the table above gives.
 10. If your link is one asteroid, `matches` has each other dot of it that you were shown, unless that
@@ -179,6 +198,12 @@ function that adds links today, and do cover such rows.
 11. Advice is worked out from just the dots that you were shown, your own pointings and their limits
     on nights that have ended, your link, and the numbers and dots of this sky's discoveries. It
     doesn't depend on what the link's dots really are.
+12. A sweep removes just your dead links in that sky, and leaves every other link as it was. It keeps
+    a candidate if some of tonight's search area is in the sky, and one pointing could cover all of
+    that. Given the same dots and status, whether a link is dead doesn't depend on what the dots
+    really are. A withdrawal removes just the link that you named, and is refused only if you have no
+    such link there, or it's `discovered`.
+13. Neither a sweep nor a withdrawal adds, changes or removes a discovery.
 
 **Checked at run time.** A link's dots are looked up in a read, and saved in a later write. The
 proofs don't follow the state from one to the other, so each write checks that its sky is the one
@@ -189,17 +214,19 @@ dot. Unique indexes refuse a second discovery with the same number or, as a back
 - How a seed becomes objects and clouds: their numbers, speeds and magnitudes, that they make dots
   at all, and that ids are shuffled.
 - That a new sky is saved with the seed that was drawn, and that each route sends what the proved
-  functions return, and nothing more. The proofs of 6 and 9 to 11 are about those functions, so the
+  functions return, and nothing more. The proofs of 6 and 9 to 13 are about those functions, so the
   order of the lists, their cursors and the headers are only tested, as is that other players'
   pointings and links stay hidden, and that ids don't count them.
 - That the search area is no larger than it has to be.
 - The order of a blink and of `matches`, that they list no dot twice, the offsets and the `?mark=`
   filter. Also that advice is refused when it should be, changes nothing, and comes within two
   seconds in the fullest sky. A slow model checks it in generated games.
+- The number that a sweep reports, its refusals, that it takes 2,000 links within two seconds, and
+  that the catalog and the scores read the same after a sweep or a withdrawal.
 - That a discovery is shown under its player's name, that an organizer who chose the seed can't
   play, and that such a sky is shown as `practice`.
-- Finding the player's earlier links: for the limits, apart from 7 and 8, for a repeated link and for
-  the candidates that a claim replaces.
+- Finding the player's earlier links and withdrawn claims: for the limits, apart from 7 and 8, for a
+  repeated link and for the candidates that a claim replaces.
 - The time that a refusal says you can claim again from, and that refusals read alike whatever the
   dots are.
 - That valid pointings are accepted, that a night does end when it should, the scores, and that what
