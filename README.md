@@ -155,69 +155,73 @@ order, with commas between them. An empty list or an unknown mark gets 400.
   difference here.
 
 ## How sure you can be
-The numbers are those of the rules in NOTES.md. The proofs take the store's word for how it keeps
-rows, and sign-in's for who is calling. Those about saved rows hold for every route and for the
-timer, but don't look back at rows that an earlier version saved. Those of 7 and 8 are about the one
-function that adds links today, and those of 12 and 13 about the two that withdraw and sweep, and all
-four do cover such rows.
+The numbers are those of the rules in NOTES.md.
 
 **Proved**
 1. Every discovery has dots from at least three different nights, all within tolerance of its path,
    and all really made by one asteroid of that sky. A link has just the dots whose ids were sent.
-2. An id names one dot, so one dot never supports two confirmed objects.
-3. The first complete claim to an asteroid that's accepted gets the credit, a later one doesn't, and
-   no discovery is ever changed or removed. Each saved link has the status that its dots deserve. A
-   `discovered` or `already_known` one has the number of its asteroid's discovery, and a
-   `discovered` one has that discovery's player and dots. A link is saved with the night and the
-   time that it was proposed in.
-4. Dots from different nights are fitted whenever any path is within tolerance of them all, and get
-   the closest such path. Two or more dots of one asteroid that you were shown are always fitted,
-   and then only the limits on links and on refuted claims can refuse them. The search area holds
-   every dot that a fitting path could make, and so the asteroid's own. Its aim is inside it, and a
-   pointing there covers all of it that's in the sky, unless it's too vague. It's called that only
-   if that part is wider or taller than a pointing.
-5. A player sets only their own pointings, only for tonight, and within the allowance. Nights go
-   forward one at a time, only the organizer ends one before its time is up, and a night has no
-   exposures until it ends. A pointing shows just the dots that are in its field and bright enough
-   for its cloud, and an id is found only if one of your own pointings showed that dot.
-6. A sky that's made without a seed gets a new random one, of 63 bits. What's shown of a sky's
-   settings doesn't depend on what its seed is. Given the same dots and status, what's shown of an
-   exposure, a link or a discovery doesn't depend on what the dots really are. Nor does a link's
-   path, or whether it's refused with 422, and why. Two dots that fit are always a `candidate`, and a
-   claim isn't compared with the sky until it has passed the limits.
-7. After the season, once the claims of yours that were refuted since it ended are all 24 hours old,
-   no link is refused by a limit unless you have 2,000 other links in that sky.
-8. After the season, no new claim of yours gets a verdict in any 24 hours in which three have already
-   been refuted since it ended, even if you have withdrawn or swept them. This and 7 go by the
-   server's clock. A refuted link that goes always leaves its night and its time, which are kept for
-   good, and nothing else leaves such a record.
+2. An id names one dot, and one dot never supports two confirmed objects.
+3. The first claim to an asteroid that's accepted gets the credit, and no discovery is ever changed
+   or removed. A link is saved with the status that its dots deserve, the right `object`, and the
+   night and time that it was proposed. A `discovered` link has its discovery's player and dots.
+4. Two or more dots of one asteroid that you were shown always fit, and only the limits on links and
+   on refuted claims can refuse them. A link gets the closest path that fits.
+   - Its search area holds every dot that a fitting path could make, and so the asteroid's own.
+   - The area is called too vague only if its part in the sky is wider or taller than a pointing.
+     Otherwise a pointing at the aim covers all of that part. The aim is always inside the area.
+5. You set only your own pointings, only for tonight, and within the allowance. Nights go forward one
+   at a time, only the organizer ends one early, and a night has no exposures until it ends. A
+   pointing shows just the dots that are in its field and bright enough for its cloud. You can link
+   only dots that your own pointings showed.
+6. A sky that's made without a seed draws a new random one, of 63 bits. The settings that are shown
+   don't depend on what the seed is.
+   - Apart from a link's status and `object`, nothing that's shown of an exposure, a link or a
+     discovery depends on what its dots really are. Nor does a refusal with 422.
+   - A saved link of two dots is always a `candidate`. A claim isn't compared with the real sky until
+     it has passed the limits.
+7. After the season, waiting is enough. Once all your claims that were refuted since it ended are 24
+   hours old, no limit refuses a link, unless you have 2,000 other links in that sky.
+8. After the season, you get no new verdict in any 24 hours in which three of your claims have
+   already been refuted since it ended, even if you withdrew or swept them. This and 7 go by the
+   server's clock. During the season, three refuted claims that are found for tonight stop a fourth,
+   but finding them is only tested. At any time, withdrawing or sweeping neither loses the record of
+   a refuted claim nor invents one.
 9. A star is never marked `transient`. A blink has just your dots of that night, and each dot in a
    blink or in `matches` has the mark and the twin that the table above gives.
 10. If your link is one asteroid, `matches` has each other dot of it that you were shown, unless that
     night is too vague, and `could_be` has its discovery. Each list has just what meets its rule.
-11. Advice is worked out from just the dots that you were shown, your own pointings and their limits
-    on nights that have ended, your link, and the numbers and dots of this sky's discoveries. It
-    doesn't depend on what the link's dots really are.
-12. A sweep removes just your dead links in that sky, and leaves every other link as it was. It keeps
-    a candidate if some of tonight's search area is in the sky, and one pointing could cover all of
-    that. Given the same dots and status, whether a link is dead doesn't depend on what the dots
-    really are. A withdrawal removes just the link that you named, and is refused only if you have no
-    such link there, or it's `discovered`.
+11. Advice is worked out from just your own exposures, your link, and the numbers and dots of this
+    sky's discoveries. It doesn't depend on what the link's dots really are.
+12. A sweep removes just your dead links in that sky, and leaves every other link as it was.
+    - It keeps a candidate if some of tonight's search area is in the sky, and one pointing could
+      cover all of that. What a candidate's dots really are makes no difference.
+    - A withdrawal removes just the link that you named. It's refused only if you have no such link
+      there, or it's `discovered`.
 13. Neither a sweep nor a withdrawal adds, changes or removes a discovery.
 
-**Checked at run time.** A link's dots are looked up in a read, and saved in a later write. The
-proofs don't follow the state from one to the other, so each write checks that its sky is the one
-that the dots came from, which the proofs of 1 and 2 rely on, and that the player was shown each
-dot. Unique indexes refuse a second discovery with the same number or, as a backstop, the same dot.
+**Where the proofs stop**
+- They trust the store to keep what's saved, and sign-in to say who is calling.
+- They're about the answers that are given. They don't rule out an internal error or a timeout.
+- The rules on what may be saved hold for every route and for the timer, but don't look back at what
+  an earlier version saved. 7, 8, 12 and 13 do hold in older games, but are proved only of today's
+  ways to add, withdraw and sweep links.
+- The rest is mostly about the functions that the routes call. It's only tested that a route gives
+  them the sky, night, link or pointings that you asked for, and sends back just their answer.
+- It's only tested that a search area is no larger than it has to be. One that was too large could be
+  called too vague too soon. Then `matches` would miss a dot (10), and a sweep would take a candidate
+  that was still worth a pointing (12).
+
+**Checked at run time.** Each time that a link is saved, the server checks that its dots came from
+that sky, which the proofs of 1 and 2 rely on, and that the player was shown them. The store also
+refuses a second discovery with the same number or the same dot.
 
 **Only tested**
 - How a seed becomes objects and clouds: their numbers, speeds and magnitudes, that they make dots
-  at all, and that ids are shuffled.
-- That a new sky is saved with the seed that was drawn, and that each route sends what the proved
-  functions return, and nothing more. The proofs of 6 and 9 to 13 are about those functions, so the
-  order of the lists, their cursors and the headers are only tested, as is that other players'
-  pointings and links stay hidden, and that ids don't count them.
-- That the search area is no larger than it has to be.
+  at all, and that ids are shuffled. Also that a new sky is saved with the seed that was drawn.
+- That other players' pointings and links stay hidden, and that ids don't give away how many there are.
+- The order of the lists, their paging and the headers.
+- That dots which fit a path are accepted even if they aren't one asteroid. Only finding their path
+  is proved.
 - The order of a blink and of `matches`, that they list no dot twice, the offsets and the `?mark=`
   filter. Also that advice is refused when it should be, changes nothing, and comes within two
   seconds in the fullest sky. A slow model checks it in generated games.
@@ -225,8 +229,8 @@ dot. Unique indexes refuse a second discovery with the same number or, as a back
   that the catalog and the scores read the same after a sweep or a withdrawal.
 - That a discovery is shown under its player's name, that an organizer who chose the seed can't
   play, and that such a sky is shown as `practice`.
-- Finding the player's earlier links and withdrawn claims: for the limits, apart from 7 and 8, for a
-  repeated link and for the candidates that a claim replaces.
+- That you can't keep more than 2,000 links, that the same dots again get the link that you have, and
+  which candidates a confirmed link replaces.
 - The time that a refusal says you can claim again from, and that refusals read alike whatever the
   dots are.
 - That valid pointings are accepted, that a night does end when it should, the scores, and that what
