@@ -1471,6 +1471,88 @@ test "after the season, a refuted link that has gone counts for just its own 24 
   })
 }
 
+test "wherever a sky is shown, it has its own organizer's name" with scenarios {
+  with_server(() => {
+    (olga, ann) = (sign_up("olga"), sign_up("ann"))
+    made = olga.post("/skies", `{"name":"Spring","seed":2027}`)
+    sky = "/skies/{made.text_at("id")}"
+    for reply in [made, ann.get(sky), end_night(olga, sky, 1)] {
+      expect reply.text_at("organizer") == "olga"
+    }
+
+    _ = seed_sky(ann, `"nights":3`)
+    expect columns(ann.get("/skies"), "skies", ["organizer"]) == ["ann", "olga"]
+  })
+}
+
+// Seeds the example's sky and plays three nights, in which the player points at its middle. Returns
+// the sky, and the time at which night 4 began.
+fn play_middle(organizer: TestClient, player: TestClient, settings: Str = "") -> (Text, Moment) {
+  sky = seed_sky(organizer, `"seed":2027` + settings)
+  for night in 1..=2 { observe(organizer, player, sky, night, [middle]) }
+  expect point(player, sky, 3, [middle]).status() == 200
+  began = Moment.from_ms(checkpoint().at) + 1h
+  set_clock(began)
+  expect end_night(organizer, sky, 3).status() == 200
+  (sky, began)
+}
+
+fn is_refused(reply: Reply, status: Int, code: Str) -> Bool {
+  reply.status() == status and reply.text_at("error") == code
+}
+
+test "with no timer, any member can end a night that has been open for 72 hours" with scenarios {
+  with_server(() => {
+    (olga, ann) = (sign_up("olga"), sign_up("ann"))
+    (sky, began) = play_middle(olga, ann)
+    for star in [star_a, star_c, star_b] { expect is_new(propose_ids(ann, sky, star), "refuted") }
+    set_clock(began + 72h - 1ms)
+    expect is_refused(end_night(ann, sky, 4), 403, "not_organizer")
+
+    set_clock(began + 72h)
+    expect ann.get(sky).int_at("tonight") == 4
+    kill()
+    start([])
+    expect ann.get(sky).int_at("tonight") == 4
+    set_clock(began + 72h)
+    expect is_refused(end_night(ann, sky, 5), 409, "not_tonight")
+    ended = end_night(ann, sky, 4)
+    expect ended.status() == 200 and ended.int_at("tonight") == 5
+    expect ended.text_at("organizer") == "olga" and ended.json_at("night_ends_at") == "null"
+    expect is_new(propose_ids(ann, sky, mover), "discovered")
+    expect is_refused(end_night(ann, sky, 5), 403, "not_organizer")
+  })
+}
+
+test "no wait lets another member end a night in a timed sky, or after the season" with scenarios {
+  with_server(() => {
+    (olga, ann) = (sign_up("olga"), sign_up("ann"))
+    (timed, began) = play_middle(olga, ann, `,"night_seconds":604800`)
+    set_clock(began + 100h)
+    expect is_refused(end_night(ann, timed, 4), 403, "not_organizer")
+
+    over = play_example(olga, [ann], 20)
+    move_clock(24h * 7)
+    for night in 20..=21 {
+      expect is_refused(end_night(ann, over, night), 403, "not_organizer")
+    }
+  })
+}
+
+test "members who end a stalled night together end just that one" with scenarios {
+  with_server(() => {
+    (olga, others) = (sign_up("olga"), [sign_up("ann"), sign_up("bo"), sign_up("cy")])
+    sky = seed_sky(olga, `"nights":3`)
+    move_clock(72h * 3)
+    statuses = simulate(only: [], () => {
+      tasks.map_index(3, i => end_night(others[i], sky, [1, 1, 2][i]).status())
+    })
+
+    expect statuses[..2].sorted() == [200, 403] and statuses[2] is 403 | 409
+    expect olga.get(sky).int_at("tonight") == 2
+  })
+}
+
 fn set_up_customer(name: Str) -> Customer {
   (owner, spare) = (sign_up(name), log_in(name))
   (organizer, dots, star) = (sign_up("{name}2"), known_asteroids()[0], known_star())
