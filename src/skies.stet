@@ -131,15 +131,31 @@ fn show(_: SignedIn<Text>, request: Request, sky: Str) -> SkyView {
 fn end_night(caller: SignedIn<Text>, request: Request, sky: Str, night: Night) -> Response {
   database.write(request, caller, (state, tx) => {
     game = error.found(state.skies.get(sky))
-    if game.organizer != tx.user_id {
-      fail error.forbidden("only the organizer can end a night", code: "not_organizer")
-    }
-
-    require_tonight(game, night)
+    require_may_end(game, night, tx.user_id, tx.now)
     next = game.next_night(tx.now)
     state.skies.put(sky, next)
     http.json_of(200, view(sky, next))
   })
+}
+
+fn require_may_end(sky: Sky, night: Night, member_id: Str, now: Moment) {
+  spec is_tonight = night == sky.nights_ended + 1 and night <= sky.heavens.nights
+
+  // No sky waits on one person for good. Without a timer, anyone can move it on after 72 hours.
+  claim if is_tonight and sky.night_seconds is none and now - sky.night_began >= 72h { succeeds }
+
+  // Nobody else cuts a night short, but the organizer can.
+  claim if member_id == sky.organizer {
+    succeeds == is_tonight
+  } else if succeeds {
+    is_tonight and sky.night_seconds is none and now - sky.night_began >= 72h
+  }
+
+  if member_id != sky.organizer {
+    fail error.forbidden("only the organizer can end a night", code: "not_organizer")
+  }
+
+  require_tonight(sky, night)
 }
 
 pub fn require_tonight(sky: Sky, night: Night) {
