@@ -11,7 +11,8 @@ None.
 4. If my dots really are one asteroid, I'm never told that they don't fit, and the search area
    never misses it.
 5. Nobody gets extra pointings, sees a night's dots before it ends, changes their pointings
-   afterward, or links a dot that they weren't shown. Only the organizer ends a night early.
+   afterward, or links a dot that they weren't shown. Nobody but the organizer ends a night before
+   its timer is due or, with no timer, before it has been open for 72 hours.
 6. No player can see the seed, what a dot really is, or another player's pointings and unconfirmed
    links. That secrecy of the seed and the dots is promised only where the seed wasn't chosen. A
    practice sky's seed is never sent either, but it may be worked out, and the whole sky with it.
@@ -32,7 +33,9 @@ None.
 
 ## Other rules
 - Any member may organize and play, except that they can't play in a sky whose seed they chose.
-- The organizer ends a night, or a timer that they set does.
+- The organizer ends a night, or a timer that they set does. With no timer, any member may once it
+  has been open for 72 hours, even one who has never played in that sky. The first night opens when
+  the sky is seeded, and a clock that's set back makes the wait longer.
 - A fit isn't enough for a discovery, since a star fits a path too. A claim is checked against the
   real sky, and is refuted unless all its dots are one asteroid.
 - Nothing is forfeited when a prediction grows too vague. A player who finds the object anyway may

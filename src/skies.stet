@@ -4,6 +4,7 @@ import error
 import json { Json }
 import server/http { Created, Reply, Request, Response, SignedIn }
 import server/jobs
+import server/members { Members }
 import server/saved_state { Tx }
 import server/verbs { Verbs }
 import ./dots { Night, sky_size, tolerance }
@@ -36,6 +37,7 @@ data NewSky is Json {
 data SkyView {
   id: Text,
   name: Text,
+  organizer: Text,
   practice: Bool,  // A seed that was chosen may be short enough for a player to work out.
   nights: Int,
   tonight: Int?,
@@ -52,10 +54,15 @@ data SkyView {
 
 SkyView is Json { writes_null = true }
 
-fn view(id: Str, sky: Sky) -> SkyView {
+fn organizer_name(sky: Sky, everyone: Members) -> Text {
+  everyone.get(sky.organizer)?.name else panic("accounts are never deleted")
+}
+
+fn view(id: Str, sky: Sky, organizer: Str) -> SkyView {
   SkyView {
     id,
     name: sky.name,
+    organizer,
     practice: sky.organizer_knows_seed,
     nights: sky.heavens.nights,
     tonight: sky.tonight(),
@@ -68,8 +75,9 @@ fn view(id: Str, sky: Sky) -> SkyView {
   }
 }
 
-pub proof fn view_hides_seed(id: Text, sky: Sky, seed: Seed) {
-  claim view(id, sky) == view(id, Sky { ..sky, heavens: Heavens { ..sky.heavens, seed } })
+pub proof fn view_hides_seed(id: Text, sky: Sky, organizer: Text, seed: Seed) {
+  claim view(id, sky, organizer)
+    == view(id, Sky { ..sky, heavens: Heavens { ..sky.heavens, seed } }, organizer)
 }
 
 fn create(caller: SignedIn<Text>, request: Request, new: NewSky) -> Response {
@@ -81,7 +89,7 @@ fn create(caller: SignedIn<Text>, request: Request, new: NewSky) -> Response {
     sky = seed_sky(new, tx.user_id, tx.now)
     id = tx.new_id()
     state.skies.insert(id, sky)
-    Created(view(id, sky)).respond()
+    Created(view(id, sky, organizer_name(sky, tx.members))).respond()
   })
 }
 
@@ -117,14 +125,19 @@ data Skies { skies: List<SkyView>, next: Text? }
 Skies is Json { writes_null = true }
 
 fn list(_: SignedIn<Text>, request: Request, wanted: Wanted) -> Skies {
-  database.read(request, state => {
-    page = state.skies.all().reversed().page(wanted.from, wanted.limit, (id, sky) => view(id, sky))
-    Skies { skies: page.items, next: page.next }
+  page = database.read(request, state => {
+    state.skies.all().reversed().page(wanted.from, wanted.limit, (id, sky) => (id, sky))
   })
+
+  // The members are read after the skies, so that they include the newest sky's organizer.
+  everyone = database.members()
+  skies = page.items.map(((id, sky)) => view(id, sky, organizer_name(sky, everyone)))
+  Skies { skies, next: page.next }
 }
 
 fn show(_: SignedIn<Text>, request: Request, sky: Str) -> SkyView {
-  database.read(request, state => view(sky, error.found(state.skies.get(sky))))
+  game = database.read(request, state => error.found(state.skies.get(sky)))
+  view(sky, game, organizer_name(game, database.members()))
 }
 
 // The request names the night, so that sending it twice doesn't end two.
@@ -134,7 +147,7 @@ fn end_night(caller: SignedIn<Text>, request: Request, sky: Str, night: Night) -
     require_may_end(game, night, tx.user_id, tx.now)
     next = game.next_night(tx.now)
     state.skies.put(sky, next)
-    http.json_of(200, view(sky, next))
+    http.json_of(200, view(sky, next, organizer_name(next, tx.members)))
   })
 }
 
@@ -151,7 +164,7 @@ fn require_may_end(sky: Sky, night: Night, member_id: Str, now: Moment) {
     is_tonight and sky.night_seconds is none and now - sky.night_began >= 72h
   }
 
-  if member_id != sky.organizer {
+  if member_id != sky.organizer and not sky.is_stalled(now) {
     fail error.forbidden("only the organizer can end a night", code: "not_organizer")
   }
 

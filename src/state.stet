@@ -8,6 +8,9 @@ import ./tracks { Track }
 pub const max_skies_per_organizer = 100
 pub const max_pointings_per_night = 10
 
+// How long a night with no timer waits for its organizer.
+const stall_time = 72h
+
 pub type SkyName = Text where 1 <= it.char_count() <= 80
 pub type Allowance = Int where 1 <= it <= max_pointings_per_night
 pub type NightSeconds = Int where 1 <= it <= 31_622_400  // Up to a year.
@@ -19,7 +22,7 @@ pub data Sky {
   organizer_knows_seed: Bool,
   heavens: Heavens,
   pointings_per_night: Allowance,
-  night_seconds: NightSeconds? = none,  // Without it, only the organizer ends a night.
+  night_seconds: NightSeconds? = none,  // Without it, no night ends by itself.
   nights_ended: Int = 0,
   night_began: Moment,
 } where 0 <= nights_ended <= heavens.nights
@@ -42,6 +45,11 @@ pub fn Sky.next_night(self, now: Moment) -> Sky {
 pub fn Sky.night_ends_at(self) -> Moment? {
   if @tonight() is none { return none }
   @night_began + Duration.from_seconds(try @night_seconds)
+}
+
+// Whether tonight has waited for the organizer for so long that any member may end it.
+pub fn Sky.is_stalled(self, now: Moment) -> Bool {
+  @night_seconds is none and @tonight() is not none and now - @night_began >= stall_time
 }
 
 pub data SkyIndexes { organizer: store.Index<Text>, night_ends: store.Due }
@@ -150,12 +158,14 @@ pub State is saved_state.Stored {
     proved require kept_skies_start_fresh
 
     // The timer has no user, but nor has a public route, so what lets it through is the time.
+    // A night with no timer has had its time after 72 hours.
     nights_run_their_time = skies.all_changes(before.skies, (_, old_sky, new_sky) => {
       may_begin = old_sky is none
         or (old_sky is some(was)
           and (tx.user_id == was.organizer
             or (was.night_seconds is some(seconds)
-              and tx.now - was.night_began >= Duration.from_seconds(seconds))))
+              and tx.now - was.night_began >= Duration.from_seconds(seconds))
+            or (was.night_seconds is none and tx.now - was.night_began >= 72h)))
       may_begin and new_sky?.night_began == tx.now
     })
 
@@ -164,6 +174,14 @@ pub State is saved_state.Stored {
       nights_run_their_time,
     )
     proved require kept_nights_run_their_time
+
+    // A proof doesn't know that a member's id is never empty.
+    untimed_nights_wait = skies.all_changes(before.skies, (_, old_sky, _) => {
+      was = old_sky else return true
+      was.night_seconds is not none or tx.user_id != ""
+    })
+
+    tx.guard_rule("a night with no timer never ends by itself", untimed_nights_wait)
 
     queues_are_fair = queues.all_changes(before.queues, ((player, sky_id, night), _, new_queue) => {
       player == tx.user_id

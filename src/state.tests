@@ -57,6 +57,7 @@ fn broken_by(user_id: Str, make_edit: fn(edit State), now: Moment = Moment.epoch
   var before = State {}
   before.skies.put("sky", new_sky(1))
   before.skies.put("timed", Sky { ..new_sky(1), night_seconds: 600 })
+  before.skies.put("weekly", Sky { ..new_sky(1), night_seconds: 604_800 })
   before.skies.put("over", Sky { ..new_sky(1), nights_ended: 9 })
   before.skies.put("cloudy", Sky {
     ..new_sky(1),
@@ -123,9 +124,15 @@ test "only the organizer ends a night before its time is up, and the next begins
   expect end_night("olga", each("sky", "timed"), 1s) == nothing
   expect end_night("", "timed", 600s) == nothing
   expect end_night(each("ann", ""), "timed", 599_999ms) == rule
-  expect end_night(each("ann", ""), "sky", 100_000h) == rule
+  expect end_night("ann", "sky", 72h) == nothing
+  expect end_night(each("ann", ""), "sky", each(72h - 1ms, -72h)) == rule
+  expect end_night("ann", "weekly", 100h) == rule
   expect end_night("", "timed", 1200s, backdated: 600s) == rule
   expect add_sky("olga", 0, Moment.epoch() + 1s) == rule
+}
+
+test "a night with no timer never ends by itself" {
+  expect end_night("", "sky", each(72h, 100_000h)) == "a night with no timer never ends by itself"
 }
 
 fn set_queue(user_id: Str, player: Str, night: Int, size: Size, sky_id: Str = "sky") -> Text {
