@@ -1553,6 +1553,20 @@ test "members who end a stalled night together end just that one" with scenarios
   })
 }
 
+test "a sweep says which links went, newest first" with scenarios {
+  with_server(() => {
+    (olga, ann) = (sign_up("olga"), sign_up("ann"))
+    (sky, _) = play_middle(olga, ann)
+    expect is_new(propose_ids(ann, sky, mover[..2]), "candidate")
+    expect is_new(propose_ids(ann, sky, star_a), "refuted")
+    for night in 4..=7 { _ = end_night(olga, sky, night) }
+    expect ann.post("{sky}/sweep", "").body
+      == `{"removed":2,"links":[{"status":"refuted","dots":[10973,20470,30174]},`
+        + `{"status":"candidate","dots":[10128,20044]}]}`
+    expect ann.post("{sky}/sweep", "").body == `{"removed":0,"links":[]}`
+  })
+}
+
 fn set_up_customer(name: Str) -> Customer {
   (owner, spare) = (sign_up(name), log_in(name))
   (organizer, dots, star) = (sign_up("{name}2"), known_asteroids()[0], known_star())
