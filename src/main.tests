@@ -1,5 +1,5 @@
 // These tests run the real server on a simulated network, disk and clock.
-import json
+import json { Json }
 import sim
 import tasks
 import server/access_test { Customer }
@@ -1564,6 +1564,39 @@ test "a sweep says which links went, newest first" with scenarios {
       == `{"removed":2,"links":[{"status":"refuted","dots":[10973,20470,30174]},`
         + `{"status":"candidate","dots":[10128,20044]}]}`
     expect ann.post("{sky}/sweep", "").body == `{"removed":0,"links":[]}`
+  })
+}
+
+data Listed is Json { id: Text, status: Text, dots: List<Dot> }
+
+fn listed_links(player: TestClient, sky: Str) -> List<Listed> {
+  json.decode<List<Listed>>(player.get("{sky}/links").json_at("links"))
+}
+
+type Pick = Int where 0 <= it < 5
+type Picks = List<Pick> where it.size <= 6
+type Rounds = List<(Picks, Pick)> where it.size <= 3
+
+// Each round proposes some of the lettered links, lets some nights pass, and then sweeps.
+test "a sweep's reply has just what has gone from the list, in the list's order" (rounds: Rounds)
+    with scenarios {
+  with_server(() => {
+    (olga, ann, bo) = (sign_up("olga"), sign_up("ann"), sign_up("bo"))
+    sky = play_lettered(olga, ann, bo, 3)
+    for (picks, nights) in rounds {
+      for pick in picks {
+        _ = propose_ids(ann, sky, lettered.values()[pick].reversed())
+      }
+
+      for _ in 0..nights { _ = end_night(olga, sky, ann.get(sky).int_at("tonight")) }
+      before = listed_links(ann, sky)
+      reply = ann.post("{sky}/sweep", "")
+      after = listed_links(ann, sky)
+      gone = before.filter(link => not after.has(link))
+      expect reply.int_at("removed") == gone.size
+      expect columns(reply, "links", ["status", "dots"])
+        == gone.map(link => "{link.status} {json.encode(link.dots.map(dot => dot.id))}")
+    }
   })
 }
 
