@@ -10,7 +10,7 @@ import ./players
 import ./referee
 import ./searches { Search }
 import ./sightings { Refusal }
-import ./state { Link, database }
+import ./state { Link, Status, database }
 import ./tracks { Track }
 import ./withdrawals
 
@@ -34,15 +34,19 @@ data LinkView {
 
 LinkView is Json { writes_null = true }
 
-// `night` is the one to predict for, if there is one.
-fn view(id: Str, link: Link, night: Night?) -> LinkView {
-  (status, object): (Str, Int?) = match link.status {
+// Returns the status's name, and its object's number if it has one.
+fn describe(status: Status) -> (Text, Int?) {
+  match status {
     :candidate => ("candidate", none)
     :refuted => ("refuted", none)
     :discovered(number) => ("discovered", number)
     :already_known(number) => ("already_known", number)
   }
+}
 
+// `night` is the one to predict for, if there is one.
+fn view(id: Str, link: Link, night: Night?) -> LinkView {
+  (status, object) = describe(link.status)
   LinkView {
     id,
     status,
@@ -147,12 +151,23 @@ fn withdraw(caller: SignedIn<Text>, request: Request, sky: Str, link: Str) -> Re
   })
 }
 
-data Swept is Json { removed: Int }
+data SweptLink is Json { status: Text, dots: List<Int> }
+data Swept is Json { removed: Int, links: List<SweptLink> }
+
+fn view_swept(link: Link) -> SweptLink {
+  (status, _) = describe(link.status)
+  SweptLink { status, dots: link.track.dots().map(dot => dot.id) }
+}
+
+pub proof fn swept_view_hides_sources(link: Link, track: Track) {
+  require tracks.look_alike(link.track, track)
+  claim view_swept(link) == view_swept(Link { ..link, track })
+}
 
 fn sweep(caller: SignedIn<Text>, request: Request, sky: Str) -> Response {
   // The searches are worked out in the write, since a link that's dead tonight may not be tomorrow.
   database.write(request, caller, (state, tx) => {
     removed = withdrawals.sweep(edit state, players.admit(state, tx.user_id, sky))
-    http.json_of(200, Swept { removed })
+    http.json_of(200, Swept { removed: removed.size, links: removed.map(view_swept) })
   })
 }

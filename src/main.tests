@@ -1329,7 +1329,8 @@ test "a player can withdraw their own refuted link, but not a discovery" with sc
 fn sweep(player: TestClient, sky: Str) -> Int {
   reply = player.post("{sky}/sweep", "")
   removed = reply.int_at("removed")
-  expect reply.status() == 200 and reply.body == json.object().put("removed", removed).finish()
+  expect reply.status() == 200 and reply.int_at("links.size") == removed
+  expect reply.body == `{"removed":` + "{removed}" + `,"links":` + reply.json_at("links") + "}"
   removed
 }
 

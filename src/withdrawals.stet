@@ -23,8 +23,8 @@ pub fn withdraw(edit state: State, player: Player, link_id: Str) {
   remove(edit state, key, link)
 }
 
-// Withdraws all of the player's dead links, and returns how many there were.
-pub fn sweep(edit state: State, player: Player) -> Int {
+// Withdraws all of the player's dead links, and returns them, newest first.
+pub fn sweep(edit state: State, player: Player) -> List<Link> {
   // Just this player's dead links in this sky go, and every other link is as it was.
   claim every owner: Text, sky_id: Text, id: Text {
     had = (old state).links.row((owner, sky_id, id))
@@ -35,6 +35,19 @@ pub fn sweep(edit state: State, player: Player) -> Int {
       state.links.row((owner, sky_id, id)) is none
     } else {
       state.links.row((owner, sky_id, id)) == had
+    }
+  }
+
+  // No link goes without a trace, and only one that went is reported.
+  claim every key: (Text, Text, Text) {
+    if (old state).links.row(key) is some(link) and state.links.row(key) is none {
+      result.has(link)
+    }
+  }
+
+  claim every link in result {
+    any key: (Text, Text, Text) {
+      (old state).links.row(key) == link and state.links.row(key) is none
     }
   }
 
@@ -58,7 +71,7 @@ pub fn sweep(edit state: State, player: Player) -> Int {
     remove(edit state, key, link)
   }
 
-  dead.size
+  dead.map(((_, link)) => link).reversed()
 }
 
 fn is_dead(link: Link, sky: Sky) -> Bool {

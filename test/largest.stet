@@ -7,7 +7,8 @@ import ./client { Dot, Game, Link, Point, ensure }
 data Links is Json { links: List<Link> }
 data Blink is Json { dots: List<Dot> }
 data Matches is Json { matches: List<Dot> }
-data Swept is Json { removed: Int }
+data SweptLink is Json { status: Text, dots: List<Int> }
+data Swept is Json { removed: Int, links: List<SweptLink> }
 
 const fullest = `{"name":"Full","seed":1,"nights":100,"pointings_per_night":10,"stars":5000,`
   + `"asteroids":1000,"specks_per_night":2000,"cloud_percent":0}`
@@ -99,6 +100,11 @@ fn sweep_a_full_list(game: Game, player: web.Client, fields: [Point]) {
   })
 
   ensure(swept.removed == 2_000, "they're all dead by the last night")
+  proposed = List.filled_by(2_000, i => {
+    SweptLink { status: "candidate", dots: [nights[0][i / 50].id, nights[1][i % 50].id] }
+  })
+
+  ensure(swept.links == proposed.reversed(), "they're all reported, newest first")
   ensure(game.propose(player, [nights[0][0], nights[1][0]]).status == 201, "a sweep makes room")
 }
 
