@@ -1601,6 +1601,62 @@ test "a sweep's reply has just what has gone from the list, in the list's order"
   })
 }
 
+// Plays three nights of the example's sky, and fills the player's list with these links and then
+// with candidates, none of which has a dot of `mover`, `star_a` or `star_c`.
+fn fill_list(organizer: TestClient, player: TestClient, first: [List<Int>]) -> Text {
+  sky = seed_sky(organizer, `"seed":2027,"pointings_per_night":10`)
+  fields = List.filled_by(10, i => Pointing { x: 500 + i % 5 * 1000, y: 1500 + i / 5 * 1000 })
+  for night in 1..=3 { observe(organizer, player, sky, night, fields) }
+  others = [1, 2, 3]
+    .flat_map(night => shown_dots(player, sky, night))
+    .filter(dot => not [mover, star_a, star_c].any(ids => ids.has(dot.id)))
+
+  var proposals = copy first
+  for a in others {
+    for b in others {
+      if a.night < b.night { proposals.push([a.id, b.id]) }
+    }
+  }
+
+  for ids in proposals[..2_000] { expect propose_ids(player, sky, ids).status() == 201 }
+  sky
+}
+
+fn count_links(player: TestClient, sky: Str) -> Int {
+  var from = "", count = 0
+  loop {
+    page = player.get("{sky}/links?limit=200&from={from}")
+    count += page.int_at("links.size")
+    if page.json_at("next") == "null" { return count }
+    from = page.text_at("next")
+  }
+}
+
+test "a full list takes a claim that completes a candidate, and no other new link" with scenarios {
+  set_time_limit(5m)
+  with_server(() => {
+    (olga, ann) = (sign_up("olga"), sign_up("ann"))
+    sky = fill_list(olga, ann, [mover[..2], star_a[..2]])
+    expect is_new(propose_ids(ann, sky, mover), "discovered") and count_links(ann, sky) == 2_000
+    expect is_refused(propose_ids(ann, sky, star_c), 409, "too_many_links")
+    expect is_new(propose_ids(ann, sky, star_a), "refuted") and count_links(ann, sky) == 2_001
+    expect propose_ids(ann, sky, star_a[..2]).status() == 200
+    expect is_refused(propose_ids(ann, sky, star_c[..2]), 409, "too_many_links")
+  })
+}
+
+test "with a full list, a claim that completes a candidate still waits on refuted claims"
+    with scenarios {
+  set_time_limit(5m)
+  with_server(() => {
+    (olga, ann) = (sign_up("olga"), sign_up("ann"))
+    sky = fill_list(olga, ann, [mover[..2], star_a, star_b, star_c])
+    expect is_refused(propose_ids(ann, sky, mover), 409, "too_many_refuted")
+    _ = end_night(olga, sky, 4)
+    expect is_new(propose_ids(ann, sky, mover), "discovered")
+  })
+}
+
 fn set_up_customer(name: Str) -> Customer {
   (owner, spare) = (sign_up(name), log_in(name))
   (organizer, dots, star) = (sign_up("{name}2"), known_asteroids()[0], known_star())
