@@ -1,6 +1,7 @@
 // Settles a proposed track, and awards the discovery if it's the first complete claim.
 import codec
 import error
+import ./dots { Dot }
 import ./players { Player }
 import ./sightings { Sighting }
 import ./state { Discovery, Link, Refutation, Sky, State, Status }
@@ -74,6 +75,15 @@ pub fn record(
       <= gone.count(it => it.nights_ended == nights and now - it.proposed_at < 24h)
   }
 
+  // However long my list is, only my refuted claims can stop me from completing a candidate.
+  spec ended = player.sky.nights_ended
+  claim if completes_one(sighting.track.dots(), had)
+      and had.count(((_, it)) => it.status is :refuted and it.nights_ended == ended)
+          + gone.count(it => it.nights_ended == ended)
+        < 3 {
+    succeeds
+  }
+
   track = sighting.track
   mine = state.links.all().under((player.id, player.sky_id)).to_list()
   prove mine.all((((owner, _, _), _)) => owner == player.id)
@@ -101,6 +111,13 @@ pub fn record(
 // Whether the link is a claim that was refuted after a season of this many nights.
 spec fn is_late_miss(link: Link, nights: Int) -> Bool {
   link.status is :refuted and link.nights_ended == nights
+}
+
+// Whether these dots are a claim, and include both dots of one of the candidates.
+spec fn completes_one(dots: [Dot], mine: [((Text, Text, Text), Link)]) -> Bool {
+  dots.size >= 3 and mine.any(((_, link)) => {
+    link.status is :candidate and link.track.detections.all(it => dots.has(it.dot))
+  })
 }
 
 // Returns an id that sorts after those of `mine`, so that the newest link is listed first. It
