@@ -30,6 +30,7 @@ None.
 12. A sweep never removes a `discovered` or `already_known` link, a candidate that one pointing could
     still follow up tonight, or a link of another player or another sky.
 13. Neither a sweep nor a withdrawal changes the catalog or the scores.
+14. Whether a limit refuses my link never depends on what its dots really are.
 
 ## Other rules
 - Any member may organize and play, except that they can't play in a sky whose seed they chose.
@@ -71,3 +72,6 @@ None.
 - A member may seed 100 skies, and keep 2,000 links in each sky that they play in. A claim that was
   refuted after the season is one of those only for its 24 hours, or in time such claims would fill
   the list and break rule 7. Skies and accounts can't be deleted.
+- A claim that includes both dots of one of the player's candidates never gets `too_many_links`. If
+  it's refuted, the candidate stays, so the list may pass 2,000. Any other link that both limits
+  refuse gets `too_many_links`.

@@ -5,7 +5,7 @@ import ./dots { Dot }
 import ./players { Player }
 import ./sightings { Sighting }
 import ./state { Discovery, Link, Refutation, Sky, State, Status }
-import ./tracks { Track }
+import ./tracks { Track, nights_for_discovery }
 
 // A claim's verdict comes from the hidden sky, so without a limit it would pay to guess.
 pub const max_refuted = 3
@@ -41,7 +41,7 @@ pub fn record(
   // Only a limit refuses a link, and the dots aren't compared with the sky until that has passed.
   claim if fails { check_limits failed _ }
   claim before Track.finding(_) {
-    check_limits(_, _, player.sky, now, sighting.track.detections.size >= 3) returned _
+    check_limits(_, _, player.sky, now, sighting.track.dots()) returned _
   }
 
   // After the season, waiting is always enough. Once my refuted claims are 24 hours old, only
@@ -94,11 +94,12 @@ pub fn record(
 
   // This comes before the verdict, so that a refusal says nothing about the dots.
   withdrawn = state.withdrawn.all().under((player.id, player.sky_id)).values()
-  check_limits(mine, withdrawn, player.sky, now, track.is_complete())
+  proposed = track.dots()
+  check_limits(mine, withdrawn, player.sky, now, proposed)
   status = settle(edit state, player, name, track, now)
   if status is :discovered(_) | :already_known(_) {
     for (key, earlier) in mine {
-      if earlier.status is :candidate and track.includes(earlier.track) { state.links.remove(key) }
+      if completes(proposed, earlier) { state.links.remove(key) }
     }
   }
 
@@ -113,7 +114,7 @@ spec fn is_late_miss(link: Link, nights: Int) -> Bool {
   link.status is :refuted and link.nights_ended == nights
 }
 
-// Whether these dots are a claim, and include both dots of one of the candidates.
+// The claims' own definition of a claim that includes both dots of one of the player's candidates.
 spec fn completes_one(dots: [Dot], mine: [((Text, Text, Text), Link)]) -> Bool {
   dots.size >= 3 and mine.any(((_, link)) => {
     link.status is :candidate and link.track.detections.all(it => dots.has(it.dot))
@@ -133,13 +134,13 @@ fn next_id(mine: [((Text, Text, Text), Link)]) -> Text {
 }
 
 // `mine` is the links that the player has in this sky, and `withdrawn` is what's left of their
-// other refuted claims there.
+// other refuted claims there. It's given just the proposed dots, and not what they really are.
 fn check_limits(
   mine: [((Text, Text, Text), Link)],
   withdrawn: [Refutation],
   sky: Sky,
   now: Moment,
-  is_claim: Bool,
+  proposed: [Dot],
 ) {
   spec nights = sky.heavens.nights
   spec kept = mine.count(((_, it)) => not is_late_miss(it, nights) or now - it.proposed_at < 24h)
@@ -151,11 +152,16 @@ fn check_limits(
       + withdrawn.count(it => it.nights_ended == nights and now - it.proposed_at < 24h)
   }
 
-  claim fails == (kept >= 2_000 or (is_claim and held_against >= 3))
+  claim fails
+    == ((kept >= 2_000 and not completes_one(proposed, mine))
+      or (proposed.size >= 3 and held_against >= 3))
 
   in_use =
     mine.count(((_, link)) => not (link.refutation() is some(it) and has_lapsed(it, sky, now)))
-  if in_use >= max_links {
+
+  // A claim that completes a candidate gets in even if it will be refuted, and so replace nothing.
+  // Refusing just that kind would give a verdict for free.
+  if in_use >= max_links and not mine.any(((_, link)) => completes(proposed, link)) {
     fail error.conflict("withdraw some of your links first", code: "too_many_links")
   }
 
@@ -164,7 +170,7 @@ fn check_limits(
     == mine.count(((_, link)) => link.refutation() is some(it) and still_counts(it, sky, now))
   refuted = (listed + withdrawn).filter(it => still_counts(it, sky, now))
   prove refuted.size == held_against
-  if not is_claim or refuted.size < max_refuted { return }
+  if proposed.size < nights_for_discovery or refuted.size < max_refuted { return }
   if sky.tonight() is not none {
     fail error.conflict(
       "{refuted.size} of your claims were refuted since the last night ended",
@@ -179,6 +185,12 @@ fn check_limits(
     "{refuted.size} of your claims were refuted lately, so you can claim again from {free_at}",
     code: "too_many_refuted",
   )
+}
+
+fn completes(proposed: [Dot], link: Link) -> Bool {
+  proposed.size >= nights_for_discovery
+    and link.status is :candidate
+    and link.track.detections.all(it => proposed.has(it.dot))
 }
 
 fn still_counts(refutation: Refutation, sky: Sky, now: Moment) -> Bool {

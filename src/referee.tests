@@ -76,6 +76,26 @@ test "a refuted link that's withdrawn makes room for one more, though its claim 
   expect propose(edit state, mover[2..4], now) fails error.Error { code: "too_many_links", .. }
 }
 
+test "a full list takes a claim just if it has both dots of one candidate, whatever they are" {
+  var state = game_after(each(19, 20))
+  (star, mover, now) = (known_star(), known_asteroids()[0], Moment.epoch())
+  (seen, status, size) =
+    each((mover, Status.already_known(1), 2_001), (star, Status.refuted, 2_002))
+  _ = propose(edit state, [seen[0], seen[2]], now)
+  _ = propose(edit state, [seen[1], seen[5]], now)
+  _ = propose(edit state, seen[3..], now)
+  filler = propose(edit state, [star[0], mover[1]], now)
+  for i in 5..=2_001 { state.links.put(("ann", "sky", i.hex(32)), filler) }
+
+  // These have one dot of each candidate, and all the dots of a link that isn't a candidate.
+  for other in [[seen[0], seen[1], seen[3]][..], seen[2..]] {
+    expect propose(edit state, other, now) fails error.Error { code: "too_many_links", .. }
+  }
+
+  expect propose(edit state, seen[..4], now).status == status
+  expect state.links.all().count() == size
+}
+
 // A few steps of these sizes often land on the very end of a claim's 24 hours.
 table Step   | time: Duration {
   same_time  | 0s
@@ -98,10 +118,11 @@ test "after the season, a guess is refused while three count, and is told when t
   var model = List<Moment>()
   var state = game_after(20), now = Moment.from_seconds(1_800_000_000)
   (sky, guess) = (players.admit(state, "ann", "sky").sky, propose(edit state, known_star(), now))
+  claimed = guess.track.dots()
   for (step, is_withdrawn) in steps {
     now += step.time
     if model.count(time => now < time + 24h) < 3 {
-      check_limits(mine, withdrawn, sky, now, true)
+      check_limits(mine, withdrawn, sky, now, claimed)
       if is_withdrawn {
         withdrawn.push(Refutation { proposed_at: now, nights_ended: 20 })
       } else {
@@ -115,18 +136,18 @@ test "after the season, a guess is refused while three count, and is told when t
     ends = model.map(time => time + 24h)
     free_at = ends.filter(end => ends.count(other => end < other) < 3).min()
       else panic("the last end is free")
-    expect check_limits(mine, withdrawn, sky, now, true) fails error.Error {
+    expect check_limits(mine, withdrawn, sky, now, claimed) fails error.Error {
       code: "too_many_refuted",
       reason,
       ..,
     } and reason.ends_with("from {free_at}")
 
-    expect check_limits(mine, withdrawn, sky, free_at - 1ms, true) fails error.Error {
+    expect check_limits(mine, withdrawn, sky, free_at - 1ms, claimed) fails error.Error {
       code: "too_many_refuted",
       ..,
     }
 
-    check_limits(mine, withdrawn, sky, free_at, true)
-    check_limits(mine, withdrawn, sky, now, false)
+    check_limits(mine, withdrawn, sky, free_at, claimed)
+    check_limits(mine, withdrawn, sky, now, claimed[..2])
   }
 }

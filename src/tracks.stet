@@ -72,10 +72,6 @@ pub fn Track.dots(self) -> List<Dot> { @detections.map(it => it.dot) }
 
 pub fn Track.is_complete(self) -> Bool { @detections.size >= nights_for_discovery }
 
-pub fn Track.includes(self, other: Track) -> Bool {
-  other.detections.all(it => @detections.has(it))
-}
-
 pub type Finding = incomplete | not_one_asteroid | asteroid(Int)
 
 // An incomplete track isn't compared with the sky, so that it tells the player nothing.
