@@ -1657,6 +1657,35 @@ test "with a full list, a claim that completes a candidate still waits on refute
   })
 }
 
+test "near the edge, a candidate is kept and matched while one pointing covers where it could be"
+    with scenarios {
+  with_server(() => {
+    (olga, ann, pair) = (sign_up("olga"), sign_up("ann"), [80650, 120742])
+    sky = seed_sky(olga, `"seed":2027`)
+    for night in 1..=18 {
+      pointings: List<Pointing> = match night {
+        8 => [Pointing { x: 4171, y: 45 }]
+        12 => [Pointing { x: 4447, y: 71 }]
+        else => []
+      }
+
+      observe(olga, ann, sky, night, pointings)
+    }
+
+    link = link_of(ann, sky, pair)
+    expect ann.get(link).json_at("search")
+      == `{"night":19,"x":{"low":4523,"high":5337},"y":{"low":-287,"high":520},`
+        + `"aim":{"x":4761,"y":270},"too_vague":false}`
+    expect sweep(ann, sky) == 0
+    observe(olga, ann, sky, 19, [Pointing { x: 4761, y: 270 }])
+    expect columns(ann.get("{link}/matches"), "matches", ["id", "offset"]) == ["190815 74"]
+
+    later = ann.get(link)
+    expect later.json_at("search.too_vague") == "true"
+    expect later.json_at("search.aim") == `{"x":4747,"y":315}`
+  })
+}
+
 fn set_up_customer(name: Str) -> Customer {
   (owner, spare) = (sign_up(name), log_in(name))
   (organizer, dots, star) = (sign_up("{name}2"), known_asteroids()[0], known_star())
