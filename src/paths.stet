@@ -35,6 +35,13 @@ spec fn fits_on(axis: Axis, motion: Motion, dots: [Dot]) -> Bool {
   every dot in dots { passes_near(motion, dot.night, dot.on(axis)) }
 }
 
+// Whether a motion that fits the dots could leave this night's dot at this place on the axis.
+pub spec fn could_reach(dots: [Dot], axis: Axis, night: Int, at: Int) -> Bool {
+  any motion: Motion {
+    fits_on(axis, motion, dots) and passes_near(motion, night, at)
+  }
+}
+
 // Whether no path that fits is closer to the dots, on either axis.
 pub spec fn is_best(best: Path, dots: [Dot]) -> Bool {
   every path: Path {

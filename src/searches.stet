@@ -15,6 +15,22 @@ pub data Search {
 
 pub Search is Json { writes_null = true }
 
+// Whether a path that fits the track could leave a dot here on this night.
+pub spec fn could_be_at(track: Track, night: Int, x: Int, y: Int) -> Bool {
+  paths.could_reach(track.dots(), :x, night, x) and paths.could_reach(track.dots(), :y, night, y)
+}
+
+// Whether the track's dot of this night could be in the sky, and the pointing covers each place
+// there where it could be.
+pub spec fn follows_up(pointing: Pointing, track: Track, night: Int) -> Bool {
+  (any x: Coordinate, y: Coordinate { could_be_at(track, night, x, y) })
+    and every x: Coordinate, y: Coordinate {
+      if could_be_at(track, night, x, y) {
+        -250 <= x - pointing.x <= 250 and -250 <= y - pointing.y <= 250
+      }
+    }
+}
+
 pub fn for_night(track: Track, night: Night) -> Search {
   // The area holds each place where an object that made the track's dots could leave another.
   claim every path: paths.Path, x: Int, y: Int {
@@ -42,7 +58,11 @@ pub fn for_night(track: Track, night: Night) -> Search {
     }
   }
 
-  // A player isn't told to give up on an area that one pointing could cover.
+  // A player isn't told to give up on a track that one pointing could follow up.
+  claim every pointing: Pointing {
+    if follows_up(pointing, track, night) { result.aim is not none and not result.too_vague }
+  }
+
   claim if result.too_vague {
     min(result.x.high, 4_999) - max(result.x.low, 0) > 500
       or min(result.y.high, 4_999) - max(result.y.low, 0) > 500
