@@ -122,12 +122,14 @@ fn plain_fit(all: [Dot]) -> Bool {
 }
 
 fn plain_is_too_vague(linked: [Dot], n: Int) -> Bool {
-  widths = plain_axes(linked).map(seen => {
+  widths = plain_axes(linked).filter_map(seen => {
     places = plain_motions(seen).map(((start, speed, curve)) => start + speed * n + curve * n * n)
-    min((places.max() else 0) + 4, 4_999) - max((places.min() else 0) - 4, 0)
+    in_sky =
+      places.flat_map(place => List.filled_by(9, i => place - 4 + i)).filter(at => 0 <= at <= 4_999)
+    some((try in_sky.max()) - (try in_sky.min()))
   })
 
-  widths.all(it => it >= 0) and widths.any(it => it > 500)
+  widths.size == 2 and widths.any(it => it > 500)
 }
 
 fn Game.plain_matches(self, track: Track) -> List<Match> {

@@ -4,7 +4,7 @@
 // n. All three numbers are whole, so fewer than a thousand motions can pass near two dots. The fit
 // lists every one of them, which makes both its verdict and the search area exact.
 import json { Json }
-import ./dots { Axis, Dot, Night, tolerance }
+import ./dots { Axis, Coordinate, Dot, Night, sky_size, tolerance }
 
 // What "gently curving" means.
 pub const max_curve = 5
@@ -166,7 +166,25 @@ fn motion_through(a: Dot, a_miss: Miss, b: Dot, b_miss: Miss, axis: Axis, curve:
 
 // Both ends are included. It may reach past the sky's edge.
 pub data Span is Json { low: Int, high: Int }
-pub data Area is Json { x: Span, y: Span }
+
+// The lowest and the highest place in the sky where a dot could be, on one axis.
+pub data Stretch { low: Coordinate, high: Coordinate }
+
+// A stretch is none if the dot can't be in the sky on its axis.
+pub data Area { x: Span, y: Span, x_in_sky: Stretch?, y_in_sky: Stretch? }
+
+// The claims' own definition of an axis's stretch.
+pub spec fn is_stretch(stretch: Stretch?, dots: [Dot], axis: Axis, night: Int) -> Bool {
+  if stretch is some(ends) {
+    could_reach(dots, axis, night, ends.low)
+      and could_reach(dots, axis, night, ends.high)
+      and every at: Coordinate {
+        if could_reach(dots, axis, night, at) { ends.low <= at <= ends.high }
+      }
+  } else {
+    every at: Coordinate { not could_reach(dots, axis, night, at) }
+  }
+}
 
 // Returns the smallest rectangle that's sure to hold this night's dot of an object that made the
 // given dots, or none if they fit no path.
@@ -178,17 +196,37 @@ pub fn search_area(dots: [Dot], night: Night) -> Area? {
     }
   }
 
-  Area { x: try search_span(dots, :x, night), y: try search_span(dots, :y, night) }
+  claim if result is some(area) {
+    is_stretch(area.x_in_sky, dots, :x, night) and is_stretch(area.y_in_sky, dots, :y, night)
+  }
+
+  (x, x_in_sky) = try search_axis(dots, :x, night)
+  (y, y_in_sky) = try search_axis(dots, :y, night)
+  Area { x, y, x_in_sky, y_in_sky }
 }
 
-fn search_span(dots: [Dot], axis: Axis, night: Night) -> Span? {
+fn search_axis(dots: [Dot], axis: Axis, night: Night) -> (Span, Stretch?)? {
   require can_be_fitted(dots)
   claim every motion: Motion {
     if fits_on(axis, motion, dots) {
-      result is some(span) and span.low + 4 <= motion.at(night) <= span.high - 4
+      result is some((span, _)) and span.low + 4 <= motion.at(night) <= span.high - 4
     }
   }
 
+  claim if result is some((_, stretch)) { is_stretch(stretch, dots, axis, night) }
+
   places = motions_near(dots, axis).map(motion => motion.at(night))
+  (try span_around(places), part_in_sky(places))
+}
+
+// Returns the span of the dots that objects at these places could leave.
+fn span_around(places: [Int]) -> Span? {
   Span { low: (try places.min()) - tolerance, high: (try places.max()) + tolerance }
+}
+
+// There are gaps between the places, and the sky's edge may be in one. So it isn't enough to cut
+// the span of them all off at the edge.
+fn part_in_sky(places: [Int]) -> Stretch? {
+  span = try span_around(places.filter(place => -tolerance <= place < sky_size + tolerance))
+  Stretch { low: max(span.low, 0), high: min(span.high, sky_size - 1) }
 }

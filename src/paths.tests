@@ -29,12 +29,23 @@ test "two dots that are 18 or more nights apart may fit no path, since speeds ar
 
 test "the search area grows each night, and shrinks with each dot" {
   two = [dot(1, 1000, 2000), dot(2, 1100, 2000)]
-  expect search_area(two, 3)
-    == Area { x: Span { low: 1174, high: 1226 }, y: Span { low: 1974, high: 2026 } }
+  expect search_area(two, 3) == Area {
+    x: Span { low: 1174, high: 1226 },
+    y: Span { low: 1974, high: 2026 },
+    x_in_sky: Stretch { low: 1174, high: 1226 },
+    y_in_sky: Stretch { low: 1974, high: 2026 },
+  }
 
   expect search_area(two, 8)?.x == Span { low: 1434, high: 1966 }
   three = [dot(1, 1000, 2000), dot(2, 1100, 2000), dot(6, 1500, 2000)]
   expect search_area(three, 8)?.x == Span { low: 1664, high: 1736 }
+}
+
+test "an object can leave a dot in the sky from up to 4 units outside it" {
+  expect part_in_sky([-5, 5_004]) is none
+  expect part_in_sky([-4, 5_004]) == Stretch { low: 0, high: 0 }
+  expect part_in_sky([5_003, -5]) == Stretch { low: 4_999, high: 4_999 }
+  expect part_in_sky([516, -5, 25]) == Stretch { low: 21, high: 520 }
 }
 
 test "dots at the ends of the sky and of the season are fitted" {

@@ -1,8 +1,8 @@
 // Tells a player where to look for a track on some night.
 import json { Json }
-import ./dots { Coordinate, Night, sky_size }
+import ./dots { Coordinate, Night }
 import ./heavens { Detection, Heavens, Pointing, asteroid_has_a_path, field_reach }
-import ./paths { Span }
+import ./paths { Span, Stretch }
 import ./tracks { Track }
 
 pub data Search {
@@ -10,25 +10,28 @@ pub data Search {
   x: Span,
   y: Span,
   aim: Pointing?,   // None if the object is sure to be off the sky.
-  too_vague: Bool,  // Whether one pointing can no longer cover it.
+  too_vague: Bool,  // Whether one pointing can no longer cover where it could be in the sky.
 }
 
 pub Search is Json { writes_null = true }
 
 // Whether a path that fits the track could leave a dot here on this night.
-pub spec fn could_be_at(track: Track, night: Int, x: Int, y: Int) -> Bool {
+spec fn could_be_at(track: Track, night: Int, x: Int, y: Int) -> Bool {
   paths.could_reach(track.dots(), :x, night, x) and paths.could_reach(track.dots(), :y, night, y)
+}
+
+spec fn could_be_in_sky(track: Track, night: Int) -> Bool {
+  any x: Coordinate, y: Coordinate { could_be_at(track, night, x, y) }
 }
 
 // Whether the track's dot of this night could be in the sky, and the pointing covers each place
 // there where it could be.
 pub spec fn follows_up(pointing: Pointing, track: Track, night: Int) -> Bool {
-  (any x: Coordinate, y: Coordinate { could_be_at(track, night, x, y) })
-    and every x: Coordinate, y: Coordinate {
-      if could_be_at(track, night, x, y) {
-        -250 <= x - pointing.x <= 250 and -250 <= y - pointing.y <= 250
-      }
+  could_be_in_sky(track, night) and every x: Coordinate, y: Coordinate {
+    if could_be_at(track, night, x, y) {
+      -250 <= x - pointing.x <= 250 and -250 <= y - pointing.y <= 250
     }
+  }
 }
 
 pub fn for_night(track: Track, night: Night) -> Search {
@@ -37,25 +40,30 @@ pub fn for_night(track: Track, night: Night) -> Search {
     if paths.fits(path, track.detections.map(it => it.dot))
         and paths.passes_near(path.x, night, x)
         and paths.passes_near(path.y, night, y) {
-      result.x.low <= x <= result.x.high and result.y.low <= y <= result.y.high
+      result.x.low <= x <= result.x.high
+        and result.y.low <= y <= result.y.high
+        and could_be_at(track, night, x, y)
     }
   }
 
   // So if the track really is one asteroid, the area doesn't miss that asteroid's dot.
   claim every sky: Heavens, number: Int, next: Detection {
     if next.dot.night == night and sky.asteroid_made(number, track.detections + [next]) {
-      result.x.low <= next.dot.x <= result.x.high and result.y.low <= next.dot.y <= result.y.high
+      result.x.low <= next.dot.x <= result.x.high
+        and result.y.low <= next.dot.y <= result.y.high
+        and could_be_at(track, night, next.dot.x, next.dot.y)
     }
   } by {
     asteroid_has_a_path(sky, number, track.detections + [next])
   }
 
-  // Unless it's too vague, a pointing at `aim` covers all of it that's in the sky.
-  claim every x: Coordinate, y: Coordinate {
-    if result.x.low <= x <= result.x.high and result.y.low <= y <= result.y.high {
-      result.aim is some(aim)
-        and (result.too_vague or (-250 <= x - aim.x <= 250 and -250 <= y - aim.y <= 250))
-    }
+  // There's an aim just if the dot could be in the sky. Unless the search is too vague, a pointing
+  // there covers each such place.
+  claim (result.aim is not none) == could_be_in_sky(track, night)
+  claim if result.aim is some(aim) {
+    result.too_vague or follows_up(aim, track, night)
+  } else {
+    not result.too_vague
   }
 
   // A player isn't told to give up on a track that one pointing could follow up.
@@ -63,37 +71,33 @@ pub fn for_night(track: Track, night: Night) -> Search {
     if follows_up(pointing, track, night) { result.aim is not none and not result.too_vague }
   }
 
-  claim if result.too_vague {
-    min(result.x.high, 4_999) - max(result.x.low, 0) > 500
-      or min(result.y.high, 4_999) - max(result.y.low, 0) > 500
-  }
-
-  // Nor are they sent to look outside it, or on another night.
+  // Nor are they sent to look outside the area, or on another night.
   claim result.night == night
   claim if result.aim is some(aim) {
     result.x.low <= aim.x <= result.x.high and result.y.low <= aim.y <= result.y.high
   }
 
+  // The aim and the vagueness go by the lowest and the highest place in the sky, on each axis.
+  claim every across: Stretch, down: Stretch {
+    if paths.is_stretch(across, track.dots(), :x, night)
+        and paths.is_stretch(down, track.dots(), :y, night) {
+      result.aim is some(aim)
+        and aim.x == (across.low + across.high) / 2
+        and aim.y == (down.low + down.high) / 2
+        and result.too_vague == (across.high - across.low > 500 or down.high - down.low > 500)
+    }
+  }
+
   area = paths.search_area(track.dots(), night) else panic("a track's dots fit its path")
   (x, y) = (area.x, area.y)
-  (columns, rows) = (part_in_sky(x), part_in_sky(y))
-  if columns is some(across) and rows is some(down) {
-    aim = Pointing { x: across.middle(), y: down.middle() }
-    Search { night, x, y, aim, too_vague: across.outgrows_field() or down.outgrows_field() }
+  if area.x_in_sky is some(across) and area.y_in_sky is some(down) {
+    aim = Pointing { x: middle(across), y: middle(down) }
+    Search { night, x, y, aim, too_vague: outgrows_field(across) or outgrows_field(down) }
   } else {
     Search { night, x, y, aim: none, too_vague: false }
   }
 }
 
-data Stretch { low: Coordinate, high: Coordinate }
+fn middle(stretch: Stretch) -> Coordinate { (stretch.low + stretch.high) / 2 }
 
-fn part_in_sky(span: Span) -> Stretch? {
-  Stretch {
-    low: try Coordinate.of(max(span.low, 0)),
-    high: try Coordinate.of(min(span.high, sky_size - 1)),
-  }
-}
-
-fn Stretch.middle(self) -> Coordinate { (@low + @high) / 2 }
-
-fn Stretch.outgrows_field(self) -> Bool { @high - @low > 2 * field_reach }
+fn outgrows_field(stretch: Stretch) -> Bool { stretch.high - stretch.low > 2 * field_reach }

@@ -1,9 +1,8 @@
 // Takes links off a player's list.
 import error
-import ./dots { Coordinate }
 import ./heavens { Pointing }
 import ./players { Player }
-import ./searches { Search }
+import ./searches { follows_up }
 import ./state { Link, Sky, State }
 import ./tracks { Track }
 
@@ -75,27 +74,11 @@ pub fn sweep(edit state: State, player: Player) -> List<Link> {
 }
 
 fn is_dead(link: Link, sky: Sky) -> Bool {
+  // I lose a candidate just if no pointing could follow it up tonight.
   claim if link.status is :candidate and sky.nights_ended < sky.heavens.nights {
-    if searches.for_night(link.track, sky.nights_ended + 1) returns area {
-      result == not fits_one_field(area)
-    }
+    result == not any pointing: Pointing { follows_up(pointing, link.track, sky.nights_ended + 1) }
   } else {
     result == (link.status is :refuted)
-  }
-
-  // So I never lose a candidate that one pointing could follow up tonight.
-  claim every pointing: Pointing {
-    if link.status is :candidate and sky.nights_ended < sky.heavens.nights {
-      if searches.for_night(link.track, sky.nights_ended + 1) returns area {
-        if follows_up(pointing, area) { not result }
-      }
-    }
-  } by {
-    prove every area: Search {
-      if follows_up(pointing, area) { fits_one_field(area) }
-    } by {
-      covers_corners(pointing, area)
-    }
   }
 
   match link.status {
@@ -108,35 +91,6 @@ fn is_dead(link: Link, sky: Sky) -> Bool {
       search.too_vague or search.aim is none
     }
   }
-}
-
-// Whether some of the area is in the sky, and that part is no wider or taller than a pointing.
-spec fn fits_one_field(area: Search) -> Bool {
-  0 <= min(area.x.high, 4_999) - max(area.x.low, 0) <= 500
-    and 0 <= min(area.y.high, 4_999) - max(area.y.low, 0) <= 500
-}
-
-// Whether some of the area is in the sky, and the pointing covers all of that.
-spec fn follows_up(pointing: Pointing, area: Search) -> Bool {
-  (any x: Coordinate, y: Coordinate { is_inside(area, x, y) })
-    and every x: Coordinate, y: Coordinate {
-      if is_inside(area, x, y) {
-        -250 <= x - pointing.x <= 250 and -250 <= y - pointing.y <= 250
-      }
-    }
-}
-
-spec fn is_inside(area: Search, x: Int, y: Int) -> Bool {
-  area.x.low <= x <= area.x.high and area.y.low <= y <= area.y.high
-}
-
-proof fn covers_corners(pointing: Pointing, area: Search) {
-  require follows_up(pointing, area)
-  claim fits_one_field(area)
-
-  // The pointing has to cover these two opposite corners of the part that's in the sky.
-  prove is_inside(area, max(area.x.low, 0), max(area.y.low, 0))
-  prove is_inside(area, min(area.x.high, 4_999), min(area.y.high, 4_999))
 }
 
 // What a sweep takes tells a player nothing about what their dots really are.
