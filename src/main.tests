@@ -4,7 +4,10 @@ import sim
 import tasks
 import server/access_test { Customer }
 import server/request_search
-import server/scenarios { Reply, TestClient, anonymous, checkpoint, kill, move_clock, start, wait }
+import server/rules
+import server/scenarios {
+  Reply, TestClient, anonymous, checkpoint, kill, main_host, move_clock, start, wait,
+}
 import server/two_worlds
 import ./dots { Dot, Magnitude, Night }
 import ./heavens { Cloud, Detection, Heavens, Pointing, Seed }
@@ -13,6 +16,7 @@ import ./helpers {
   point, propose, propose_ids, seed_sky, shown_dots, sign_up,
 }
 import ./searches
+import ./state { Sky }
 import ./tracks { Track }
 
 fn with_server(scene: fn()) { scenarios.run(main, scene) }
@@ -1486,6 +1490,14 @@ test "wherever a sky is shown, it has its own organizer's name" with scenarios {
   })
 }
 
+// Holds the server's clock at this time. If it ran, a request that's sent 1 ms early could arrive
+// on time.
+fn stop_clock(at: Moment) {
+  host = main_host()
+  host.set_clock_speed(0)
+  host.move_clock(at - Moment.from_ms(host.run_function(() => Clock.now()).ms()))
+}
+
 // Seeds the example's sky and plays three nights, in which the player points at its middle. Returns
 // the sky, and the time at which night 4 began.
 fn play_middle(organizer: TestClient, player: TestClient, settings: Str = "") -> (Text, Moment) {
@@ -1493,7 +1505,7 @@ fn play_middle(organizer: TestClient, player: TestClient, settings: Str = "") ->
   for night in 1..=2 { observe(organizer, player, sky, night, [middle]) }
   expect point(player, sky, 3, [middle]).status() == 200
   began = Moment.from_ms(checkpoint().at) + 1h
-  set_clock(began)
+  stop_clock(began)
   expect end_night(organizer, sky, 3).status() == 200
   (sky, began)
 }
@@ -1507,15 +1519,15 @@ test "with no timer, any member can end a night that has been open for 72 hours"
     (olga, ann) = (sign_up("olga"), sign_up("ann"))
     (sky, began) = play_middle(olga, ann)
     for star in [star_a, star_c, star_b] { expect is_new(propose_ids(ann, sky, star), "refuted") }
-    set_clock(began + 72h - 1ms)
+    stop_clock(began + 72h - 1ms)
     expect is_refused(end_night(ann, sky, 4), 403, "not_organizer")
 
-    set_clock(began + 72h)
+    stop_clock(began + 72h)
     expect ann.get(sky).int_at("tonight") == 4
     kill()
     start([])
+    wait(1m)
     expect ann.get(sky).int_at("tonight") == 4
-    set_clock(began + 72h)
     expect is_refused(end_night(ann, sky, 5), 409, "not_tonight")
     ended = end_night(ann, sky, 4)
     expect ended.status() == 200 and ended.int_at("tonight") == 5
@@ -1529,7 +1541,7 @@ test "no wait lets another member end a night in a timed sky, or after the seaso
   with_server(() => {
     (olga, ann) = (sign_up("olga"), sign_up("ann"))
     (timed, began) = play_middle(olga, ann, `,"night_seconds":604800`)
-    set_clock(began + 100h)
+    stop_clock(began + 100h)
     expect is_refused(end_night(ann, timed, 4), 403, "not_organizer")
 
     over = play_example(olga, [ann], 20)
@@ -1683,6 +1695,84 @@ test "near the edge, a candidate is kept and matched while one pointing covers w
     later = ann.get(link)
     expect later.json_at("search.too_vague") == "true"
     expect later.json_at("search.aim") == `{"x":4747,"y":315}`
+  })
+}
+
+// `name` is written as JSON.
+fn seed_named(organizer: TestClient, name: Str) -> Reply {
+  organizer.post("/skies", `{"name":` + name + "}")
+}
+
+test "a new sky's name can't be blank or have a control character, and is otherwise kept"
+    with scenarios {
+  with_server(() => {
+    olga = sign_up("olga")
+    for name in [
+      `""`,
+      `"   "`,
+      `"\u00a0\u3000"`,
+      `"a\nb"`,
+      `"\u001b[2J"`,
+      `"\u0000"`,
+      `"Spring\u0085"`,
+    ] {
+      reply = seed_named(olga, name)
+      expect reply.status() == 400 and reply.text_at("field") == "name"
+    }
+
+    expect seed_named(olga, json.quote("é".repeat(81))).text_at("field") == "name"
+    expect olga.get("/skies").int_at("skies.size") == 0
+    for name in [" Spring ", "Été 🌌", "é".repeat(80)] {
+      made = seed_named(olga, json.quote(name))
+      expect made.status() == 201 and made.text_at("name") == name
+      expect olga.get("/skies/{made.text_at("id")}").text_at("name") == name
+    }
+  })
+}
+
+// Saves a sky of Olga's while the server is down, as an earlier version could have with any name.
+// Returns the time at which its first night began.
+fn save_old_sky(id: Str, name: Str) -> Moment {
+  main_host().run_function(() => {
+    opened = database.open_in("data")
+    operator = opened.operator()
+    with saved_state.Store = take opened {
+      began = database.change(rules.no_caller(), (state, tx) => {
+        olga = tx.members.by_name("olga") else panic("she has signed up")
+        tx.act_for(operator, olga.id)
+        sky = Sky {
+          name,
+          organizer: olga.id,
+          organizer_knows_seed: true,
+          heavens: known_heavens(),
+          pointings_per_night: 4,
+          night_began: tx.now,
+        }
+
+        state.skies.insert(id, sky)
+        sky.night_began
+      })
+
+      database.close()
+      began
+    }
+  })
+}
+
+test "a sky that's already saved keeps its name, and can go on without its organizer"
+    with scenarios {
+  with_server(() => {
+    (_, ann, name) = (sign_up("olga"), sign_up("ann"), each("   ", "a\nb"))
+    kill()
+    began = save_old_sky("old", name)
+    start([])
+    shown = ann.get("/skies/old")
+    expect shown.text_at("name") == name and shown.text_at("organizer") == "olga"
+    stop_clock(began + 72h - 1ms)
+    expect is_refused(end_night(ann, "/skies/old", 1), 403, "not_organizer")
+    stop_clock(began + 72h)
+    ended = end_night(ann, "/skies/old", 1)
+    expect ended.int_at("tonight") == 2 and ended.text_at("name") == name
   })
 }
 
