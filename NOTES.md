@@ -75,3 +75,5 @@ None.
 - A claim that includes both dots of one of the player's candidates never gets `too_many_links`. If
   it's refuted, the candidate stays, so the list may pass 2,000. Any other link that both limits
   refuse gets `too_many_links`.
+- "White space" in a new sky's name is Unicode's White_Space. Zero-width characters such as U+200B
+  aren't among those, so a name that has only them is kept.

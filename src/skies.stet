@@ -22,8 +22,13 @@ pub fn add_routes(edit router: http.Router<Text>) {
   )
 }
 
+// This isn't part of SkyName, since skies that are already saved may have such names.
+type NewName = SkyName
+  where not it.has_controls() and not it.chars.all(c => c.is_space()),
+    "can't be all white space, or have a control character"
+
 data NewSky is Json {
-  name: SkyName,
+  name: NewName,
   seed: Int? = none,
   nights: SeasonLength = 20,
   night_seconds: NightSeconds? = none,
