@@ -55,6 +55,7 @@ pub fn for_night(track: Track, night: Night) -> Search {
     }
   } by {
     asteroid_has_a_path(sky, number, track.detections + [next])
+    asteroid_could_be_at(sky, number, track, next)
   }
 
   // There's an aim just if the dot could be in the sky. Unless the search is too vague, a pointing
@@ -96,6 +97,13 @@ pub fn for_night(track: Track, night: Night) -> Search {
   } else {
     Search { night, x, y, aim: none, too_vague: false }
   }
+}
+
+proof fn asteroid_could_be_at(sky: Heavens, number: Int, track: Track, next: Detection) {
+  require sky.asteroid_made(number, track.detections + [next])
+  claim could_be_at(track, next.dot.night, next.dot.x, next.dot.y)
+
+  asteroid_has_a_path(sky, number, track.detections + [next])
 }
 
 fn middle(stretch: Stretch) -> Coordinate { (stretch.low + stretch.high) / 2 }
