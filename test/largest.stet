@@ -70,6 +70,8 @@ fn main() {
 
   one_more = [nights[0][0], nights[1][0]]
   ensure(game.propose(ann, one_more).status == 409, "there's no room for another")
+  completed = within_two_seconds("a claim on a full list", () => game.propose(ann, longest[3..]))
+  ensure(completed.body.contains("too_many_refuted"), "a candidate's claim needs no room")
   listed = Clock.monotonic()
   page = ann.get_json<Links>("/skies/{game.sky}/links?limit=200").links
   Console.print("a page of {page.size} links took {Clock.monotonic() - listed}")
