@@ -58,8 +58,8 @@ every route below needs. `POST /logout` ends it, and `GET /healthz` says that th
 | Route | What it does |
 |-|-|
 | `POST /skies` | Seeds a sky, with the caller as its organizer |
-| `GET /skies`, `GET /skies/:sky` | Shows settings, whether it's for `practice`, and which night is `tonight` (null once the season is over) |
-| `POST /skies/:sky/nights/:night/end` | Ends tonight. Only for the organizer |
+| `GET /skies`, `GET /skies/:sky` | Shows settings, its `organizer`'s name, whether it's for `practice`, and which night is `tonight` (null once the season is over) |
+| `POST /skies/:sky/nights/:night/end` | Ends tonight. Only for the organizer, until a night with no timer has been open for 72 hours |
 | `PUT`, `GET /skies/:sky/nights/:night/pointings` | Replaces your `pointings` for tonight, or shows any night's |
 | `GET /skies/:sky/nights/:night/exposures` | Shows each pointing's cloud and dots, once the night has ended |
 | `GET /skies/:sky/nights/:night/blink` | Marks each of your dots of that night as `fixed`, `transient` or `unchecked`. `?mark=transient,unchecked` keeps only those |
@@ -67,7 +67,7 @@ every route below needs. `POST /logout` ends it, and `GET /healthz` says that th
 | `GET /skies/:sky/links`, `GET /skies/:sky/links/:link` | Shows your links, with their `search` for tonight. The second also takes `?night=N` |
 | `GET /skies/:sky/links/:link/matches` | Shows which of your dots could extend the link, and which confirmed objects it `could_be` |
 | `DELETE /skies/:sky/links/:link` | Withdraws a link, with 204. A `discovered` one gets 409 `final` |
-| `POST /skies/:sky/sweep` | Withdraws all your dead links in that sky, and says how many, as in `{"removed":2}` |
+| `POST /skies/:sky/sweep` | Withdraws all your dead links in that sky, and says which they were |
 | `GET /skies/:sky/discoveries`, `GET /skies/:sky/scores` | Shows the confirmed objects, and who has the most |
 
 The lists of skies, links and discoveries take `?limit=` (up to 200), and `?from=` with the `next` of
@@ -75,7 +75,7 @@ the page before. A refusal looks like `{"error":"no_path","message":"…"}`.
 
 | A sky's setting | Default | Range |
 |-|-|-|
-| `name` | required | 1 to 80 characters |
+| `name` | required | 1 to 80 characters, not all white space, and with no control character. It's kept as it's sent |
 | `seed` | secret and random | Any 64-bit integer. Choosing one lets a sky be played again, but makes it a practice sky, which you can't play in |
 | `nights` | 20 | 3 to 100 |
 | `night_seconds` | no timer | 1 second to a year |
@@ -89,6 +89,11 @@ Wherever a sky's settings are shown, `practice` is `true` if its organizer chose
 otherwise. It can't be set. Play is the same in both kinds, and the seed is never sent. But **a
 practice sky's seed may be worked out** from a player's own exposures, in seconds if it's short like
 the example's. Secrecy is promised only for the other skies, so for a real game leave `seed` out.
+
+**A sky doesn't wait for its organizer for good.** With no timer, no night ends by itself. But once
+tonight has been open for 72 hours by the server's clock, any member who asks to end a night is
+answered as the organizer would be. The next night has its own 72 hours. At any other time they get
+403 `not_organizer`, as they always do in a timed sky or after the season.
 
 Dots that fit no path get 422. Otherwise a link has the `path` that's closest by least squares (the
 straightest, among equals), and one of these statuses:
@@ -109,11 +114,19 @@ still have.
   again.
 - Withdrawing or sweeping a refuted link gives no try back. Its claim counts for just as long.
 
-A link's `search` has the `x` and `y` ranges that its next dot has to be in, and where to `aim` (null
-if it's off the sky). It's `too_vague` once one pointing can't cover it, which for dots from two
-nights in a row is six nights later.
+A link's `search` has the `x` and `y` ranges that its next dot has to be in. They may have gaps, and
+reach past the sky's edge. So the rest goes by the lowest and the highest place in the sky, on each
+axis, that's within 4 units of a path that fits:
+- Its `aim` is midway between them, rounded down.
+- It's `too_vague` if they're more than 500 apart on either axis, so that no one pointing covers them.
+  For dots from two nights in a row, away from the edge, that's six nights later.
+- If an axis has no such place, `aim` is null, and it isn't too vague.
 
 ## Clearing your list
+With 2,000 or more links in a sky, a new one gets 409 `too_many_links`, unless it's a claim that
+includes both dots of one of your candidates. If that's confirmed, it replaces the candidate. If it's
+refuted, you keep both, even past 2,000. The limit on refuted claims still applies.
+
 You can withdraw any link but a `discovered` one. **A sweep** withdraws all your dead links in a sky
 at once. It needs no body, and is refused just as listing your links is. A link is dead if it's:
 - `refuted`, or
@@ -121,6 +134,9 @@ at once. It needs no body, and is refused just as listing your links is. A link 
   matters, even if a later one would reach back into the sky.
 
 Once the season is over there's no tonight, so a sweep leaves every candidate.
+
+The reply has the links that went, newest first, each with its dots' ids in order of night:
+`{"removed":1,"links":[{"status":"candidate","dots":[10128,20044]}]}`.
 
 A link that goes either way isn't listed, its id gets 404, and it's no longer one of the 2,000 that
 you may keep in a sky. Proposing its dots again makes a new link with a new id, so a refuted one's
@@ -167,12 +183,13 @@ The numbers are those of the rules in NOTES.md.
 4. Two or more dots of one asteroid that you were shown always fit, and only the limits on links and
    on refuted claims can refuse them. A link gets the closest path that fits.
    - Its search area holds every dot that a fitting path could make, and so the asteroid's own.
-   - The area is called too vague only if its part in the sky is wider or taller than a pointing.
-     Otherwise a pointing at the aim covers all of that part. The aim is always inside the area.
+   - Its `aim` and `too_vague` are as described above. So it's never too vague if one pointing could
+     cover every such dot in the sky, and unless it's too vague, a pointing at the aim does.
 5. You set only your own pointings, only for tonight, and within the allowance. Nights go forward one
-   at a time, only the organizer ends one early, and a night has no exposures until it ends. A
-   pointing shows just the dots that are in its field and bright enough for its cloud. You can link
-   only dots that your own pointings showed.
+   at a time, and a night has no exposures until it ends. A pointing shows just the dots that are in
+   its field and bright enough for its cloud. You can link only dots that your own pointings showed.
+   - Nobody but the organizer ends a night before its timer is due or, with no timer, before it has
+     been open for 72 hours. After those 72 hours, the check on who may end it passes every member.
 6. A sky that's made without a seed draws a new random one, of 63 bits. The settings that are shown
    don't depend on what the seed is.
    - Apart from a link's status and `object`, nothing that's shown of an exposure, a link or a
@@ -193,27 +210,31 @@ The numbers are those of the rules in NOTES.md.
 11. Advice is worked out from just your own exposures, your link, and the numbers and dots of this
     sky's discoveries. It doesn't depend on what the link's dots really are.
 12. A sweep removes just your dead links in that sky, and leaves every other link as it was.
-    - It keeps a candidate if some of tonight's search area is in the sky, and one pointing could
-      cover all of that. What a candidate's dots really are makes no difference.
+    - During the season, it keeps a candidate just if tonight's dot could be in the sky, and one
+      pointing could cover every place there where it could be.
+    - It reports each link that went, and no other. What their dots really are makes no difference to
+      which candidates go, or to how they're shown.
     - A withdrawal removes just the link that you named. It's refused only if you have no such link
       there, or it's `discovered`.
 13. Neither a sweep nor a withdrawal adds, changes or removes a discovery.
+14. The limits go only by your own links and refuted claims, the night, the time and the dots as you
+    see them, and not by what those dots really are. However many links you have, only the limit on
+    refuted claims can stop a claim that includes both dots of one of your candidates.
 
 **Where the proofs stop**
 - They trust the store to keep what's saved, and sign-in to say who is calling.
 - They're about the answers that are given. They don't rule out an internal error or a timeout.
 - The rules on what may be saved hold for every route and for the timer, but don't look back at what
-  an earlier version saved. 7, 8, 12 and 13 do hold in older games, but are proved only of today's
+  an earlier version saved. 7, 8 and 12 to 14 do hold in older games, but are proved only of today's
   ways to add, withdraw and sweep links.
 - The rest is mostly about the functions that the routes call. It's only tested that a route gives
   them the sky, night, link or pointings that you asked for, and sends back just their answer.
-- It's only tested that a search area is no larger than it has to be. One that was too large could be
-  called too vague too soon. Then `matches` would miss a dot (10), and a sweep would take a candidate
-  that was still worth a pointing (12).
+- It's only tested that a search's `x` and `y` ranges are no larger than they have to be.
 
 **Checked at run time.** Each time that a link is saved, the server checks that its dots came from
 that sky, which the proofs of 1 and 2 rely on, and that the player was shown them. The store also
-refuses a second discovery with the same number or the same dot.
+refuses a second discovery with the same number or the same dot, and the end of an untimed night that
+no member asked for.
 
 **Only tested**
 - How a seed becomes objects and clouds: their numbers, speeds and magnitudes, that they make dots
@@ -225,12 +246,14 @@ refuses a second discovery with the same number or the same dot.
 - The order of a blink and of `matches`, that they list no dot twice, the offsets and the `?mark=`
   filter. Also that advice is refused when it should be, changes nothing, and comes within two
   seconds in the fullest sky. A slow model checks it in generated games.
-- The number that a sweep reports, its refusals, that it takes 2,000 links within two seconds, and
-  that the catalog and the scores read the same after a sweep or a withdrawal.
+- The count, order and fields of a sweep's reply, its refusals, that it takes 2,000 links within two
+  seconds, and that the catalog and the scores read the same after a sweep or a withdrawal.
+- Which names a new sky may have, that an older one keeps any name, and that its organizer is shown.
 - That a discovery is shown under its player's name, that an organizer who chose the seed can't
   play, and that such a sky is shown as `practice`.
-- That you can't keep more than 2,000 links, that the same dots again get the link that you have, and
+- That a full list refuses other new links, that the same dots again get the link that you have, and
   which candidates a confirmed link replaces.
+- Which code a refusal has, for a link or for ending a night.
 - The time that a refusal says you can claim again from, and that refusals read alike whatever the
   dots are.
 - That valid pointings are accepted, that a night does end when it should, the scores, and that what

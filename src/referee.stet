@@ -14,7 +14,7 @@ pub const max_refuted = 3
 const lapse_time = 24h
 
 // For one player in one sky, leaving out lapsed claims, which may go on growing for ever. It's more
-// than all the other links that can't be withdrawn.
+// than all the other links that can't be withdrawn. A claim that completes a candidate may pass it.
 const max_links = 2_000
 
 // A link's id starts with a count of this many hex digits. Saved ids depend on it.
