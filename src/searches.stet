@@ -54,7 +54,6 @@ pub fn for_night(track: Track, night: Night) -> Search {
         and could_be_at(track, night, next.dot.x, next.dot.y)
     }
   } by {
-    asteroid_has_a_path(sky, number, track.detections + [next])
     asteroid_could_be_at(sky, number, track, next)
   }
 
