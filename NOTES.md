@@ -41,6 +41,8 @@ None.
   real sky, and is refuted unless all its dots are one asteroid.
 - Nothing is forfeited when a prediction grows too vague. A player who finds the object anyway may
   still claim it.
+- A search that's too vague on one night may not be on a much later one, if by then only a narrow
+  strip of the places that its dot could be is in the sky. A sweep on that night leaves its candidate.
 - An object makes one dot a night. Every pointing that catches it gets that same dot, with the same
   id, whoever made the pointing.
 - Cloud comes in patches of 1,000 units square, which are the same for everyone and new each night. A

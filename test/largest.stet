@@ -77,12 +77,15 @@ fn main() {
   Console.print("a page of {page.size} links took {Clock.monotonic() - listed}")
   _ = ann.request("/skies/{game.sky}/links/{page[0].id}", web.Request { method: "DELETE" })
   ensure(game.propose(ann, one_more).status == 201, "withdrawing a link makes room")
-  sweep_a_full_list(Game(olga, fullest), ann, fields)
+  for only_dead in [false, true] {
+    sweep_a_full_list(Game(olga, fullest), ann, fields, only_dead)
+  }
+
   ensure(exec.stop(server, :term, 10s) is :exited(0), "the server stops cleanly")
 }
 
 // Dots from two nights in a row fit the most paths, so their searches take the longest.
-fn sweep_a_full_list(game: Game, player: web.Client, fields: [Point]) {
+fn sweep_a_full_list(game: Game, player: web.Client, fields: [Point], only_dead: Bool) {
   var nights = List<List<Dot>>()
   for night in 1..=99 {
     if night <= 2 { game.point(player, night, fields) }
@@ -92,22 +95,43 @@ fn sweep_a_full_list(game: Game, player: web.Client, fields: [Point]) {
     }
   }
 
-  for i in 0..2_000 {
-    reply = game.propose(player, [nights[0][i / 50], nights[1][i % 50]])
-    ensure(reply.status == 201, "there's room for 2,000 links")
+  var pairs = List.filled_by(5_000, i => (nights[0][i / 50], nights[1][i % 50]))
+  if only_dead { pairs.retain(((a, b)) => is_dead(a, b)) }
+  pairs.truncate(2_000)
+  ensure(pairs.size == 2_000, "there are enough pairs")
+  for (a, b) in pairs {
+    ensure(game.propose(player, [a, b]).status == 201, "there's room for 2,000 links")
   }
 
   swept = within_two_seconds("a sweep of 2,000 links", () => {
     json.decode<Swept>(player.post("/skies/{game.sky}/sweep", :empty).body)
   })
 
-  ensure(swept.removed == 2_000, "they're all dead by the last night")
-  proposed = List.filled_by(2_000, i => {
-    SweptLink { status: "candidate", dots: [nights[0][i / 50].id, nights[1][i % 50].id] }
-  })
+  dead = pairs.filter(((a, b)) => is_dead(a, b))
+  Console.print("{swept.removed} of them went")
+  expected = dead.map(((a, b)) => SweptLink { status: "candidate", dots: [a.id, b.id] })
+  ensure(swept.removed == dead.size, "just the dead ones go")
+  ensure(swept.links == expected.reversed(), "they're all reported, newest first")
+  (first, second) = dead[0]
+  ensure(game.propose(player, [first, second]).status == 201, "a sweep makes room")
+}
 
-  ensure(swept.links == proposed.reversed(), "they're all reported, newest first")
-  ensure(game.propose(player, [nights[0][0], nights[1][0]]).status == 201, "a sweep makes room")
+// Whether a candidate from nights 1 and 2 is dead on night 100. By then the curves are more than a
+// sky apart, so a few candidates could be in only a narrow strip at its edge, and those are alive.
+fn is_dead(a: Dot, b: Dot) -> Bool { not (fits_one_field(a.x, b.x) and fits_one_field(a.y, b.y)) }
+
+fn fits_one_field(first: Int, second: Int) -> Bool {
+  var places = List<Int>()
+  for curve in -5..=5 {
+    for from in first - 4..=first + 4 {
+      for to in second - 4..=second + 4 {
+        for miss in -4..=4 { places.push(to + 98 * (to - from) + 98 * 99 * curve + miss) }
+      }
+    }
+  }
+
+  places.retain(place => 0 <= place <= 4_999)
+  places.min() is some(low) and places.max() is some(high) and high - low <= 500
 }
 
 fn within_two_seconds<T, E>(what: Str, ask: fn() -> T fails E) -> T fails E {
