@@ -33,49 +33,34 @@ None.
 14. Whether a limit refuses my link never depends on what its dots really are.
 
 ## Other rules
-- Any member may organize and play, except that they can't play in a sky whose seed they chose.
-- The organizer ends a night, or a timer that they set does. With no timer, any member may once it
-  has been open for 72 hours, even one who has never played in that sky. The first night opens when
-  the sky is seeded, and a clock that's set back makes the wait longer.
-- A fit isn't enough for a discovery, since a star fits a path too. A claim is checked against the
-  real sky, and is refuted unless all its dots are one asteroid.
-- Nothing is forfeited when a prediction grows too vague. A player who finds the object anyway may
-  still claim it.
-- A search that's too vague on one night may not be on a much later one, if by then only a narrow
-  strip of the places that its dot could be is in the sky. A sweep on that night leaves its candidate.
+- The first night opens when the sky is seeded, and each other when the one before it really ended.
+  So an outage ends at most one timed night.
+- A member who has never played in a sky may still end a night that has been open for 72 hours.
+- A clock that's set back makes a night, or the wait to end one, longer. A refuted claim that's then
+  dated in the future still counts, until 24 hours after its `proposed_at`.
+- A night that's past the season's last never ends, so asking for its exposures or its blink always
+  gets `night_not_ended`.
 - An object makes one dot a night. Every pointing that catches it gets that same dot, with the same
   id, whoever made the pointing.
 - Cloud comes in patches of 1,000 units square, which are the same for everyone and new each night. A
   pointing has the cloud of the patch at its center.
 - "Earlier" is the order in which complete claims were saved. A candidate reserves nothing. Nor does
   a claim that a limit refuses, so a rival may get the credit in the meantime.
-- Proposing the same dots again returns the link that the player already has, with 200, and costs
-  nothing. Once that link has been withdrawn or swept, they make a new one with a new id. So the dots
-  of a refuted link that has gone are a new claim: it waits while claims are paused, and otherwise is
-  refuted and counted again.
-- A refuted link may be withdrawn or swept at any time. That makes room among the 2,000 links at once,
-  but the claim counts toward the three for just as long as if the link had stayed.
+- Proposing the same dots again returns the link that the player already has, with 200.
 - A confirmed link replaces those of its player's candidates whose dots it includes.
-- A discovery's dots and path are public. Later dots of the same object don't update them.
-- A link's `could_be` compares it with just the dots that the catalog shows for each object.
+- Nothing is forfeited when a search is too vague, and a player who finds the object anyway may still
+  claim it. On a much later night the search may stop being too vague, if only a narrow strip of the
+  places where its dot could be is in the sky. A sweep on that night leaves its candidate.
 - A refuted link shows no `search`, but its matches leave out the nights on which it would be too
   vague, as for any other link.
+- The catalog shows every member a discovery's dots and path. Later dots of the same object don't
+  update them, and a link's `could_be` goes by just those dots.
+- Of players with equally many discoveries, the one who reached that count first is ranked higher.
+- A member may seed 100 skies. Skies and accounts can't be deleted.
+- A claim that was refuted after the season is one of a player's 2,000 links only for its 24 hours, or
+  in time such claims would fill the list and break rule 7.
+- A link that both limits refuse gets `too_many_links`.
 - A blink's `?mark=` may name a mark twice. A bad list gets its 400 before the sky or the night is
   looked at, as any bad query does.
-- In the fullest sky, after 100 nights of ten pointings, a blink and a link's matches each answer
-  within two seconds.
-- The 24 hours of a refuted claim go by the server's clock. If that's set back, a claim that's now
-  dated in the future still counts, until 24 hours after its `proposed_at`.
-- A night that's past the season's last never ends, so asking for its exposures or its blink
-  always gets `night_not_ended`.
-- A timed night starts when the one before it really ended. So an outage ends at most one night, and
-  a clock that's set back makes one longer.
-- Of players with equally many discoveries, the one who reached that count first is ranked higher.
-- A member may seed 100 skies, and keep 2,000 links in each sky that they play in. A claim that was
-  refuted after the season is one of those only for its 24 hours, or in time such claims would fill
-  the list and break rule 7. Skies and accounts can't be deleted.
-- A claim that includes both dots of one of the player's candidates never gets `too_many_links`. If
-  it's refuted, the candidate stays, so the list may pass 2,000. Any other link that both limits
-  refuse gets `too_many_links`.
 - "White space" in a new sky's name is Unicode's White_Space. Zero-width characters such as U+200B
   aren't among those, so a name that has only them is kept.
