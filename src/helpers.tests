@@ -1,8 +1,17 @@
 // The steps that the scenes share.
 import json
-import server/scenarios { Reply, TestClient, anonymous, as_user }
+import server/scenarios { Reply, TestClient, anonymous, as_user, kill, start }
 import ./dots { Dot }
 import ./heavens { Heavens, Pointing, Seed, Source }
+
+pub fn restart() {
+  kill()
+  start([])
+}
+
+pub fn is_refused(reply: Reply, status: Int, code: Str) -> Bool {
+  reply.status() == status and reply.text_at("error") == code
+}
 
 pub fn sign_up(name: Str) -> TestClient {
   as_user(name).with_login(anonymous().post("/join", "name={name}&password={name}+password", :form))
@@ -15,9 +24,11 @@ pub fn log_in(name: Str) -> TestClient {
 
 // Returns the new sky's path. `settings` is members of a JSON object, such as `"nights":3`.
 pub fn seed_sky(organizer: TestClient, settings: Str) -> Text {
-  id = organizer.post("/skies", `{"name":"Spring",` + settings + "}").text_at("id")
-  "/skies/{id}"
+  sky_of(organizer.post("/skies", `{"name":"Spring",` + settings + "}"))
 }
+
+// Returns the path of the sky that the reply shows.
+pub fn sky_of(reply: Reply) -> Text { "/skies/{reply.text_at("id")}" }
 
 pub fn end_night(organizer: TestClient, sky: Str, night: Int) -> Reply {
   organizer.post("{sky}/nights/{night}/end", "")
@@ -26,6 +37,18 @@ pub fn end_night(organizer: TestClient, sky: Str, night: Int) -> Reply {
 pub fn point(player: TestClient, sky: Str, night: Int, pointings: [Pointing]) -> Reply {
   body = `{"pointings":` + json.encode(pointings) + "}"
   player.put("{sky}/nights/{night}/pointings", body)
+}
+
+// Has the player point here on this night, and ends it.
+pub fn observe(
+  organizer: TestClient,
+  player: TestClient,
+  sky: Str,
+  night: Int,
+  pointings: [Pointing],
+) {
+  expect point(player, sky, night, pointings).status() == 200
+  expect end_night(organizer, sky, night).status() == 200
 }
 
 // Returns the dots of all the player's exposures for this night, as they were sent.
@@ -46,6 +69,15 @@ pub fn propose(player: TestClient, sky: Str, dots: [Dot]) -> Reply {
 pub fn propose_ids(player: TestClient, sky: Str, ids: [Int]) -> Reply {
   player.post("{sky}/links", json.object().put("dots", ids).finish())
 }
+
+// Returns the path of the link that the reply shows.
+pub fn link_of(sky: Str, reply: Reply) -> Text { "{sky}/links/{reply.text_at("id")}" }
+
+pub fn is_new(link: Reply, status: Str) -> Bool {
+  link.status() == 201 and link.text_at("status") == status
+}
+
+pub fn aim_at(dot: Dot) -> Pointing { Pointing { x: dot.x, y: dot.y } }
 
 // A sky whose contents the tests know. It's sparse, since some of them send thousands of requests.
 pub const known_settings = `"seed":7,"stars":40,"asteroids":10,"specks_per_night":10,"cloud_percent":0,"pointings_per_night":10`
@@ -103,7 +135,7 @@ pub fn play(organizer: TestClient, nights: Int, plans: [(TestClient, List<Dot>)]
   sky = seed_sky(organizer, known_settings)
   for night in 1..=nights {
     for (player, dots) in plans {
-      pointings = dots.filter(dot => dot.night == night).map(dot => Pointing { x: dot.x, y: dot.y })
+      pointings = dots.filter(dot => dot.night == night).map(aim_at)
       expect point(player, sky, night, pointings).status() == 200
     }
 

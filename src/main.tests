@@ -12,8 +12,9 @@ import server/two_worlds
 import ./dots { Dot, Magnitude, Night }
 import ./heavens { Cloud, Detection, Heavens, Pointing, Seed }
 import ./helpers {
-  end_night, known_asteroids, known_heavens, known_settings, known_specks, known_star, log_in, play,
-  point, propose, propose_ids, seed_sky, shown_dots, sign_up,
+  aim_at, is_new, is_refused, link_of, observe, restart, sky_of, end_night, known_asteroids,
+  known_heavens, known_settings, known_specks, known_star, log_in, play, point, propose,
+  propose_ids, seed_sky, shown_dots, sign_up,
 }
 import ./searches
 import ./state { Sky }
@@ -28,8 +29,7 @@ test "a sky is seeded once for each idempotency key, and its seed isn't shown" w
     expect first.status() == 201 and first.int_at("nights") == 20
     expect not first.contains("918273645")
 
-    kill()
-    start([])
+    restart()
     expect olga.post("/skies", `{"name":"Spring","seed":918273645}`).body == first.body
   })
 }
@@ -43,7 +43,7 @@ test "a sky needs a member, settings in range and room in the quota" with scenar
     }
 
     for _ in 0..100 { expect olga.post("/skies", `{"name":"a"}`).status() == 201 }
-    expect olga.post("/skies", `{"name":"a"}`).text_at("error") == "too_many_skies"
+    expect is_refused(olga.post("/skies", `{"name":"a"}`), 409, "too_many_skies")
   })
 }
 
@@ -57,12 +57,11 @@ test "wherever a sky is shown, it's for practice just if its seed was chosen" wi
       (`,"seed":null`, "false"),
     )
     made = olga.post("/skies", `{"name":"Spring"` + seed + "}")
-    sky = "/skies/{made.text_at("id")}"
+    sky = sky_of(made)
     expect made.json_at("practice") == practice
     expect end_night(olga, sky, 1).json_at("practice") == practice
 
-    kill()
-    start([])
+    restart()
     expect ann.get(sky).json_at("practice") == practice
     expect ann.get("/skies").json_at("skies.0.practice") == practice
     for wanted in [`,"practice":true}`, `,"practice":false}`] {
@@ -88,12 +87,12 @@ test "only the organizer ends a night, and only once" with scenarios {
     (olga, ann) = (sign_up("olga"), sign_up("ann"))
     sky = seed_sky(olga, `"nights":3`)
     expect end_night(ann, sky, 1).status() == 403
-    expect end_night(olga, sky, 2).text_at("error") == "not_tonight"
+    expect is_refused(end_night(olga, sky, 2), 409, "not_tonight")
     statuses = simulate(only: [], () => tasks.map_index(2, _ => end_night(olga, sky, 1).status()))
     expect statuses.sorted() == [200, 409] and ann.get(sky).int_at("tonight") == 2
     expect end_night(olga, sky, 2).int_at("tonight") == 3
     expect end_night(olga, sky, 3).json_at("tonight") == "null"
-    expect end_night(olga, sky, 4).text_at("error") == "season_over"
+    expect is_refused(end_night(olga, sky, 4), 409, "season_over")
   })
 }
 
@@ -144,11 +143,10 @@ test "a player gets the dots of their last queue, once the night has ended" with
     expect point(ann, sky, 1, [Pointing { x: 0, y: 4999 }]).status() == 200
     expect point(ann, sky, 1, [middle]).status() == 200
     expect ann.get("{sky}/nights/1/pointings").json_at("pointings") == `[{"x":2500,"y":2500}]`
-    expect ann.get("{sky}/nights/1/exposures").text_at("error") == "night_not_ended"
+    expect is_refused(ann.get("{sky}/nights/1/exposures"), 409, "night_not_ended")
 
     _ = end_night(olga, sky, 1)
-    kill()
-    start([])
+    restart()
     heavens = Heavens { ..known_heavens(), stars: 600, asteroids: 200, specks_per_night: 200 }
     expected = heavens.detections(1)
       .map(it => it.dot)
@@ -168,13 +166,11 @@ test "each sky that's made without a seed is a new one, even after a restart" wi
       organizer = sign_up(name)
       for _ in 0..3 {
         sky = seed_sky(organizer, `"cloud_percent":0`)
-        _ = point(organizer, sky, 1, [middle])
-        _ = end_night(organizer, sky, 1)
+        observe(organizer, organizer, sky, 1, [middle])
         first_nights.add(organizer.get("{sky}/nights/1/exposures").json_at("exposures.0.dots"))
       }
 
-      kill()
-      start([])
+      restart()
     }
 
     expect first_nights.size == 6
@@ -186,13 +182,13 @@ test "pointings are refused if they're too many, off the sky or not for tonight"
     (olga, ann) = (sign_up("olga"), sign_up("ann"))
     sky = seed_sky(olga, `"nights":3,"pointings_per_night":2`)
     expect point(ann, sky, 1, [middle, middle]).status() == 200
-    expect point(ann, sky, 1, [middle, middle, middle]).text_at("error") == "too_many_pointings"
+    expect is_refused(point(ann, sky, 1, [middle, middle, middle]), 400, "too_many_pointings")
     expect ann.put("{sky}/nights/1/pointings", `{"pointings":[{"x":5000,"y":0}]}`).status() == 400
-    expect point(ann, sky, 2, [middle]).text_at("error") == "not_tonight"
+    expect is_refused(point(ann, sky, 2, [middle]), 409, "not_tonight")
     _ = end_night(olga, sky, 1)
-    expect point(ann, sky, 1, [middle]).text_at("error") == "not_tonight"
+    expect is_refused(point(ann, sky, 1, [middle]), 409, "not_tonight")
     for night in 2..=3 { _ = end_night(olga, sky, night) }
-    expect point(ann, sky, 4, [middle]).text_at("error") == "season_over"
+    expect is_refused(point(ann, sky, 4, [middle]), 409, "season_over")
   })
 }
 
@@ -200,7 +196,7 @@ test "an organizer may play unless they chose the seed" with scenarios {
   with_server(() => {
     olga = sign_up("olga")
     expect point(olga, seed_sky(olga, `"nights":3`), 1, [middle]).status() == 200
-    expect point(olga, seed_sky(olga, `"seed":7`), 1, [middle]).text_at("error") == "knows_seed"
+    expect is_refused(point(olga, seed_sky(olga, `"seed":7`), 1, [middle]), 403, "knows_seed")
   })
 }
 
@@ -222,11 +218,11 @@ test "two nights make a candidate, and a third makes a discovery" with scenarios
     (olga, ann, dots) = (sign_up("olga"), sign_up("ann"), known_asteroids()[0])
     sky = play(olga, 4, [(ann, dots)])
     pair = propose(ann, sky, dots[..2])
-    expect pair.status() == 201 and pair.text_at("status") == "candidate"
+    expect is_new(pair, "candidate")
     expect pair.json_at("object") == "null"
 
     claimed = propose(ann, sky, [dots[3], dots[0], dots[1]])
-    expect claimed.text_at("status") == "discovered" and claimed.int_at("object") == 1
+    expect is_new(claimed, "discovered") and claimed.int_at("object") == 1
     expect claimed.json_at("dots") == json.encode([dots[0], dots[1], dots[3]])
   })
 }
@@ -237,18 +233,18 @@ test "a link is refused unless its dots were seen, on different nights, on one p
     (olga, ann, bo) = (sign_up("olga"), sign_up("ann"), sign_up("bo"))
     (a, b) = (known_asteroids()[0], known_asteroids()[1])
     sky = play(olga, 3, [(ann, a + b), (bo, b)])
-    expect propose(ann, sky, a[..1]).text_at("error") == "too_few_dots"
-    expect propose(ann, sky, [a[0], a[1], a[1]]).text_at("error") == "same_night"
-    expect propose(ann, sky, [a[0], a[1], b[1]]).text_at("error") == "same_night"
-    expect propose(ann, sky, [a[0], a[1], b[2]]).text_at("error") == "no_path"
-    expect propose(bo, sky, a[..3]).text_at("error") == "unknown_dot"
-    expect propose(olga, sky, a[..3]).text_at("error") == "knows_seed"
+    expect is_refused(propose(ann, sky, a[..1]), 422, "too_few_dots")
+    expect is_refused(propose(ann, sky, [a[0], a[1], a[1]]), 422, "same_night")
+    expect is_refused(propose(ann, sky, [a[0], a[1], b[1]]), 422, "same_night")
+    expect is_refused(propose(ann, sky, [a[0], a[1], b[2]]), 422, "no_path")
+    expect is_refused(propose(bo, sky, a[..3]), 422, "unknown_dot")
+    expect is_refused(propose(olga, sky, a[..3]), 403, "knows_seed")
 
     // Tonight's dot can't be used before the night ends, even by a player who points at it.
-    _ = point(ann, sky, 4, [Pointing { x: a[3].x, y: a[3].y }])
-    expect propose(ann, sky, a[1..4]).text_at("error") == "unknown_dot"
+    _ = point(ann, sky, 4, [aim_at(a[3])])
+    expect is_refused(propose(ann, sky, a[1..4]), 422, "unknown_dot")
     for id in [0, -10_001, 1_010_000, Int.max_value(), Int.min_value()] {
-      expect propose(ann, sky, [a[0], Dot { ..a[1], id }]).text_at("error") == "unknown_dot"
+      expect is_refused(propose(ann, sky, [a[0], Dot { ..a[1], id }]), 422, "unknown_dot")
     }
   })
 }
@@ -267,10 +263,7 @@ test "a dot in a player's field can't be linked if cloud hid it, or it was too f
     }
 
     fields = List.filled_by(10, i => Pointing { x: 500 + i % 5 * 1000, y: 500 + i / 5 * 1000 })
-    for night in 1..=2 {
-      _ = point(ann, sky, night, fields)
-      _ = end_night(olga, sky, night)
-    }
+    for night in 1..=2 { observe(olga, ann, sky, night, fields) }
 
     // Any dot of night 1 fits a path with this one.
     partner = shown_dots(ann, sky, 2)[0]
@@ -286,9 +279,9 @@ test "a dot in a player's field can't be linked if cloud hid it, or it was too f
         reply = propose(ann, sky, [dot, partner])
         expect shown.has(dot) == (dot.magnitude <= limit)
         if shown.has(dot) {
-          expect reply.text_at("status") == "candidate"
+          expect is_new(reply, "candidate")
         } else {
-          expect reply.text_at("error") == "unknown_dot"
+          expect is_refused(reply, 422, "unknown_dot")
         }
 
         outcomes.add((cloud, shown.has(dot)))
@@ -305,16 +298,15 @@ test "the earlier complete claim keeps the credit, whoever saw the object first"
     (olga, ann, bo) = (sign_up("olga"), sign_up("ann"), sign_up("bo"))
     dots = known_asteroids()[0]
     sky = play(olga, 6, [(ann, dots), (bo, dots)])
-    expect propose(ann, sky, dots[..2]).text_at("status") == "candidate"
-    expect propose(bo, sky, dots[3..]).text_at("status") == "discovered"
+    expect is_new(propose(ann, sky, dots[..2]), "candidate")
+    expect is_new(propose(bo, sky, dots[3..]), "discovered")
 
-    kill()
-    start([])
+    restart()
 
     // It's the same object whether Ann's claim has none of Bo's dots, some of them or all of them.
     for later in [dots[..3], dots[1..4], dots[3..], dots[..]] {
       reply = propose(ann, sky, later)
-      expect reply.text_at("status") == "already_known" and reply.int_at("object") == 1
+      expect is_new(reply, "already_known") and reply.int_at("object") == 1
     }
   })
 }
@@ -338,7 +330,7 @@ test "a candidate's search area follows the nights, and aiming there finds it ag
     (olga, ann, dots) = (sign_up("olga"), sign_up("ann"), known_asteroids()[0])
     sky = play(olga, 2, [(ann, dots)])
     pair = propose(ann, sky, dots[..2])
-    link = "{sky}/links/{pair.text_at("id")}"
+    link = link_of(sky, pair)
     expect pair.int_at("search.night") == 3
     expect ann.get("{link}?night=12").json_at("search.too_vague") == "true"
     expect ann.get("{link}?night=101").status() == 400
@@ -347,9 +339,8 @@ test "a candidate's search area follows the nights, and aiming there finds it ag
     later = ann.get("{sky}/links")
     expect later.int_at("links.0.search.night") == 5
     expect later.json_at("links.0.search.too_vague") == "false"
-    _ = point(ann, sky, 5, [json.decode<Pointing>(later.json_at("links.0.search.aim"))])
-    _ = end_night(olga, sky, 5)
-    expect propose(ann, sky, [dots[0], dots[1], dots[4]]).text_at("status") == "discovered"
+    observe(olga, ann, sky, 5, [json.decode<Pointing>(later.json_at("links.0.search.aim"))])
+    expect is_new(propose(ann, sky, [dots[0], dots[1], dots[4]]), "discovered")
   })
 }
 
@@ -358,7 +349,7 @@ test "a player's links are theirs alone" with scenarios {
     (olga, ann, bo) = (sign_up("olga"), sign_up("ann"), sign_up("bo"))
     dots = known_asteroids()[0]
     sky = play(olga, 2, [(ann, dots), (bo, dots)])
-    link = "{sky}/links/{propose(ann, sky, dots[..2]).text_at("id")}"
+    link = link_of(sky, propose(ann, sky, dots[..2]))
     expect ann.get(link).status() == 200 and bo.get(link).status() == 404
     expect bo.get("{sky}/links").int_at("links.size") == 0
   })
@@ -373,18 +364,16 @@ test "three refuted claims stop a player's claims until the next night" with sce
     expect replies.map(reply => reply.status()).sorted() == [201, 201, 201, 409]
     withdraws = each(false, true)
     for reply in replies.filter(it => it.status() == 201) {
-      expect reply.text_at("status") == "refuted" and reply.json_at("search") == "null"
-      if withdraws {
-        expect ann.delete("{sky}/links/{reply.text_at("id")}").status() == 204
-      }
+      expect is_new(reply, "refuted") and reply.json_at("search") == "null"
+      if withdraws { expect ann.delete(link_of(sky, reply)).status() == 204 }
     }
 
     // A true claim gets the same refusal as a false one.
-    expect propose(ann, sky, dots[..3]).text_at("error") == "too_many_refuted"
-    expect propose(ann, sky, dots[..2]).text_at("status") == "candidate"
-    expect propose(bo, sky, star[..3]).text_at("status") == "refuted"
+    expect is_refused(propose(ann, sky, dots[..3]), 409, "too_many_refuted")
+    expect is_new(propose(ann, sky, dots[..2]), "candidate")
+    expect is_new(propose(bo, sky, star[..3]), "refuted")
     _ = end_night(olga, sky, 7)
-    expect propose(ann, sky, dots[..3]).text_at("status") == "discovered"
+    expect is_new(propose(ann, sky, dots[..3]), "discovered")
   })
 }
 
@@ -396,30 +385,28 @@ test "links can be proposed after the last night, until three claims are refuted
 
     // These are forgiven when the last night ends.
     for i in 0..3 {
-      expect propose(ann, sky, [star[0], star[1], star[i + 3]]).text_at("status") == "refuted"
+      expect is_new(propose(ann, sky, [star[0], star[1], star[i + 3]]), "refuted")
     }
 
     expect end_night(olga, sky, 20).json_at("tonight") == "null"
     pair = propose(ann, sky, dots[..2])
-    expect pair.text_at("status") == "candidate" and pair.json_at("search") == "null"
-    expect ann.get("{sky}/links/{pair.text_at("id")}?night=3").int_at("search.night") == 3
-    expect propose(ann, sky, dots[..3]).text_at("status") == "discovered"
-    for i in 0..3 {
-      expect propose(ann, sky, star[i..i + 3]).text_at("status") == "refuted"
-    }
+    expect is_new(pair, "candidate") and pair.json_at("search") == "null"
+    expect ann.get("{link_of(sky, pair)}?night=3").int_at("search.night") == 3
+    expect is_new(propose(ann, sky, dots[..3]), "discovered")
+    for i in 0..3 { expect is_new(propose(ann, sky, star[i..i + 3]), "refuted") }
 
     // Neither another night nor a restart gives her another try.
-    expect end_night(olga, sky, each(20, 21)).text_at("error") == "season_over"
+    expect is_refused(end_night(olga, sky, each(20, 21)), 409, "season_over")
     kill()
     move_clock(23h)
     start([])
     for claimed in [star[3..], dots[3..]] {
-      expect propose(ann, sky, claimed).text_at("error") == "too_many_refuted"
+      expect is_refused(propose(ann, sky, claimed), 409, "too_many_refuted")
     }
 
     expect propose(ann, sky, star[..3]).status() == 200
-    expect propose(ann, sky, dots[3..5]).text_at("status") == "candidate"
-    expect propose(bo, sky, dots[3..]).text_at("status") == "already_known"
+    expect is_new(propose(ann, sky, dots[3..5]), "candidate")
+    expect is_new(propose(bo, sky, dots[3..]), "already_known")
     expect bo.get("{sky}/scores").json_at("scores")
       == `[{"player":"ann","discoveries":1,"latest_object":1}]`
   })
@@ -453,13 +440,8 @@ fn time_of(link: Reply) -> Moment { json.decode<Moment>(link.json_at("proposed_a
 
 fn set_clock(to: Moment) { move_clock(to - Moment.from_ms(checkpoint().at)) }
 
-fn is_new(link: Reply, status: Str) -> Bool {
-  link.status() == 201 and link.text_at("status") == status
-}
-
 fn says_to_wait(reply: Reply, until: Moment) -> Bool {
-  reply.status() == 409
-    and reply.text_at("error") == "too_many_refuted"
+  is_refused(reply, 409, "too_many_refuted")
     and reply.text_at("message").contains(json.encode(until).trim_chars(`"`))
 }
 
@@ -484,8 +466,7 @@ test "after the season, three refuted claims stop a player until the first is 24
     set_clock(began + 3h)
     expect says_to_wait(propose_ids(ann, sky, mover), began + 24h)
 
-    kill()
-    start([])
+    restart()
     for early in [1s, 1ms] {
       set_clock(began + 24h - early)
       expect says_to_wait(propose_ids(ann, sky, mover), began + 24h)
@@ -560,7 +541,7 @@ test "during the season, only the night's end lifts the limit" with scenarios {
     sky = play_example(olga, [ann], 19)
     _ = guess_hourly(ann, sky)
     refused = propose_ids(ann, sky, mover)
-    expect refused.status() == 409 and refused.text_at("error") == "too_many_refuted"
+    expect is_refused(refused, 409, "too_many_refuted")
     expect refused.text_at("message") == "3 of your claims were refuted since the last night ended"
     wait(48h)
     expect propose_ids(ann, sky, mover).body == refused.body
@@ -604,7 +585,7 @@ test "after the season, neither short nights nor a clock that's set back give an
     sky = seed_sky(olga, known_settings + `,"night_seconds":60`)
     wait(1s)
     for dot in star {
-      _ = point(ann, sky, dot.night, [Pointing { x: dot.x, y: dot.y }])
+      _ = point(ann, sky, dot.night, [aim_at(dot)])
       wait(60s)
     }
 
@@ -637,13 +618,13 @@ test "the last night's dots can be linked once the season is over" with scenario
       .map(it => it.dot)
     wait(1s)
     for dot in dots {
-      expect point(ann, sky, dot.night, [Pointing { x: dot.x, y: dot.y }]).status() == 200
-      expect propose(ann, sky, dots).text_at("error") == "unknown_dot"
+      expect point(ann, sky, dot.night, [aim_at(dot)]).status() == 200
+      expect is_refused(propose(ann, sky, dots), 422, "unknown_dot")
       wait(60s)
     }
 
     expect ann.get(sky).json_at("tonight") == "null"
-    expect propose(ann, sky, dots).text_at("status") == "discovered"
+    expect is_new(propose(ann, sky, dots), "discovered")
   })
 }
 
@@ -669,9 +650,9 @@ test "a candidate goes when it's withdrawn, or when a confirmed link has both it
     (olga, ann, bo) = (sign_up("olga"), sign_up("ann"), sign_up("bo"))
     dots = known_asteroids()[0]
     sky = play(olga, 4, [(ann, dots)])
-    within = "{sky}/links/{propose(ann, sky, dots[..2]).text_at("id")}"
-    beyond = "{sky}/links/{propose(ann, sky, dots[2..4]).text_at("id")}"
-    credited = "{sky}/links/{propose(ann, sky, dots[..3]).text_at("id")}"
+    within = link_of(sky, propose(ann, sky, dots[..2]))
+    beyond = link_of(sky, propose(ann, sky, dots[2..4]))
+    credited = link_of(sky, propose(ann, sky, dots[..3]))
     expect ann.get(within).status() == 404 and bo.delete(beyond).status() == 404
     expect ann.delete(beyond).status() == 204 and ann.delete(credited).status() == 409
     expect ann.get("{sky}/links").int_at("links.size") == 1
@@ -688,7 +669,7 @@ test "the catalog lists a sky's discoveries in order, and a tie goes to who got 
       (play(olga, 3, [(ann, all_dots)]), play(olga, 3, [(ann, all_dots), (bo, all_dots)]))
     _ = propose(ann, earlier, asteroids[0][..3])
     for i, player in [ann, bo, bo, ann] { _ = propose(player, sky, asteroids[3 - i][..3]) }
-    expect propose(ann, sky, asteroids[1][..3]).text_at("status") == "already_known"
+    expect is_new(propose(ann, sky, asteroids[1][..3]), "already_known")
 
     first = olga.get("{sky}/discoveries?limit=3")
     expect [0, 1, 2].map(i => first.text_at("discoveries.{i}.player")) == ["ann", "bo", "bo"]
@@ -783,8 +764,8 @@ test "a rival can't tell that a player has linked the same dots, or been refuted
 
     (his, refuted) = (propose(bo, sky, dots), propose(bo, sky, star))
     expect his.status() == 201 and refuted.status() == 201
-    expect bo.delete("{sky}/links/{hers.text_at("id")}").status() == 404
-    expect bo.delete("{sky}/links/{his.text_at("id")}").status() == 204
+    expect bo.delete(link_of(sky, hers)).status() == 404
+    expect bo.delete(link_of(sky, his)).status() == 204
     expect sweep(bo, sky) == 1
   })
 }
@@ -826,7 +807,7 @@ test "a withdrawn link's id isn't given out again, and links are paged newest fi
     (olga, ann, dots) = (sign_up("olga"), sign_up("ann"), known_asteroids()[0])
     sky = play(olga, 4, [(ann, dots)])
     oldest = propose(ann, sky, dots[..2]).text_at("id")
-    withdrawn = "{sky}/links/{propose(ann, sky, dots[1..3]).text_at("id")}"
+    withdrawn = link_of(sky, propose(ann, sky, dots[1..3]))
     expect ann.delete(withdrawn).status() == 204
 
     kill()
@@ -869,10 +850,9 @@ test "a player who has been shown nothing can't tell one seed from another" with
       () => olga.post("/skies", settings + "8}"),
     )
 
-    sky = "/skies/{made.text_at("id")}"
+    sky = sky_of(made)
     _ = point(ann, sky, 1, [overcast])
-    _ = point(scout, sky, 1, [middle])
-    _ = end_night(olga, sky, 1)
+    observe(olga, scout, sky, 1, [middle])
     expect ann.get("{sky}/nights/1/exposures").text_at("exposures.0.cloud") == "overcast"
     for dot in [behind_cloud, asteroid] {
       expect propose(ann, sky, [dot]).status() == 422
@@ -927,7 +907,7 @@ test "replies to links, and their order, are the same whatever the dots really a
         pair = [first[0], second[1]]
         reply = propose(ann, sky, pair)
         expect reply.status() == 201 and reply.body == blind_view(reply, pair, "candidate", 4)
-        expect ann.get("{sky}/links/{reply.text_at("id")}").body == reply.body
+        expect ann.get(link_of(sky, reply)).body == reply.body
         views.push(reply.body)
         headers.add(header_names(reply))
       }
@@ -953,12 +933,6 @@ test "replies to links, and their order, are the same whatever the dots really a
 
     expect refusals.size == 3
   })
-}
-
-// Has the player point here on this night, and ends it.
-fn observe(organizer: TestClient, player: TestClient, sky: Str, night: Int, pointings: [Pointing]) {
-  expect point(player, sky, night, pointings).status() == 200
-  expect end_night(organizer, sky, night).status() == 200
 }
 
 // Plays nights `first` to `last` of the example's sky. Bo points as Ann does on nights 1, 5 and 8.
@@ -1007,7 +981,7 @@ test "a night's dots are unchecked, until another night of the player's own tell
     unchecked = [10059, 10276, 10973, 10128, 10676, 10107, 10925].map(id => "{id} unchecked null")
     expect blink(ann, sky, 1) == unchecked[..]
     early = ann.get("{sky}/nights/2/blink")
-    expect early.status() == 409 and early.text_at("error") == "night_not_ended"
+    expect is_refused(early, 409, "night_not_ended")
 
     follow_mover(olga, ann, bo, sky, 2, 2)
     expect blink(ann, sky, 1) == [
@@ -1023,7 +997,7 @@ test "a night's dots are unchecked, until another night of the player's own tell
     expect blink(bo, sky, 1) == unchecked[..]
     expect bo.get("{sky}/nights/2/blink").body == `{"dots":[]}`
     hers = olga.get("{sky}/nights/1/blink")
-    expect hers.status() == 403 and hers.text_at("error") == "knows_seed"
+    expect is_refused(hers, 403, "knows_seed")
   })
 }
 
@@ -1108,13 +1082,8 @@ test "a dot stays unchecked if cloud or the sky's edge could have hidden a star"
   })
 }
 
-// Proposes the link, or finds it if the player has it already, and returns its path.
-fn link_of(player: TestClient, sky: Str, ids: [Int]) -> Text {
-  "{sky}/links/{propose_ids(player, sky, ids).text_at("id")}"
-}
-
 fn check_link(player: TestClient, sky: Str, ids: [Int]) -> Reply {
-  player.get("{link_of(player, sky, ids)}/matches")
+  player.get("{link_of(sky, propose_ids(player, sky, ids))}/matches")
 }
 
 fn matches_of(player: TestClient, sky: Str, ids: [Int]) -> List<Text> {
@@ -1135,7 +1104,7 @@ test "a link's matches have its third dot, from a later night or an earlier one"
         + `"mark":"transient","twin":null,"offset":8}]`
     expect matches_of(ann, sky, [20044, 30955]) == ["10128 transient null 8"]
     for ids in [[10128, 20044], [20044, 30955]] {
-      expect bo.get("{link_of(ann, sky, ids)}/matches").status() == 404
+      expect bo.get("{link_of(sky, propose_ids(ann, sky, ids))}/matches").status() == 404
     }
   })
 }
@@ -1144,7 +1113,10 @@ test "a link's matches are refused just as the link is" with scenarios {
   with_server(() => {
     (olga, ann, bo) = (sign_up("olga"), sign_up("ann"), sign_up("bo"))
     (sky, other) = (play_example(olga, [ann, bo], 3), play_example(olga, [ann], 3))
-    (link, withdrawn) = (link_of(ann, sky, mover[..2]), link_of(ann, sky, mover[1..]))
+    (link, withdrawn) = (
+      link_of(sky, propose_ids(ann, sky, mover[..2])),
+      link_of(sky, propose_ids(ann, sky, mover[1..])),
+    )
     expect ann.delete(withdrawn).status() == 204
     refusals: List<(TestClient, Text, Int)> = [
       (anonymous(), link, 401),
@@ -1202,8 +1174,7 @@ test "a link could be a rival's discovery, whose dots don't become matches" with
       expect check_link(ann, sky, mover).json_at("could_be") == "[1]"
       expect check_link(bo, sky, [50472, 80264]).json_at("could_be") == "[]"
       expect matches_of(bo, sky, [50126, 80555]) == his_matches
-      kill()
-      start([])
+      restart()
     }
   })
 }
@@ -1213,7 +1184,7 @@ test "advice is given after the season while claims are paused, and changes noth
   with_server(() => {
     (olga, ann) = (sign_up("olga"), sign_up("ann"))
     (sky, open) = (play_example(olga, [ann], 20), play_example(olga, [ann], 3))
-    pair = link_of(ann, sky, mover[..2])
+    pair = link_of(sky, propose_ids(ann, sky, mover[..2]))
     began = guess_hourly(ann, sky)
     listed = ann.get("{sky}/links").body
     for _ in 0..4 {
@@ -1245,8 +1216,8 @@ test "advice that races the night's end and a rival's claim is from before or af
     (olga, ann, bo) = (sign_up("olga"), sign_up("ann"), sign_up("bo"))
     dots = known_asteroids()[0]
     sky = play(olga, 3, [(ann, dots[..2]), (bo, dots)])
-    link = link_of(ann, sky, [dots[0].id, dots[1].id])
-    _ = point(ann, sky, 4, [Pointing { x: dots[3].x, y: dots[3].y }])
+    link = link_of(sky, propose(ann, sky, dots[..2]))
+    _ = point(ann, sky, 4, [aim_at(dots[3])])
     replies = simulate(only: [], () => tasks.map_index(3, i => match i {
       0 => ann.get("{link}/matches")
       1 => end_night(olga, sky, 4)
@@ -1314,16 +1285,16 @@ test "a player can withdraw their own refuted link, but not a discovery" with sc
   with_server(() => {
     (olga, ann, bo) = (sign_up("olga"), sign_up("ann"), sign_up("bo"))
     sky = play_lettered(olga, ann, bo, 4)
-    (refuted, before) = (link_of(ann, sky, dots_of('B')), standings(olga, sky))
+    (refuted, before) = (link_of(sky, propose_ids(ann, sky, dots_of('B'))), standings(olga, sky))
     expect bo.delete(refuted).status() == 404
     expect ann.delete(refuted).status() == 204
     for reply in [ann.get(refuted), ann.get("{refuted}/matches"), ann.delete(refuted)] {
       expect reply.status() == 404
     }
 
-    credited = ann.delete(link_of(ann, sky, dots_of('A')))
-    expect credited.status() == 409 and credited.text_at("error") == "final"
-    expect bo.delete(link_of(bo, sky, dots_of('A'))).status() == 204
+    credited = ann.delete(link_of(sky, propose_ids(ann, sky, dots_of('A'))))
+    expect is_refused(credited, 409, "final")
+    expect bo.delete(link_of(sky, propose_ids(bo, sky, dots_of('A')))).status() == 204
     expect letters(ann, sky) == "EDCA" and letters(bo, sky) == "CB"
     expect standings(olga, sky) == before
   })
@@ -1362,12 +1333,11 @@ test "a swept link is gone for good, and its dots make a new one" with scenarios
   with_server(() => {
     (olga, ann, bo) = (sign_up("olga"), sign_up("ann"), sign_up("bo"))
     sky = play_lettered(olga, ann, bo, 4)
-    swept = ['E', 'B'].map(letter => link_of(ann, sky, dots_of(letter)))
+    swept = ['E', 'B'].map(letter => link_of(sky, propose_ids(ann, sky, dots_of(letter))))
     expect ann.get(swept[0]).json_at("search.y") == `{"low":5006,"high":5114}`
     expect sweep(ann, sky) == 2
 
-    kill()
-    start([])
+    restart()
     expect letters(ann, sky) == "DCA"
     expect is_new(propose_ids(ann, sky, dots_of('E')), "candidate")
     expect is_new(propose_ids(ann, sky, dots_of('B')), "refuted")
@@ -1385,7 +1355,7 @@ test "a sweep is refused just as the list of links is" with scenarios {
     (olga, ann, bo) = (sign_up("olga"), sign_up("ann"), sign_up("bo"))
     sky = play_lettered(olga, ann, bo, 4)
     expect sweep(sign_up("cy"), sky) == 0
-    expect olga.post("{sky}/sweep", "").text_at("error") == "knows_seed"
+    expect is_refused(olga.post("{sky}/sweep", ""), 403, "knows_seed")
     refusals: List<(TestClient, Text, Int)> = [
       (anonymous(), sky, 401),
       (olga, sky, 403),
@@ -1405,7 +1375,7 @@ test "sweeps that race a withdrawal and the night's end remove each link once" w
   with_server(() => {
     (olga, ann, bo) = (sign_up("olga"), sign_up("ann"), sign_up("bo"))
     sky = play_lettered(olga, ann, bo, 6)
-    refuted = link_of(ann, sky, dots_of('B'))
+    refuted = link_of(sky, propose_ids(ann, sky, dots_of('B')))
     replies = simulate(only: [], () => tasks.map_index(4, i => match i {
       0 => ann.delete(refuted)
       1 => end_night(olga, sky, 7)
@@ -1425,7 +1395,7 @@ type Removal = withdraw | sweep
 fn discard(player: TestClient, sky: Str, link: Reply, how: Removal) {
   expect is_new(link, "refuted")
   match how {
-    :withdraw => expect player.delete("{sky}/links/{link.text_at("id")}").status() == 204
+    :withdraw => expect player.delete(link_of(sky, link)).status() == 204
     :sweep => expect sweep(player, sky) == 1
   }
 }
@@ -1438,10 +1408,9 @@ test "refuted links that have gone still count until the night ends, each time t
     how = each(Removal.all)
     for star in [star_a, star_b, star_a] { discard(ann, sky, propose_ids(ann, sky, star), how) }
 
-    kill()
-    start([])
+    restart()
     for ids in [star_a, star_c, mover] {
-      expect propose_ids(ann, sky, ids).text_at("error") == "too_many_refuted"
+      expect is_refused(propose_ids(ann, sky, ids), 409, "too_many_refuted")
     }
 
     expect is_new(propose_ids(bo, sky, star_a), "refuted")
@@ -1480,7 +1449,7 @@ test "wherever a sky is shown, it has its own organizer's name" with scenarios {
   with_server(() => {
     (olga, ann) = (sign_up("olga"), sign_up("ann"))
     made = olga.post("/skies", `{"name":"Spring","seed":2027}`)
-    sky = "/skies/{made.text_at("id")}"
+    sky = sky_of(made)
     for reply in [made, ann.get(sky), end_night(olga, sky, 1)] {
       expect reply.text_at("organizer") == "olga"
     }
@@ -1510,10 +1479,6 @@ fn play_middle(organizer: TestClient, player: TestClient, settings: Str = "") ->
   (sky, began)
 }
 
-fn is_refused(reply: Reply, status: Int, code: Str) -> Bool {
-  reply.status() == status and reply.text_at("error") == code
-}
-
 test "with no timer, any member can end a night that has been open for 72 hours" with scenarios {
   with_server(() => {
     (olga, ann) = (sign_up("olga"), sign_up("ann"))
@@ -1524,8 +1489,7 @@ test "with no timer, any member can end a night that has been open for 72 hours"
 
     stop_clock(began + 72h)
     expect ann.get(sky).int_at("tonight") == 4
-    kill()
-    start([])
+    restart()
     wait(1m)
     expect ann.get(sky).int_at("tonight") == 4
     expect is_refused(end_night(ann, sky, 5), 409, "not_tonight")
@@ -1684,7 +1648,7 @@ test "near the edge, a candidate is kept and matched while one pointing covers w
       observe(olga, ann, sky, night, pointings)
     }
 
-    link = link_of(ann, sky, pair)
+    link = link_of(sky, propose_ids(ann, sky, pair))
     expect ann.get(link).json_at("search")
       == `{"night":19,"x":{"low":4523,"high":5337},"y":{"low":-287,"high":520},`
         + `"aim":{"x":4761,"y":270},"too_vague":false}`
@@ -1725,7 +1689,7 @@ test "a new sky's name can't be blank or have a control character, and is otherw
     for name in [" Spring ", "Été 🌌", "é".repeat(80)] {
       made = seed_named(olga, json.quote(name))
       expect made.status() == 201 and made.text_at("name") == name
-      expect olga.get("/skies/{made.text_at("id")}").text_at("name") == name
+      expect olga.get(sky_of(made)).text_at("name") == name
     }
   })
 }
