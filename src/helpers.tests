@@ -1,12 +1,24 @@
 // The steps that the scenes share.
 import json
-import server/scenarios { Reply, TestClient, anonymous, as_user, kill, start }
+import server/scenarios { Reply, TestClient, anonymous, as_user, kill, main_host, start }
 import ./dots { Dot }
 import ./heavens { Heavens, Pointing, Seed, Source }
 
 pub fn restart() {
   kill()
   start([])
+}
+
+// It's in whole milliseconds, as the times in replies are.
+pub fn server_time() -> Moment {
+  Moment.from_ms(main_host().run_function(() => Clock.now()).ms())
+}
+
+// Holds the server's clock at this time, until it's called again. Use it to hit an exact time,
+// since with the clock running, a request that's sent 1 ms early could arrive on time.
+pub fn stop_clock(at: Moment) {
+  main_host().set_clock_speed(0)
+  main_host().move_clock(at - server_time())
 }
 
 pub fn is_refused(reply: Reply, status: Int, code: Str) -> Bool {

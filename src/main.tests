@@ -1,20 +1,17 @@
 // These tests run the real server on a simulated network, disk and clock.
 import json { Json }
-import sim
 import tasks
 import server/access_test { Customer }
 import server/request_search
 import server/rules
-import server/scenarios {
-  Reply, TestClient, anonymous, checkpoint, kill, main_host, move_clock, start, wait,
-}
+import server/scenarios { Reply, TestClient, anonymous, kill, main_host, move_clock, start, wait }
 import server/two_worlds
 import ./dots { Dot, Magnitude, Night }
 import ./heavens { Cloud, Detection, Heavens, Pointing, Seed }
 import ./helpers {
   aim_at, is_new, is_refused, link_of, observe, restart, sky_of, end_night, known_asteroids,
   known_heavens, known_settings, known_specks, known_star, log_in, play, point, propose,
-  propose_ids, seed_sky, shown_dots, sign_up,
+  propose_ids, seed_sky, server_time, shown_dots, sign_up, stop_clock,
 }
 import ./searches
 import ./state { Sky }
@@ -438,8 +435,6 @@ fn play_example(organizer: TestClient, players: [TestClient], nights: Int) -> Te
 
 fn time_of(link: Reply) -> Moment { json.decode<Moment>(link.json_at("proposed_at")) }
 
-fn set_clock(to: Moment) { move_clock(to - Moment.from_ms(checkpoint().at)) }
-
 fn says_to_wait(reply: Reply, until: Moment) -> Bool {
   is_refused(reply, 409, "too_many_refuted")
     and reply.text_at("message").contains(json.encode(until).trim_chars(`"`))
@@ -450,7 +445,7 @@ fn guess_hourly(player: TestClient, sky: Str) -> Moment {
   first = propose_ids(player, sky, star_a)
   expect is_new(first, "refuted")
   for i, star in [star_b, star_c] {
-    set_clock(time_of(first) + 1h * (i + 1))
+    stop_clock(time_of(first) + 1h * (i + 1))
     expect is_new(propose_ids(player, sky, star), "refuted")
   }
 
@@ -463,16 +458,16 @@ test "after the season, three refuted claims stop a player until the first is 24
     (olga, ann) = (sign_up("olga"), sign_up("ann"))
     sky = play_example(olga, [ann], 20)
     began = guess_hourly(ann, sky)
-    set_clock(began + 3h)
+    stop_clock(began + 3h)
     expect says_to_wait(propose_ids(ann, sky, mover), began + 24h)
 
     restart()
     for early in [1s, 1ms] {
-      set_clock(began + 24h - early)
+      stop_clock(began + 24h - early)
       expect says_to_wait(propose_ids(ann, sky, mover), began + 24h)
     }
 
-    set_clock(began + 24h)
+    stop_clock(began + 24h)
     claimed = propose_ids(ann, sky, mover)
     expect is_new(claimed, "discovered") and claimed.int_at("object") == 1
     expect time_of(claimed) == began + 24h
@@ -485,11 +480,11 @@ test "after the season, each refuted claim counts for its own 24 hours, and stay
     (olga, ann) = (sign_up("olga"), sign_up("ann"))
     sky = play_example(olga, [ann], 20)
     began = guess_hourly(ann, sky)
-    set_clock(began + 24h)
+    stop_clock(began + 24h)
     expect is_new(propose_ids(ann, sky, star_d), "refuted")
-    set_clock(began + 24h + 30m)
+    stop_clock(began + 24h + 30m)
     expect says_to_wait(propose_ids(ann, sky, mover), began + 25h)
-    set_clock(began + 25h)
+    stop_clock(began + 25h)
     expect is_new(propose_ids(ann, sky, mover), "discovered")
 
     listed = ann.get("{sky}/links")
@@ -506,7 +501,7 @@ test "repeats, candidates and refused claims don't make the wait longer" with sc
     (olga, ann) = (sign_up("olga"), sign_up("ann"))
     sky = play_example(olga, [ann], 20)
     began = guess_hourly(ann, sky)
-    set_clock(began + 23h)
+    stop_clock(began + 23h)
     again = propose_ids(ann, sky, star_a)
     expect again.status() == 200 and again.text_at("status") == "refuted"
     expect is_new(propose_ids(ann, sky, mover[..2]), "candidate")
@@ -514,7 +509,7 @@ test "repeats, candidates and refused claims don't make the wait longer" with sc
     expect says_to_wait(wrong, began + 24h) and says_to_wait(right, began + 24h)
     expect wrong.body == right.body
 
-    set_clock(began + 24h)
+    stop_clock(began + 24h)
     expect is_new(propose_ids(ann, sky, mover), "discovered")
   })
 }
@@ -524,12 +519,12 @@ test "a claim that has to wait reserves nothing" with scenarios {
     (olga, ann, bo) = (sign_up("olga"), sign_up("ann"), sign_up("bo"))
     sky = play_example(olga, [ann, bo], 20)
     began = guess_hourly(ann, sky)
-    set_clock(began + 3h)
+    stop_clock(began + 3h)
     expect says_to_wait(propose_ids(ann, sky, mover), began + 24h)
-    set_clock(began + 4h)
+    stop_clock(began + 4h)
     his = propose_ids(bo, sky, mover)
     expect is_new(his, "discovered") and his.int_at("object") == 1
-    set_clock(began + 24h)
+    stop_clock(began + 24h)
     hers = propose_ids(ann, sky, mover)
     expect is_new(hers, "already_known") and hers.int_at("object") == 1
   })
@@ -543,7 +538,8 @@ test "during the season, only the night's end lifts the limit" with scenarios {
     refused = propose_ids(ann, sky, mover)
     expect is_refused(refused, 409, "too_many_refuted")
     expect refused.text_at("message") == "3 of your claims were refuted since the last night ended"
-    wait(48h)
+    stop_clock(server_time() + 48h)
+    wait(1m)  // for any job that would be due
     expect propose_ids(ann, sky, mover).body == refused.body
     _ = end_night(olga, sky, 20)
     expect is_new(propose_ids(ann, sky, mover), "discovered")
@@ -1195,7 +1191,7 @@ test "advice is given after the season while claims are paused, and changes noth
 
     expect ann.get("{sky}/links").body == listed
     expect says_to_wait(propose_ids(ann, sky, mover), began + 24h)
-    set_clock(began + 24h)
+    stop_clock(began + 24h)
     expect is_new(propose_ids(ann, sky, mover), "discovered")
   })
 }
@@ -1422,25 +1418,24 @@ test "refuted links that have gone still count until the night ends, each time t
 
 test "after the season, a refuted link that has gone counts for just its own 24 hours"
     with scenarios {
-  sim.set_max_delay(0ms)  // or a claim that's sent 1 ms early may arrive on time
   with_server(() => {
     (olga, ann) = (sign_up("olga"), sign_up("ann"))
     sky = play_example(olga, [ann], 20)
     first = propose_ids(ann, sky, star_a)
     (began, how) = (time_of(first), each(Removal.all))
-    set_clock(began + 1h)
+    stop_clock(began + 1h)
     discard(ann, sky, first, how)
     discard(ann, sky, propose_ids(ann, sky, star_b), how)
     third = propose_ids(ann, sky, star_c)
-    set_clock(began + 24h - 1ms)
+    stop_clock(began + 24h - 1ms)
     expect says_to_wait(propose_ids(ann, sky, mover), began + 24h)
-    set_clock(began + 24h)
+    stop_clock(began + 24h)
     expect is_new(propose_ids(ann, sky, mover), "discovered")
 
     // One that had lapsed when it went counts again if the clock is set back.
-    set_clock(began + 30h)
+    stop_clock(began + 30h)
     discard(ann, sky, third, how)
-    set_clock(began + 2h)
+    stop_clock(began + 2h)
     expect says_to_wait(propose_ids(ann, sky, star_d), began + 24h)
   })
 }
@@ -1459,21 +1454,13 @@ test "wherever a sky is shown, it has its own organizer's name" with scenarios {
   })
 }
 
-// Holds the server's clock at this time. If it ran, a request that's sent 1 ms early could arrive
-// on time.
-fn stop_clock(at: Moment) {
-  host = main_host()
-  host.set_clock_speed(0)
-  host.move_clock(at - Moment.from_ms(host.run_function(() => Clock.now()).ms()))
-}
-
 // Seeds the example's sky and plays three nights, in which the player points at its middle. Returns
 // the sky, and the time at which night 4 began.
 fn play_middle(organizer: TestClient, player: TestClient, settings: Str = "") -> (Text, Moment) {
   sky = seed_sky(organizer, `"seed":2027` + settings)
   for night in 1..=2 { observe(organizer, player, sky, night, [middle]) }
   expect point(player, sky, 3, [middle]).status() == 200
-  began = Moment.from_ms(checkpoint().at) + 1h
+  began = server_time() + 1h
   stop_clock(began)
   expect end_night(organizer, sky, 3).status() == 200
   (sky, began)
