@@ -51,6 +51,34 @@ pub fn point(player: TestClient, sky: Str, night: Int, pointings: [Pointing]) ->
   player.put("{sky}/nights/{night}/pointings", body)
 }
 
+// A pointing, and the night that it's for.
+pub type Look = (Int, Pointing)
+
+// Returns the same pointings for each of the first nights.
+pub fn nightly(pointings: [Pointing], nights: Size) -> List<Look> {
+  List.filled_by(nights, i => i + 1).flat_map(night => pointings.map(pointing => (night, pointing)))
+}
+
+// Plays nights `first` to `last`. Each player queues their looks for a night, if they have any, and
+// then the organizer ends it.
+pub fn play(
+  organizer: TestClient,
+  sky: Str,
+  first: Int,
+  last: Int,
+  plans: [(TestClient, List<Look>)] = [],
+) {
+  for night in first..=last {
+    for (player, looks) in plans {
+      pointings = looks.filter(((on, _)) => on == night).map(((_, pointing)) => pointing)
+      if pointings.is_empty() { continue }
+      expect point(player, sky, night, pointings).status() == 200
+    }
+
+    expect end_night(organizer, sky, night).status() == 200
+  }
+}
+
 // Has the player point here on this night, and ends it.
 pub fn observe(
   organizer: TestClient,
@@ -59,8 +87,7 @@ pub fn observe(
   night: Int,
   pointings: [Pointing],
 ) {
-  expect point(player, sky, night, pointings).status() == 200
-  expect end_night(organizer, sky, night).status() == 200
+  play(organizer, sky, night, night, [(player, pointings.map(pointing => (night, pointing)))])
 }
 
 // Returns the dots of all the player's exposures for this night, as they were sent.
@@ -143,16 +170,9 @@ pub fn known_specks() -> List<Dot> {
 }
 
 // Seeds the known sky and plays its first nights, with each player pointing at each of their dots.
-pub fn play(organizer: TestClient, nights: Int, plans: [(TestClient, List<Dot>)]) -> Text {
+pub fn play_known(organizer: TestClient, nights: Int, targets: [(TestClient, List<Dot>)]) -> Text {
   sky = seed_sky(organizer, known_settings)
-  for night in 1..=nights {
-    for (player, dots) in plans {
-      pointings = dots.filter(dot => dot.night == night).map(aim_at)
-      expect point(player, sky, night, pointings).status() == 200
-    }
-
-    expect end_night(organizer, sky, night).status() == 200
-  }
-
+  plans = targets.map(((player, dots)) => (player, dots.map(dot => (Int(dot.night), aim_at(dot)))))
+  play(organizer, sky, 1, nights, plans)
   sky
 }

@@ -9,9 +9,9 @@ import server/two_worlds
 import ./dots { Dot, Magnitude, Night }
 import ./heavens { Cloud, Detection, Heavens, Pointing, Seed }
 import ./helpers {
-  aim_at, is_new, is_refused, link_of, observe, restart, sky_of, end_night, known_asteroids,
-  known_heavens, known_settings, known_specks, known_star, log_in, play, point, propose,
-  propose_ids, seed_sky, server_time, shown_dots, sign_up, stop_clock,
+  Look, aim_at, is_new, is_refused, link_of, nightly, observe, restart, sky_of, end_night,
+  known_asteroids, known_heavens, known_settings, known_specks, known_star, log_in, play,
+  play_known, point, propose, propose_ids, seed_sky, server_time, shown_dots, sign_up, stop_clock,
 }
 import ./searches
 import ./state { Sky }
@@ -132,6 +132,7 @@ test "a clock that's set back doesn't cut a timed night short, or stop the timer
 }
 
 const middle = Pointing { x: 2500, y: 2500 }
+const edge = Pointing { x: 3250, y: 4800 }
 
 test "a player gets the dots of their last queue, once the night has ended" with scenarios {
   with_server(() => {
@@ -184,7 +185,7 @@ test "pointings are refused if they're too many, off the sky or not for tonight"
     expect is_refused(point(ann, sky, 2, [middle]), 409, "not_tonight")
     _ = end_night(olga, sky, 1)
     expect is_refused(point(ann, sky, 1, [middle]), 409, "not_tonight")
-    for night in 2..=3 { _ = end_night(olga, sky, night) }
+    play(olga, sky, 2, 3)
     expect is_refused(point(ann, sky, 4, [middle]), 409, "season_over")
   })
 }
@@ -213,7 +214,7 @@ test "a queue that races the night's end is either exposed or refused" with scen
 test "two nights make a candidate, and a third makes a discovery" with scenarios {
   with_server(() => {
     (olga, ann, dots) = (sign_up("olga"), sign_up("ann"), known_asteroids()[0])
-    sky = play(olga, 4, [(ann, dots)])
+    sky = play_known(olga, 4, [(ann, dots)])
     pair = propose(ann, sky, dots[..2])
     expect is_new(pair, "candidate")
     expect pair.json_at("object") == "null"
@@ -229,7 +230,7 @@ test "a link is refused unless its dots were seen, on different nights, on one p
   with_server(() => {
     (olga, ann, bo) = (sign_up("olga"), sign_up("ann"), sign_up("bo"))
     (a, b) = (known_asteroids()[0], known_asteroids()[1])
-    sky = play(olga, 3, [(ann, a + b), (bo, b)])
+    sky = play_known(olga, 3, [(ann, a + b), (bo, b)])
     expect is_refused(propose(ann, sky, a[..1]), 422, "too_few_dots")
     expect is_refused(propose(ann, sky, [a[0], a[1], a[1]]), 422, "same_night")
     expect is_refused(propose(ann, sky, [a[0], a[1], b[1]]), 422, "same_night")
@@ -260,7 +261,7 @@ test "a dot in a player's field can't be linked if cloud hid it, or it was too f
     }
 
     fields = List.filled_by(10, i => Pointing { x: 500 + i % 5 * 1000, y: 500 + i / 5 * 1000 })
-    for night in 1..=2 { observe(olga, ann, sky, night, fields) }
+    play(olga, sky, 1, 2, [(ann, nightly(fields, 2))])
 
     // Any dot of night 1 fits a path with this one.
     partner = shown_dots(ann, sky, 2)[0]
@@ -294,7 +295,7 @@ test "the earlier complete claim keeps the credit, whoever saw the object first"
   with_server(() => {
     (olga, ann, bo) = (sign_up("olga"), sign_up("ann"), sign_up("bo"))
     dots = known_asteroids()[0]
-    sky = play(olga, 6, [(ann, dots), (bo, dots)])
+    sky = play_known(olga, 6, [(ann, dots), (bo, dots)])
     expect is_new(propose(ann, sky, dots[..2]), "candidate")
     expect is_new(propose(bo, sky, dots[3..]), "discovered")
 
@@ -312,7 +313,7 @@ test "of claims to one object that come together, exactly one is credited" with 
   with_server(() => {
     (olga, dots) = (sign_up("olga"), known_asteroids()[0])
     rivals = [sign_up("ann"), sign_up("bo"), sign_up("cy")]
-    sky = play(olga, 5, rivals.map(rival => (rival, dots)))
+    sky = play_known(olga, 5, rivals.map(rival => (rival, dots)))
     statuses = simulate(only: [], () => {
       tasks.map_index(3, i => propose(rivals[i], sky, dots[i..i + 3]).text_at("status"))
     })
@@ -325,14 +326,14 @@ test "a candidate's search area follows the nights, and aiming there finds it ag
     with scenarios {
   with_server(() => {
     (olga, ann, dots) = (sign_up("olga"), sign_up("ann"), known_asteroids()[0])
-    sky = play(olga, 2, [(ann, dots)])
+    sky = play_known(olga, 2, [(ann, dots)])
     pair = propose(ann, sky, dots[..2])
     link = link_of(sky, pair)
     expect pair.int_at("search.night") == 3
     expect ann.get("{link}?night=12").json_at("search.too_vague") == "true"
     expect ann.get("{link}?night=101").status() == 400
 
-    for night in 3..=4 { _ = end_night(olga, sky, night) }
+    play(olga, sky, 3, 4)
     later = ann.get("{sky}/links")
     expect later.int_at("links.0.search.night") == 5
     expect later.json_at("links.0.search.too_vague") == "false"
@@ -345,7 +346,7 @@ test "a player's links are theirs alone" with scenarios {
   with_server(() => {
     (olga, ann, bo) = (sign_up("olga"), sign_up("ann"), sign_up("bo"))
     dots = known_asteroids()[0]
-    sky = play(olga, 2, [(ann, dots), (bo, dots)])
+    sky = play_known(olga, 2, [(ann, dots), (bo, dots)])
     link = link_of(sky, propose(ann, sky, dots[..2]))
     expect ann.get(link).status() == 200 and bo.get(link).status() == 404
     expect bo.get("{sky}/links").int_at("links.size") == 0
@@ -356,7 +357,7 @@ test "three refuted claims stop a player's claims until the next night" with sce
   with_server(() => {
     (olga, ann, bo) = (sign_up("olga"), sign_up("ann"), sign_up("bo"))
     (star, dots) = (known_star(), known_asteroids()[0])
-    sky = play(olga, 6, [(ann, star + dots), (bo, star)])
+    sky = play_known(olga, 6, [(ann, star + dots), (bo, star)])
     replies = simulate(only: [], () => tasks.map_index(4, i => propose(ann, sky, star[i..i + 3])))
     expect replies.map(reply => reply.status()).sorted() == [201, 201, 201, 409]
     withdraws = each(false, true)
@@ -378,7 +379,7 @@ test "links can be proposed after the last night, until three claims are refuted
   with_server(() => {
     (olga, ann, bo) = (sign_up("olga"), sign_up("ann"), sign_up("bo"))
     (star, dots) = (known_star(), known_asteroids()[0])
-    sky = play(olga, 19, [(ann, star + dots), (bo, dots)])
+    sky = play_known(olga, 19, [(ann, star + dots), (bo, dots)])
 
     // These are forgiven when the last night ends.
     for i in 0..3 {
@@ -409,27 +410,32 @@ test "links can be proposed after the last night, until three claims are refuted
   })
 }
 
-// In the sky of README.md's example, these are four stars and an asteroid.
+// The sky of README.md's example.
+const example_settings = `"seed":2027`
+
+// In that sky, these are four stars and an asteroid.
 const star_a = [10973, 20470, 30174]
 const star_b = [10276, 20630, 30328]
 const star_c = [10059, 20247, 30733]
 const star_d = [10925, 20025, 30388]
 const mover = [10128, 20044, 30955]
 
-// Seeds that sky, has each player see those dots, and ends this many nights.
-fn play_example(organizer: TestClient, players: [TestClient], nights: Int) -> Text {
-  sky = seed_sky(organizer, `"seed":2027`)
-  for night in 1..=nights {
-    for player in players {
-      if night <= 2 { _ = point(player, sky, night, [middle]) }
-      if night == 3 {
-        _ = point(player, sky, night, [Pointing { x: 2435, y: 2353 }, middle])
-      }
-    }
+// These show all of those dots.
+const middle_looks: List<Look> = nightly([middle], 3)
 
-    expect end_night(organizer, sky, night).status() == 200
-  }
+// These also follow the aim of the mover's first two dots, so two fields overlap on night 3.
+const first_looks: List<Look> = [(3, Pointing { x: 2435, y: 2353 })] + middle_looks
 
+// These catch the mover again, as dots 50126 and 80555.
+const later_looks: List<Look> = [
+  (5, Pointing { x: 2311, y: 2309 }),
+  (8, Pointing { x: 2125, y: 2243 }),
+]
+
+// Seeds the example's sky, and plays its first nights.
+fn play_example(organizer: TestClient, nights: Int, plans: [(TestClient, List<Look>)]) -> Text {
+  sky = seed_sky(organizer, example_settings)
+  play(organizer, sky, 1, nights, plans)
   sky
 }
 
@@ -456,7 +462,7 @@ test "after the season, three refuted claims stop a player until the first is 24
     with scenarios {
   with_server(() => {
     (olga, ann) = (sign_up("olga"), sign_up("ann"))
-    sky = play_example(olga, [ann], 20)
+    sky = play_example(olga, 20, [(ann, first_looks)])
     began = guess_hourly(ann, sky)
     stop_clock(began + 3h)
     expect says_to_wait(propose_ids(ann, sky, mover), began + 24h)
@@ -478,7 +484,7 @@ test "after the season, each refuted claim counts for its own 24 hours, and stay
     with scenarios {
   with_server(() => {
     (olga, ann) = (sign_up("olga"), sign_up("ann"))
-    sky = play_example(olga, [ann], 20)
+    sky = play_example(olga, 20, [(ann, first_looks)])
     began = guess_hourly(ann, sky)
     stop_clock(began + 24h)
     expect is_new(propose_ids(ann, sky, star_d), "refuted")
@@ -499,7 +505,7 @@ test "after the season, each refuted claim counts for its own 24 hours, and stay
 test "repeats, candidates and refused claims don't make the wait longer" with scenarios {
   with_server(() => {
     (olga, ann) = (sign_up("olga"), sign_up("ann"))
-    sky = play_example(olga, [ann], 20)
+    sky = play_example(olga, 20, [(ann, first_looks)])
     began = guess_hourly(ann, sky)
     stop_clock(began + 23h)
     again = propose_ids(ann, sky, star_a)
@@ -517,7 +523,7 @@ test "repeats, candidates and refused claims don't make the wait longer" with sc
 test "a claim that has to wait reserves nothing" with scenarios {
   with_server(() => {
     (olga, ann, bo) = (sign_up("olga"), sign_up("ann"), sign_up("bo"))
-    sky = play_example(olga, [ann, bo], 20)
+    sky = play_example(olga, 20, [(ann, first_looks), (bo, first_looks)])
     began = guess_hourly(ann, sky)
     stop_clock(began + 3h)
     expect says_to_wait(propose_ids(ann, sky, mover), began + 24h)
@@ -533,7 +539,7 @@ test "a claim that has to wait reserves nothing" with scenarios {
 test "during the season, only the night's end lifts the limit" with scenarios {
   with_server(() => {
     (olga, ann) = (sign_up("olga"), sign_up("ann"))
-    sky = play_example(olga, [ann], 19)
+    sky = play_example(olga, 19, [(ann, first_looks)])
     _ = guess_hourly(ann, sky)
     refused = propose_ids(ann, sky, mover)
     expect is_refused(refused, 409, "too_many_refuted")
@@ -550,7 +556,7 @@ test "claims that were refuted just before the last night ended don't count afte
     with scenarios {
   with_server(() => {
     (olga, ann) = (sign_up("olga"), sign_up("ann"))
-    sky = play_example(olga, [ann], 19)
+    sky = play_example(olga, 19, [(ann, first_looks)])
     for star in [star_a, star_b, star_c] { expect is_new(propose_ids(ann, sky, star), "refuted") }
     wait(1m)
     _ = end_night(olga, sky, 20)
@@ -563,7 +569,8 @@ test "after the season, claims that come together get just the tries that are fr
     with scenarios {
   with_server(() => {
     (olga, ann) = (sign_up("olga"), sign_up("ann"))
-    (sky, other) = (play_example(olga, [ann], 20), play_example(olga, [ann], 20))
+    (sky, other) =
+      (play_example(olga, 20, [(ann, first_looks)]), play_example(olga, 20, [(ann, first_looks)]))
     stars = [star_a, star_b, star_c, star_d]
     replies = simulate(only: [], () => tasks.map_index(4, i => propose_ids(ann, sky, stars[i])))
     (refuted, refused) =
@@ -628,7 +635,7 @@ test "the same dots again get the same link, and cost nothing" with scenarios {
   with_server(() => {
     (olga, ann) = (sign_up("olga"), sign_up("ann"))
     (star, dots) = (known_star()[..3], known_asteroids()[0][..3])
-    sky = play(olga, 3, [(ann, star + dots)])
+    sky = play_known(olga, 3, [(ann, star + dots)])
     for claimed in [star, dots] {
       first = propose(ann, sky, claimed)
       expect first.status() == 201
@@ -645,7 +652,7 @@ test "a candidate goes when it's withdrawn, or when a confirmed link has both it
   with_server(() => {
     (olga, ann, bo) = (sign_up("olga"), sign_up("ann"), sign_up("bo"))
     dots = known_asteroids()[0]
-    sky = play(olga, 4, [(ann, dots)])
+    sky = play_known(olga, 4, [(ann, dots)])
     within = link_of(sky, propose(ann, sky, dots[..2]))
     beyond = link_of(sky, propose(ann, sky, dots[2..4]))
     credited = link_of(sky, propose(ann, sky, dots[..3]))
@@ -661,8 +668,10 @@ test "the catalog lists a sky's discoveries in order, and a tie goes to who got 
     (olga, ann, bo) = (sign_up("olga"), sign_up("ann"), sign_up("bo"))
     asteroids = known_asteroids()[..4]
     all_dots = asteroids.flat_map(dots => dots)
-    (earlier, sky) =
-      (play(olga, 3, [(ann, all_dots)]), play(olga, 3, [(ann, all_dots), (bo, all_dots)]))
+    (earlier, sky) = (
+      play_known(olga, 3, [(ann, all_dots)]),
+      play_known(olga, 3, [(ann, all_dots), (bo, all_dots)]),
+    )
     _ = propose(ann, earlier, asteroids[0][..3])
     for i, player in [ann, bo, bo, ann] { _ = propose(player, sky, asteroids[3 - i][..3]) }
     expect is_new(propose(ann, sky, asteroids[1][..3]), "already_known")
@@ -686,7 +695,7 @@ test "the catalog lists a sky's discoveries in order, and a tie goes to who got 
 test "one loop pages through any list, and gets each row once" with scenarios {
   with_server(() => {
     (olga, ann, asteroids) = (sign_up("olga"), sign_up("ann"), known_asteroids()[..3])
-    sky = play(olga, 3, [(ann, asteroids.flat_map(dots => dots))])
+    sky = play_known(olga, 3, [(ann, asteroids.flat_map(dots => dots))])
     for dots in asteroids { _ = propose(ann, sky, dots[..3]) }
     for _ in 0..2 { _ = seed_sky(olga, `"nights":3`) }
 
@@ -714,7 +723,7 @@ test "whatever fails, an acknowledged discovery is kept, and a retry doesn't mov
   with_server(() => {
     (olga, dots) = (sign_up("olga"), known_asteroids()[0])
     (names, rivals) = (["ann", "bo"], [sign_up("ann"), sign_up("bo")])
-    sky = play(olga, 3, rivals.map(rival => (rival, dots)))
+    sky = play_known(olga, 3, rivals.map(rival => (rival, dots)))
     replies = simulate(() => tasks.map_index(2, i => propose(rivals[i], sky, dots[..3])))
 
     // A player who got no reply tries again.
@@ -735,7 +744,7 @@ test "nobody else can tell where a player points, or what they have linked" with
   two_worlds.run(with_server, worlds => {
     (olga, ann, bo) = (sign_up("olga"), sign_up("ann"), sign_up("bo"))
     dots = known_asteroids()[0]
-    sky = play(olga, 2, [(ann, dots)])
+    sky = play_known(olga, 2, [(ann, dots)])
     _ = worlds.secretly(owner: ann, outsiders: [bo, olga, anonymous()], () => {
       _ = point(ann, sky, 3, [middle])
       propose(ann, sky, dots[..2])
@@ -752,7 +761,7 @@ test "a rival can't tell that a player has linked the same dots, or been refuted
   (dots, star) = (known_asteroids()[0][..2], known_star()[..3])
   two_worlds.run(with_server, worlds => {
     (olga, ann, bo) = (sign_up("olga"), sign_up("ann"), sign_up("bo"))
-    sky = play(olga, 3, [(ann, dots + star), (bo, dots + star)])
+    sky = play_known(olga, 3, [(ann, dots + star), (bo, dots + star)])
     hers = worlds.secretly(owner: ann, outsiders: [bo], () => {
       _ = propose(ann, sky, star)
       propose(ann, sky, dots)
@@ -777,7 +786,7 @@ test "the ids that a player gets don't count a rival's links" with scenarios {
   with_server(() => {
     (olga, ann, bo) = (sign_up("olga"), sign_up("ann"), sign_up("bo"))
     dots = known_asteroids()[0]
-    sky = play(olga, 4, [(ann, dots), (bo, dots)])
+    sky = play_known(olga, 4, [(ann, dots), (bo, dots)])
     (kind, hidden_links) = (each("link", "sky"), each(0, 3))
     move_clock(-30s)
 
@@ -801,7 +810,7 @@ test "a withdrawn link's id isn't given out again, and links are paged newest fi
     with scenarios {
   with_server(() => {
     (olga, ann, dots) = (sign_up("olga"), sign_up("ann"), known_asteroids()[0])
-    sky = play(olga, 4, [(ann, dots)])
+    sky = play_known(olga, 4, [(ann, dots)])
     oldest = propose(ann, sky, dots[..2]).text_at("id")
     withdrawn = link_of(sky, propose(ann, sky, dots[1..3]))
     expect ann.delete(withdrawn).status() == 204
@@ -895,7 +904,7 @@ test "replies to links, and their order, are the same whatever the dots really a
     (olga, ann) = (sign_up("olga"), sign_up("ann"))
     (a, b, star, specks) =
       (known_asteroids()[0], known_asteroids()[1], known_star(), known_specks())
-    sky = play(olga, 3, [(ann, a + b + star + specks)])
+    sky = play_known(olga, 3, [(ann, a + b + star + specks)])
     kinds = [a, star, b, specks]
     var views = List<Text>(), headers = Set<List<Text>>()
     for first in kinds {
@@ -931,29 +940,6 @@ test "replies to links, and their order, are the same whatever the dots really a
   })
 }
 
-// Plays nights `first` to `last` of the example's sky. Bo points as Ann does on nights 1, 5 and 8.
-fn follow_mover(
-  olga: TestClient,
-  ann: TestClient,
-  bo: TestClient,
-  sky: Str,
-  first: Int,
-  last: Int,
-) {
-  for night in first..=last {
-    pointings: List<Pointing> = match night {
-      1 | 2 => [middle]
-      3 => [Pointing { x: 2435, y: 2353 }, middle]
-      5 => [Pointing { x: 2311, y: 2309 }]
-      8 => [Pointing { x: 2125, y: 2243 }]
-      else => []
-    }
-
-    if night is 1 | 5 | 8 { expect point(bo, sky, night, pointings).status() == 200 }
-    observe(olga, ann, sky, night, pointings)
-  }
-}
-
 // Returns a line for each of the list's dots, with these of its fields.
 fn columns(reply: Reply, list: Str, fields: [Str]) -> List<Text> {
   List.filled_by(reply.int_at("{list}.size"), i => {
@@ -969,8 +955,7 @@ test "a night's dots are unchecked, until another night of the player's own tell
     with scenarios {
   with_server(() => {
     (olga, ann, bo) = (sign_up("olga"), sign_up("ann"), sign_up("bo"))
-    sky = seed_sky(olga, `"seed":2027`)
-    follow_mover(olga, ann, bo, sky, 1, 1)
+    sky = play_example(olga, 1, [(ann, first_looks), (bo, first_looks)])
 
     // Pointings that are only queued don't count.
     _ = point(ann, sky, 2, [middle])
@@ -979,7 +964,7 @@ test "a night's dots are unchecked, until another night of the player's own tell
     early = ann.get("{sky}/nights/2/blink")
     expect is_refused(early, 409, "night_not_ended")
 
-    follow_mover(olga, ann, bo, sky, 2, 2)
+    observe(olga, ann, sky, 2, [middle])
     expect blink(ann, sky, 1) == [
       "10059 fixed 20247",
       "10276 fixed 20630",
@@ -1000,7 +985,8 @@ test "a night's dots are unchecked, until another night of the player's own tell
 test "a blink is refused just as the night's exposures are" with scenarios {
   with_server(() => {
     (olga, ann) = (sign_up("olga"), sign_up("ann"))
-    (sky, over) = (play_example(olga, [ann], 2), play_example(olga, [ann], 20))
+    (sky, over) =
+      (play_example(olga, 2, [(ann, first_looks)]), play_example(olga, 20, [(ann, first_looks)]))
     refusals: List<(TestClient, Text, Int)> = [
       (anonymous(), "{sky}/nights/1", 401),
       (olga, "{sky}/nights/3", 403),
@@ -1021,7 +1007,7 @@ test "a blink is refused just as the night's exposures are" with scenarios {
 test "a blink has each dot once, with its usual fields, though fields overlap" with scenarios {
   with_server(() => {
     (olga, ann) = (sign_up("olga"), sign_up("ann"))
-    sky = play_example(olga, [ann], 3)
+    sky = play_example(olga, 3, [(ann, first_looks)])
     shown = shown_dots(ann, sky, 3)
     listed = json.decode<List<Dot>>(ann.get("{sky}/nights/3/blink").json_at("dots"))
     expect shown.size > 12 and listed.size == 12 and Set.of(listed) == Set.of(shown)
@@ -1031,7 +1017,7 @@ test "a blink has each dot once, with its usual fields, though fields overlap" w
 test "a blink keeps just the marks that are listed, in any order" with scenarios {
   with_server(() => {
     (olga, ann) = (sign_up("olga"), sign_up("ann"))
-    sky = play_example(olga, [ann], 3)
+    sky = play_example(olga, 3, [(ann, first_looks)])
     expect blink(ann, sky, 3, "?mark=fixed")
       == ["30733 fixed 10059", "30328 fixed 10276", "30174 fixed 10973", "30388 fixed 10925"]
     for marks in ["unchecked,transient", "transient%2Cunchecked", "transient,unchecked,transient"] {
@@ -1058,7 +1044,7 @@ test "a dot is transient only if all the square around it was covered" with scen
   with_server(() => {
     (olga, ann) = (sign_up("olga"), sign_up("ann"))
     (x, mark) = each((2317, "transient"), (2316, "unchecked"))
-    sky = play_example(olga, [ann], 1)
+    sky = play_example(olga, 1, [(ann, first_looks)])
     observe(olga, ann, sky, 2, [Pointing { x, y: 2400 }])
     expect blink(ann, sky, 1).has("10128 {mark} null")
   })
@@ -1066,9 +1052,8 @@ test "a dot is transient only if all the square around it was covered" with scen
 
 test "a dot stays unchecked if cloud or the sky's edge could have hidden a star" with scenarios {
   with_server(() => {
-    (olga, ann, edge) = (sign_up("olga"), sign_up("ann"), Pointing { x: 3250, y: 4800 })
-    sky = seed_sky(olga, `"seed":2027`)
-    observe(olga, ann, sky, 1, [edge])
+    (olga, ann) = (sign_up("olga"), sign_up("ann"))
+    sky = play_example(olga, 1, [(ann, [(1, edge)])])
     for (night, mark) in [(2, "unchecked"), (3, "transient")] {
       observe(olga, ann, sky, night, [edge])
       (first, second) = (blink(ann, sky, 1), blink(ann, sky, 2))
@@ -1089,12 +1074,11 @@ fn matches_of(player: TestClient, sky: Str, ids: [Int]) -> List<Text> {
 test "a link's matches have its third dot, from a later night or an earlier one" with scenarios {
   with_server(() => {
     (olga, ann, bo) = (sign_up("olga"), sign_up("ann"), sign_up("bo"))
-    sky = seed_sky(olga, `"seed":2027`)
-    follow_mover(olga, ann, bo, sky, 1, 2)
+    sky = play_example(olga, 2, [(ann, first_looks), (bo, [(1, middle)])])
     _ = point(ann, sky, 3, [middle])
     expect check_link(ann, sky, [10128, 20044]).body == `{"matches":[],"could_be":[]}`
 
-    follow_mover(olga, ann, bo, sky, 3, 3)
+    play(olga, sky, 3, 3, [(ann, first_looks)])
     expect check_link(ann, sky, [10128, 20044]).json_at("matches")
       == `[{"id":30955,"night":3,"x":2430,"y":2361,"magnitude":20.5,`
         + `"mark":"transient","twin":null,"offset":8}]`
@@ -1108,7 +1092,10 @@ test "a link's matches have its third dot, from a later night or an earlier one"
 test "a link's matches are refused just as the link is" with scenarios {
   with_server(() => {
     (olga, ann, bo) = (sign_up("olga"), sign_up("ann"), sign_up("bo"))
-    (sky, other) = (play_example(olga, [ann, bo], 3), play_example(olga, [ann], 3))
+    (sky, other) = (
+      play_example(olga, 3, [(ann, first_looks), (bo, first_looks)]),
+      play_example(olga, 3, [(ann, first_looks)]),
+    )
     (link, withdrawn) = (
       link_of(sky, propose_ids(ann, sky, mover[..2])),
       link_of(sky, propose_ids(ann, sky, mover[1..])),
@@ -1133,7 +1120,7 @@ test "a link's matches are refused just as the link is" with scenarios {
 test "a fixed dot may match, but comes after the others" with scenarios {
   with_server(() => {
     (olga, ann) = (sign_up("olga"), sign_up("ann"))
-    sky = play_example(olga, [ann], 3)
+    sky = play_example(olga, 3, [(ann, first_looks)])
     expect matches_of(ann, sky, [10973, 20470])
       == ["30481 transient null 15", "30174 fixed 10973 8"]
     expect matches_of(ann, sky, [10276, 20630]) == ["30328 fixed 10276 10"]
@@ -1143,8 +1130,10 @@ test "a fixed dot may match, but comes after the others" with scenarios {
 test "a night that's too vague has no matches, though its dot may still be claimed" with scenarios {
   with_server(() => {
     (olga, ann, bo) = (sign_up("olga"), sign_up("ann"), sign_up("bo"))
-    sky = seed_sky(olga, `"seed":2027`)
-    follow_mover(olga, ann, bo, sky, 1, 8)
+    sky = play_example(olga, 8, [
+      (ann, first_looks + later_looks),
+      (bo, [(1, middle)] + later_looks),
+    ])
     expect columns(check_link(ann, sky, [10128, 20044]), "matches", ["id", "offset"])
       == ["50126 7", "30955 8"]
     expect is_new(propose_ids(ann, sky, [10128, 20044, 80555]), "discovered")
@@ -1154,13 +1143,18 @@ test "a night that's too vague has no matches, though its dot may still be claim
 test "a link could be a rival's discovery, whose dots don't become matches" with scenarios {
   with_server(() => {
     (olga, ann, bo) = (sign_up("olga"), sign_up("ann"), sign_up("bo"))
-    sky = seed_sky(olga, `"seed":2027`)
-    follow_mover(olga, ann, bo, sky, 1, 8)
+    sky = play_example(olga, 8, [
+      (ann, first_looks + later_looks),
+      (bo, [(1, middle)] + later_looks),
+    ])
     his_matches: List<Text> = ["10128 unchecked null 42", "10107 transient null 91"]
     expect matches_of(bo, sky, [50126, 80555]) == his_matches
 
     // The same object is discovered first in another sky, whose catalog is its own.
-    expect is_new(propose_ids(ann, play_example(olga, [ann], 3), mover), "discovered")
+    expect is_new(
+      propose_ids(ann, play_example(olga, 3, [(ann, first_looks)]), mover),
+      "discovered",
+    )
     expect check_link(bo, sky, [50126, 80555]).json_at("could_be") == "[]"
 
     expect propose_ids(ann, sky, mover).int_at("object") == 1
@@ -1179,7 +1173,8 @@ test "advice is given after the season while claims are paused, and changes noth
     with scenarios {
   with_server(() => {
     (olga, ann) = (sign_up("olga"), sign_up("ann"))
-    (sky, open) = (play_example(olga, [ann], 20), play_example(olga, [ann], 3))
+    (sky, open) =
+      (play_example(olga, 20, [(ann, first_looks)]), play_example(olga, 3, [(ann, first_looks)]))
     pair = link_of(sky, propose_ids(ann, sky, mover[..2]))
     began = guess_hourly(ann, sky)
     listed = ann.get("{sky}/links").body
@@ -1199,7 +1194,7 @@ test "advice is given after the season while claims are paused, and changes noth
 test "a refuted link has matches, though it shows no search" with scenarios {
   with_server(() => {
     (olga, ann, star) = (sign_up("olga"), sign_up("ann"), known_star())
-    sky = play(olga, 4, [(ann, star)])
+    sky = play_known(olga, 4, [(ann, star)])
     expect is_new(propose(ann, sky, star[..3]), "refuted")
     reply = check_link(ann, sky, star[..3].map(dot => dot.id))
     expect columns(reply, "matches", ["id", "twin"]) == ["{star[3].id} {star[0].id}"]
@@ -1211,7 +1206,7 @@ test "advice that races the night's end and a rival's claim is from before or af
   with_server(() => {
     (olga, ann, bo) = (sign_up("olga"), sign_up("ann"), sign_up("bo"))
     dots = known_asteroids()[0]
-    sky = play(olga, 3, [(ann, dots[..2]), (bo, dots)])
+    sky = play_known(olga, 3, [(ann, dots[..2]), (bo, dots)])
     link = link_of(sky, propose(ann, sky, dots[..2]))
     _ = point(ann, sky, 4, [aim_at(dots[3])])
     replies = simulate(only: [], () => tasks.map_index(3, i => match i {
@@ -1242,12 +1237,8 @@ fn dots_of(letter: Char) -> List<Int> { lettered.get(letter) else panic("there's
 
 // Plays this many nights of the example's sky. After the third, Ann proposes A to E, and Bo A to C.
 fn play_lettered(olga: TestClient, ann: TestClient, bo: TestClient, nights: Int) -> Text {
-  (sky, fields) = (seed_sky(olga, `"seed":2027`), [middle, Pointing { x: 3250, y: 4800 }])
-  for night in 1..=3 {
-    expect point(bo, sky, night, fields.first_items(night)).status() == 200
-    observe(olga, ann, sky, night, fields.first_items(night))
-  }
-
+  looks = middle_looks + [(2, edge), (3, edge)]
+  sky = play_example(olga, 3, [(ann, looks), (bo, looks)])
   for (player, verdict, pairs) in [(ann, "discovered", "CDE"), (bo, "already_known", "C")] {
     expect is_new(propose_ids(player, sky, dots_of('A')), verdict)
     expect is_new(propose_ids(player, sky, dots_of('B')), "refuted")
@@ -1256,7 +1247,7 @@ fn play_lettered(olga: TestClient, ann: TestClient, bo: TestClient, nights: Int)
     }
   }
 
-  for night in 4..=nights { expect end_night(olga, sky, night).status() == 200 }
+  play(olga, sky, 4, nights)
   sky
 }
 
@@ -1400,7 +1391,10 @@ test "refuted links that have gone still count until the night ends, each time t
     with scenarios {
   with_server(() => {
     (olga, ann, bo) = (sign_up("olga"), sign_up("ann"), sign_up("bo"))
-    (sky, other) = (play_example(olga, [ann, bo], 3), play_example(olga, [ann], 3))
+    (sky, other) = (
+      play_example(olga, 3, [(ann, first_looks), (bo, first_looks)]),
+      play_example(olga, 3, [(ann, first_looks)]),
+    )
     how = each(Removal.all)
     for star in [star_a, star_b, star_a] { discard(ann, sky, propose_ids(ann, sky, star), how) }
 
@@ -1420,7 +1414,7 @@ test "after the season, a refuted link that has gone counts for just its own 24 
     with scenarios {
   with_server(() => {
     (olga, ann) = (sign_up("olga"), sign_up("ann"))
-    sky = play_example(olga, [ann], 20)
+    sky = play_example(olga, 20, [(ann, first_looks)])
     first = propose_ids(ann, sky, star_a)
     (began, how) = (time_of(first), each(Removal.all))
     stop_clock(began + 1h)
@@ -1454,22 +1448,21 @@ test "wherever a sky is shown, it has its own organizer's name" with scenarios {
   })
 }
 
-// Seeds the example's sky and plays three nights, in which the player points at its middle. Returns
-// the sky, and the time at which night 4 began.
-fn play_middle(organizer: TestClient, player: TestClient, settings: Str = "") -> (Text, Moment) {
-  sky = seed_sky(organizer, `"seed":2027` + settings)
-  for night in 1..=2 { observe(organizer, player, sky, night, [middle]) }
-  expect point(player, sky, 3, [middle]).status() == 200
+// Plays three nights of the example's sky, of which the last is an hour long. Returns the sky, and
+// the time at which night 4 began, where the clock is stopped.
+fn begin_night_4(organizer: TestClient, player: TestClient, settings: Str = "") -> (Text, Moment) {
+  sky = seed_sky(organizer, example_settings + settings)
+  play(organizer, sky, 1, 2, [(player, middle_looks)])
   began = server_time() + 1h
   stop_clock(began)
-  expect end_night(organizer, sky, 3).status() == 200
+  observe(organizer, player, sky, 3, [middle])
   (sky, began)
 }
 
 test "with no timer, any member can end a night that has been open for 72 hours" with scenarios {
   with_server(() => {
     (olga, ann) = (sign_up("olga"), sign_up("ann"))
-    (sky, began) = play_middle(olga, ann)
+    (sky, began) = begin_night_4(olga, ann)
     for star in [star_a, star_c, star_b] { expect is_new(propose_ids(ann, sky, star), "refuted") }
     stop_clock(began + 72h - 1ms)
     expect is_refused(end_night(ann, sky, 4), 403, "not_organizer")
@@ -1491,11 +1484,11 @@ test "with no timer, any member can end a night that has been open for 72 hours"
 test "no wait lets another member end a night in a timed sky, or after the season" with scenarios {
   with_server(() => {
     (olga, ann) = (sign_up("olga"), sign_up("ann"))
-    (timed, began) = play_middle(olga, ann, `,"night_seconds":604800`)
+    (timed, began) = begin_night_4(olga, ann, `,"night_seconds":604800`)
     stop_clock(began + 100h)
     expect is_refused(end_night(ann, timed, 4), 403, "not_organizer")
 
-    over = play_example(olga, [ann], 20)
+    over = play_example(olga, 20, [(ann, first_looks)])
     move_clock(24h * 7)
     for night in 20..=21 {
       expect is_refused(end_night(ann, over, night), 403, "not_organizer")
@@ -1520,10 +1513,10 @@ test "members who end a stalled night together end just that one" with scenarios
 test "a sweep says which links went, newest first" with scenarios {
   with_server(() => {
     (olga, ann) = (sign_up("olga"), sign_up("ann"))
-    (sky, _) = play_middle(olga, ann)
+    sky = play_example(olga, 3, [(ann, middle_looks)])
     expect is_new(propose_ids(ann, sky, mover[..2]), "candidate")
     expect is_new(propose_ids(ann, sky, star_a), "refuted")
-    for night in 4..=7 { _ = end_night(olga, sky, night) }
+    play(olga, sky, 4, 7)
     expect ann.post("{sky}/sweep", "").body
       == `{"removed":2,"links":[{"status":"refuted","dots":[10973,20470,30174]},`
         + `{"status":"candidate","dots":[10128,20044]}]}`
@@ -1567,9 +1560,9 @@ test "a sweep's reply has just what has gone from the list, in the list's order"
 // Plays three nights of the example's sky, and fills the player's list with these links and then
 // with candidates, none of which has a dot of `mover`, `star_a` or `star_c`.
 fn fill_list(organizer: TestClient, player: TestClient, first: [List<Int>]) -> Text {
-  sky = seed_sky(organizer, `"seed":2027,"pointings_per_night":10`)
+  sky = seed_sky(organizer, example_settings + `,"pointings_per_night":10`)
   fields = List.filled_by(10, i => Pointing { x: 500 + i % 5 * 1000, y: 1500 + i / 5 * 1000 })
-  for night in 1..=3 { observe(organizer, player, sky, night, fields) }
+  play(organizer, sky, 1, 3, [(player, nightly(fields, 3))])
   others = [1, 2, 3]
     .flat_map(night => shown_dots(player, sky, night))
     .filter(dot => not [mover, star_a, star_c].any(ids => ids.has(dot.id)))
@@ -1624,17 +1617,8 @@ test "near the edge, a candidate is kept and matched while one pointing covers w
     with scenarios {
   with_server(() => {
     (olga, ann, pair) = (sign_up("olga"), sign_up("ann"), [80650, 120742])
-    sky = seed_sky(olga, `"seed":2027`)
-    for night in 1..=18 {
-      pointings: List<Pointing> = match night {
-        8 => [Pointing { x: 4171, y: 45 }]
-        12 => [Pointing { x: 4447, y: 71 }]
-        else => []
-      }
-
-      observe(olga, ann, sky, night, pointings)
-    }
-
+    looks: List<Look> = [(8, Pointing { x: 4171, y: 45 }), (12, Pointing { x: 4447, y: 71 })]
+    sky = play_example(olga, 18, [(ann, looks)])
     link = link_of(sky, propose_ids(ann, sky, pair))
     expect ann.get(link).json_at("search")
       == `{"night":19,"x":{"low":4523,"high":5337},"y":{"low":-287,"high":520},`
@@ -1730,7 +1714,7 @@ test "a sky that's already saved keeps its name, and can go on without its organ
 fn set_up_customer(name: Str) -> Customer {
   (owner, spare) = (sign_up(name), log_in(name))
   (organizer, dots, star) = (sign_up("{name}2"), known_asteroids()[0], known_star())
-  sky = play(organizer, 3, [(owner, dots + star)])
+  sky = play_known(organizer, 3, [(owner, dots + star)])
   _ = propose(owner, sky, star[..3])
   _ = propose(owner, sky, dots[..3])
   _ = propose(owner, sky, dots[..2])
