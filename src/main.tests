@@ -414,11 +414,11 @@ test "links can be proposed after the last night, until three claims are refuted
 const example_settings = `"seed":2027`
 
 // In that sky, these are four stars and an asteroid.
-const star_a = [10973, 20470, 30174]
-const star_b = [10276, 20630, 30328]
-const star_c = [10059, 20247, 30733]
-const star_d = [10925, 20025, 30388]
-const mover = [10128, 20044, 30955]
+const star_a: List<Int> = [10973, 20470, 30174]
+const star_b: List<Int> = [10276, 20630, 30328]
+const star_c: List<Int> = [10059, 20247, 30733]
+const star_d: List<Int> = [10925, 20025, 30388]
+const mover: List<Int> = [10128, 20044, 30955]
 
 // These show all of those dots.
 const middle_looks: List<Look> = nightly([middle], 3)
@@ -771,7 +771,7 @@ test "a rival can't tell that a player has linked the same dots, or been refuted
     expect his.status() == 201 and refuted.status() == 201
     expect bo.delete(link_of(sky, hers)).status() == 404
     expect bo.delete(link_of(sky, his)).status() == 204
-    expect sweep(bo, sky) == 1
+    expect removed_by(sweep(bo, sky)) == 1
   })
 }
 
@@ -1224,43 +1224,33 @@ test "advice that races the night's end and a rival's claim is from before or af
   })
 }
 
-// The links that the tests of withdrawing and sweeping call by letter.
-const lettered: Map<Char, List<Int>> = Map.of_pairs([
-  ('A', [10128, 20044, 30955]),
-  ('B', [10973, 20470, 30174]),
-  ('C', [10276, 20630]),
-  ('D', [20470, 30481]),
-  ('E', [20412, 30883]),
-])
+// These candidates of the example's sky die on different nights.
+const star_pair: List<Int> = copy star_b[..2]
+const mixed_pair: List<Int> = [star_a[1], 30481]
+const edge_pair: List<Int> = [20412, 30883]
 
-fn dots_of(letter: Char) -> List<Int> { lettered.get(letter) else panic("there's no such link") }
+// The lists that `play_with_links` leaves Ann and Bo, newest first.
+const anns_links: List<List<Int>> = [edge_pair, mixed_pair, star_pair, star_a, mover]
+const bos_links: List<List<Int>> = [star_pair, star_a, mover]
 
-// Plays this many nights of the example's sky. After the third, Ann proposes A to E, and Bo A to C.
-fn play_lettered(olga: TestClient, ann: TestClient, bo: TestClient, nights: Int) -> Text {
+// Plays this many nights of the example's sky. Ann and Bo propose their links after the third.
+fn play_with_links(olga: TestClient, ann: TestClient, bo: TestClient, nights: Int) -> Text {
   looks = middle_looks + [(2, edge), (3, edge)]
   sky = play_example(olga, 3, [(ann, looks), (bo, looks)])
-  for (player, verdict, pairs) in [(ann, "discovered", "CDE"), (bo, "already_known", "C")] {
-    expect is_new(propose_ids(player, sky, dots_of('A')), verdict)
-    expect is_new(propose_ids(player, sky, dots_of('B')), "refuted")
-    for pair in pairs.chars {
-      expect is_new(propose_ids(player, sky, dots_of(pair)), "candidate")
-    }
+  for (player, verdict) in [(ann, "discovered"), (bo, "already_known")] {
+    expect is_new(propose_ids(player, sky, mover), verdict)
+    expect is_new(propose_ids(player, sky, star_a), "refuted")
+    expect is_new(propose_ids(player, sky, star_pair), "candidate")
   }
 
+  for pair in [mixed_pair, edge_pair] { expect is_new(propose_ids(ann, sky, pair), "candidate") }
   play(olga, sky, 4, nights)
   sky
 }
 
-// Returns the letters of the player's links, as they're listed.
-fn letters(player: TestClient, sky: Str) -> Text {
-  listed = player.get("{sky}/links")
-  var found = ""
-  for i in 0..listed.int_at("links.size") {
-    ids = json.decode<List<Dot>>(listed.json_at("links.{i}.dots")).map(dot => dot.id)
-    found.push_char(lettered.keys().first_where(it => dots_of(it) == ids) else '?')
-  }
-
-  found
+// Returns the ids of the dots of each of the player's links, newest first.
+fn listed_ids(player: TestClient, sky: Str) -> List<List<Int>> {
+  listed_links(player, sky).map(link => link.dots.map(dot => dot.id))
 }
 
 // Returns the catalog and the scores.
@@ -1271,25 +1261,27 @@ fn standings(member: TestClient, sky: Str) -> List<Text> {
 test "a player can withdraw their own refuted link, but not a discovery" with scenarios {
   with_server(() => {
     (olga, ann, bo) = (sign_up("olga"), sign_up("ann"), sign_up("bo"))
-    sky = play_lettered(olga, ann, bo, 4)
-    (refuted, before) = (link_of(sky, propose_ids(ann, sky, dots_of('B'))), standings(olga, sky))
+    sky = play_with_links(olga, ann, bo, 4)
+    (refuted, before) = (link_of(sky, propose_ids(ann, sky, star_a)), standings(olga, sky))
     expect bo.delete(refuted).status() == 404
     expect ann.delete(refuted).status() == 204
     for reply in [ann.get(refuted), ann.get("{refuted}/matches"), ann.delete(refuted)] {
       expect reply.status() == 404
     }
 
-    credited = ann.delete(link_of(sky, propose_ids(ann, sky, dots_of('A'))))
+    credited = ann.delete(link_of(sky, propose_ids(ann, sky, mover)))
     expect is_refused(credited, 409, "final")
-    expect bo.delete(link_of(sky, propose_ids(bo, sky, dots_of('A')))).status() == 204
-    expect letters(ann, sky) == "EDCA" and letters(bo, sky) == "CB"
+    expect bo.delete(link_of(sky, propose_ids(bo, sky, mover))).status() == 204
+    expect listed_ids(ann, sky) == [edge_pair, mixed_pair, star_pair, mover]
+      and listed_ids(bo, sky) == [star_pair, star_a]
     expect standings(olga, sky) == before
   })
 }
 
-// Returns how many links went.
-fn sweep(player: TestClient, sky: Str) -> Int {
-  reply = player.post("{sky}/sweep", "")
+fn sweep(player: TestClient, sky: Str) -> Reply { player.post("{sky}/sweep", "") }
+
+// Checks the form of a sweep's reply, and returns how many links went.
+fn removed_by(reply: Reply) -> Int {
   removed = reply.int_at("removed")
   expect reply.status() == 200 and reply.int_at("links.size") == removed
   expect reply.body == `{"removed":` + "{removed}" + `,"links":` + reply.json_at("links") + "}"
@@ -1299,19 +1291,24 @@ fn sweep(player: TestClient, sky: Str) -> Int {
 test "a sweep removes just the caller's links in that sky that are dead tonight" with scenarios {
   with_server(() => {
     (olga, ann, bo) = (sign_up("olga"), sign_up("ann"), sign_up("bo"))
-    (nights_ended, hers, his) = each(
-      (4, "DCA", "CA"),    // E is off the sky.
-      (6, "EDCA", "CA"),   // E's search reaches back into it.
-      (7, "EDA", "A"),     // C is too vague.
-      (8, "A", "A"),       // So are all the others.
-      (20, "EDCA", "CA"),  // There's no tonight.
+    (nights_ended, hers, his): (Int, List<List<Int>>, List<List<Int>>) = each(
+      // The edge pair is off the sky.
+      (4, [mixed_pair, star_pair, mover], [star_pair, mover]),
+      // Its search reaches back into the sky.
+      (6, [edge_pair, mixed_pair, star_pair, mover], [star_pair, mover]),
+      // The star pair is too vague.
+      (7, [edge_pair, mixed_pair, mover], [mover]),
+      // So are the other pairs.
+      (8, [mover], [mover]),
+      // There's no tonight.
+      (20, [edge_pair, mixed_pair, star_pair, mover], [star_pair, mover]),
     )
-    (sky, other) = (play_lettered(olga, ann, bo, nights_ended), play_lettered(olga, ann, bo, 8))
+    (sky, other) = (play_with_links(olga, ann, bo, nights_ended), play_with_links(olga, ann, bo, 8))
     before = standings(olga, sky)
-    expect sweep(ann, sky) == 5 - hers.size and letters(ann, sky) == hers
-    expect sweep(ann, sky) == 0
-    expect letters(bo, sky) == "CBA" and letters(ann, other) == "EDCBA"
-    expect sweep(bo, sky) == 3 - his.size and letters(bo, sky) == his
+    expect removed_by(sweep(ann, sky)) == 5 - hers.size and listed_ids(ann, sky) == hers
+    expect removed_by(sweep(ann, sky)) == 0
+    expect listed_ids(bo, sky) == bos_links and listed_ids(ann, other) == anns_links
+    expect removed_by(sweep(bo, sky)) == 3 - his.size and listed_ids(bo, sky) == his
     expect standings(olga, sky) == before
   })
 }
@@ -1319,16 +1316,16 @@ test "a sweep removes just the caller's links in that sky that are dead tonight"
 test "a swept link is gone for good, and its dots make a new one" with scenarios {
   with_server(() => {
     (olga, ann, bo) = (sign_up("olga"), sign_up("ann"), sign_up("bo"))
-    sky = play_lettered(olga, ann, bo, 4)
-    swept = ['E', 'B'].map(letter => link_of(sky, propose_ids(ann, sky, dots_of(letter))))
+    sky = play_with_links(olga, ann, bo, 4)
+    swept = [edge_pair, star_a].map(ids => link_of(sky, propose_ids(ann, sky, ids)))
     expect ann.get(swept[0]).json_at("search.y") == `{"low":5006,"high":5114}`
-    expect sweep(ann, sky) == 2
+    expect removed_by(sweep(ann, sky)) == 2
 
     restart()
-    expect letters(ann, sky) == "DCA"
-    expect is_new(propose_ids(ann, sky, dots_of('E')), "candidate")
-    expect is_new(propose_ids(ann, sky, dots_of('B')), "refuted")
-    expect letters(ann, sky) == "BEDCA"
+    expect listed_ids(ann, sky) == [mixed_pair, star_pair, mover]
+    expect is_new(propose_ids(ann, sky, edge_pair), "candidate")
+    expect is_new(propose_ids(ann, sky, star_a), "refuted")
+    expect listed_ids(ann, sky) == [star_a, edge_pair, mixed_pair, star_pair, mover]
     for link in swept {
       for reply in [ann.get(link), ann.get("{link}/matches"), ann.delete(link)] {
         expect reply.status() == 404
@@ -1340,39 +1337,40 @@ test "a swept link is gone for good, and its dots make a new one" with scenarios
 test "a sweep is refused just as the list of links is" with scenarios {
   with_server(() => {
     (olga, ann, bo) = (sign_up("olga"), sign_up("ann"), sign_up("bo"))
-    sky = play_lettered(olga, ann, bo, 4)
-    expect sweep(sign_up("cy"), sky) == 0
-    expect is_refused(olga.post("{sky}/sweep", ""), 403, "knows_seed")
+    sky = play_with_links(olga, ann, bo, 4)
+    expect removed_by(sweep(sign_up("cy"), sky)) == 0
+    expect is_refused(sweep(olga, sky), 403, "knows_seed")
     refusals: List<(TestClient, Text, Int)> = [
       (anonymous(), sky, 401),
       (olga, sky, 403),
       (ann, "/skies/nowhere", 404),
     ]
     for (caller, path, status) in refusals {
-      reply = caller.post("{path}/sweep", "")
+      reply = sweep(caller, path)
       expect reply.status() == status and reply.body == caller.get("{path}/links").body
     }
 
-    expect letters(ann, sky) == "EDCBA"
+    expect listed_ids(ann, sky) == anns_links
   })
 }
 
-// B is dead already, and C dies as night 7 ends.
+// The refuted link is dead already, and the star pair dies as night 7 ends.
 test "sweeps that race a withdrawal and the night's end remove each link once" with scenarios {
   with_server(() => {
     (olga, ann, bo) = (sign_up("olga"), sign_up("ann"), sign_up("bo"))
-    sky = play_lettered(olga, ann, bo, 6)
-    refuted = link_of(sky, propose_ids(ann, sky, dots_of('B')))
+    sky = play_with_links(olga, ann, bo, 6)
+    refuted = link_of(sky, propose_ids(ann, sky, star_a))
     replies = simulate(only: [], () => tasks.map_index(4, i => match i {
       0 => ann.delete(refuted)
       1 => end_night(olga, sky, 7)
-      else => ann.post("{sky}/sweep", "")
+      else => sweep(ann, sky)
     }))
 
     expect replies[0].status() is 204 | 404 and replies[1].status() == 200
     removed = replies.count(it => it.status() == 204) + replies[2..].sum(it => it.int_at("removed"))
-    left = letters(ann, sky)
-    expect (removed == 1 and left == "EDCA") or (removed == 2 and left == "EDA")
+    left = listed_ids(ann, sky)
+    expect (removed == 1 and left == [edge_pair, mixed_pair, star_pair, mover])
+      or (removed == 2 and left == [edge_pair, mixed_pair, mover])
   })
 }
 
@@ -1383,7 +1381,7 @@ fn discard(player: TestClient, sky: Str, link: Reply, how: Removal) {
   expect is_new(link, "refuted")
   match how {
     :withdraw => expect player.delete(link_of(sky, link)).status() == 204
-    :sweep => expect sweep(player, sky) == 1
+    :sweep => expect removed_by(sweep(player, sky)) == 1
   }
 }
 
@@ -1517,37 +1515,42 @@ test "a sweep says which links went, newest first" with scenarios {
     expect is_new(propose_ids(ann, sky, mover[..2]), "candidate")
     expect is_new(propose_ids(ann, sky, star_a), "refuted")
     play(olga, sky, 4, 7)
-    expect ann.post("{sky}/sweep", "").body
+    expect sweep(ann, sky).body
       == `{"removed":2,"links":[{"status":"refuted","dots":[10973,20470,30174]},`
         + `{"status":"candidate","dots":[10128,20044]}]}`
-    expect ann.post("{sky}/sweep", "").body == `{"removed":0,"links":[]}`
+    expect sweep(ann, sky).body == `{"removed":0,"links":[]}`
   })
 }
 
 data Listed is Json { id: Text, status: Text, dots: List<Dot> }
 
+// Returns every page of the player's links.
 fn listed_links(player: TestClient, sky: Str) -> List<Listed> {
-  json.decode<List<Listed>>(player.get("{sky}/links").json_at("links"))
+  var from = "", listed = List<Listed>()
+  loop {
+    page = player.get("{sky}/links?limit=200&from={from}")
+    listed.append(json.decode<List<Listed>>(page.json_at("links")))
+    if page.json_at("next") == "null" { return listed }
+    from = page.text_at("next")
+  }
 }
 
 type Pick = Int where 0 <= it < 5
 type Picks = List<Pick> where it.size <= 6
 type Rounds = List<(Picks, Pick)> where it.size <= 3
 
-// Each round proposes some of the lettered links, lets some nights pass, and then sweeps.
+// Each round proposes some of Ann's links again, lets some nights pass, and then sweeps.
 test "a sweep's reply has just what has gone from the list, in the list's order" (rounds: Rounds)
     with scenarios {
   with_server(() => {
     (olga, ann, bo) = (sign_up("olga"), sign_up("ann"), sign_up("bo"))
-    sky = play_lettered(olga, ann, bo, 3)
+    sky = play_with_links(olga, ann, bo, 3)
     for (picks, nights) in rounds {
-      for pick in picks {
-        _ = propose_ids(ann, sky, lettered.values()[pick].reversed())
-      }
+      for pick in picks { _ = propose_ids(ann, sky, anns_links[pick].reversed()) }
 
       for _ in 0..nights { _ = end_night(olga, sky, ann.get(sky).int_at("tonight")) }
       before = listed_links(ann, sky)
-      reply = ann.post("{sky}/sweep", "")
+      reply = sweep(ann, sky)
       after = listed_links(ann, sky)
       gone = before.filter(link => not after.has(link))
       expect reply.int_at("removed") == gone.size
@@ -1578,24 +1581,15 @@ fn fill_list(organizer: TestClient, player: TestClient, first: [List<Int>]) -> T
   sky
 }
 
-fn count_links(player: TestClient, sky: Str) -> Int {
-  var from = "", count = 0
-  loop {
-    page = player.get("{sky}/links?limit=200&from={from}")
-    count += page.int_at("links.size")
-    if page.json_at("next") == "null" { return count }
-    from = page.text_at("next")
-  }
-}
-
 test "a full list takes a claim that completes a candidate, and no other new link" with scenarios {
   set_time_limit(5m)
   with_server(() => {
     (olga, ann) = (sign_up("olga"), sign_up("ann"))
     sky = fill_list(olga, ann, [mover[..2], star_a[..2]])
-    expect is_new(propose_ids(ann, sky, mover), "discovered") and count_links(ann, sky) == 2_000
+    expect is_new(propose_ids(ann, sky, mover), "discovered")
+      and listed_links(ann, sky).size == 2_000
     expect is_refused(propose_ids(ann, sky, star_c), 409, "too_many_links")
-    expect is_new(propose_ids(ann, sky, star_a), "refuted") and count_links(ann, sky) == 2_001
+    expect is_new(propose_ids(ann, sky, star_a), "refuted") and listed_links(ann, sky).size == 2_001
     expect propose_ids(ann, sky, star_a[..2]).status() == 200
     expect is_refused(propose_ids(ann, sky, star_c[..2]), 409, "too_many_links")
   })
@@ -1623,7 +1617,7 @@ test "near the edge, a candidate is kept and matched while one pointing covers w
     expect ann.get(link).json_at("search")
       == `{"night":19,"x":{"low":4523,"high":5337},"y":{"low":-287,"high":520},`
         + `"aim":{"x":4761,"y":270},"too_vague":false}`
-    expect sweep(ann, sky) == 0
+    expect removed_by(sweep(ann, sky)) == 0
     observe(olga, ann, sky, 19, [Pointing { x: 4761, y: 270 }])
     expect columns(ann.get("{link}/matches"), "matches", ["id", "offset"]) == ["190815 74"]
 
