@@ -1,5 +1,5 @@
 // These tests run the real server on a simulated network, disk and clock.
-import json { Json }
+import json
 import tasks
 import server/access_test { Customer }
 import server/request_search
@@ -7,17 +7,22 @@ import server/rules
 import server/scenarios { Reply, TestClient, anonymous, kill, main_host, move_clock, start, wait }
 import server/two_worlds
 import ./dots { Dot, Magnitude, Night }
+import ./fixtures {
+  aim_at, known_asteroids, known_heavens, known_settings, known_specks, known_star,
+}
 import ./heavens { Cloud, Detection, Heavens, Pointing, Seed }
-import ./helpers {
-  Look, aim_at, is_new, is_refused, link_of, nightly, observe, restart, sky_of, end_night,
-  known_asteroids, known_heavens, known_settings, known_specks, known_star, log_in, play,
-  play_known, point, propose, propose_ids, seed_sky, server_time, shown_dots, sign_up, stop_clock,
+import ./scenes/example {
+  edge, example_settings, first_looks, guess_hourly, later_looks, middle, middle_looks, mover,
+  play_example, star_a, star_b, star_c, star_d,
+}
+import ./scenes/steps {
+  Look, columns, end_night, is_new, is_refused, link_of, listed_links, log_in, nightly, observe,
+  play, play_known, point, propose, propose_ids, removed_by, restart, says_to_wait, seed_sky,
+  server_time, shown_dots, sign_up, sky_of, stop_clock, sweep, time_of, with_server,
 }
 import ./searches
 import ./state { Sky }
 import ./tracks { Track }
-
-fn with_server(scene: fn()) { scenarios.run(main, scene) }
 
 test "a sky is seeded once for each idempotency key, and its seed isn't shown" with scenarios {
   with_server(() => {
@@ -130,9 +135,6 @@ test "a clock that's set back doesn't cut a timed night short, or stop the timer
     expect olga.get(sky).int_at("tonight") == 2
   })
 }
-
-const middle = Pointing { x: 2500, y: 2500 }
-const edge = Pointing { x: 3250, y: 4800 }
 
 test "a player gets the dots of their last queue, once the night has ended" with scenarios {
   with_server(() => {
@@ -408,54 +410,6 @@ test "links can be proposed after the last night, until three claims are refuted
     expect bo.get("{sky}/scores").json_at("scores")
       == `[{"player":"ann","discoveries":1,"latest_object":1}]`
   })
-}
-
-// The sky of README.md's example.
-const example_settings = `"seed":2027`
-
-// In that sky, these are four stars and an asteroid.
-const star_a: List<Int> = [10973, 20470, 30174]
-const star_b: List<Int> = [10276, 20630, 30328]
-const star_c: List<Int> = [10059, 20247, 30733]
-const star_d: List<Int> = [10925, 20025, 30388]
-const mover: List<Int> = [10128, 20044, 30955]
-
-// These show all of those dots.
-const middle_looks: List<Look> = nightly([middle], 3)
-
-// These also follow the aim of the mover's first two dots, so two fields overlap on night 3.
-const first_looks: List<Look> = [(3, Pointing { x: 2435, y: 2353 })] + middle_looks
-
-// These catch the mover again, as dots 50126 and 80555.
-const later_looks: List<Look> = [
-  (5, Pointing { x: 2311, y: 2309 }),
-  (8, Pointing { x: 2125, y: 2243 }),
-]
-
-// Seeds the example's sky, and plays its first nights.
-fn play_example(organizer: TestClient, nights: Int, plans: [(TestClient, List<Look>)]) -> Text {
-  sky = seed_sky(organizer, example_settings)
-  play(organizer, sky, 1, nights, plans)
-  sky
-}
-
-fn time_of(link: Reply) -> Moment { json.decode<Moment>(link.json_at("proposed_at")) }
-
-fn says_to_wait(reply: Reply, until: Moment) -> Bool {
-  is_refused(reply, 409, "too_many_refuted")
-    and reply.text_at("message").contains(json.encode(until).trim_chars(`"`))
-}
-
-// Has three claims refuted, an hour apart, and returns the time of the first.
-fn guess_hourly(player: TestClient, sky: Str) -> Moment {
-  first = propose_ids(player, sky, star_a)
-  expect is_new(first, "refuted")
-  for i, star in [star_b, star_c] {
-    stop_clock(time_of(first) + 1h * (i + 1))
-    expect is_new(propose_ids(player, sky, star), "refuted")
-  }
-
-  time_of(first)
 }
 
 test "after the season, three refuted claims stop a player until the first is 24 hours old"
@@ -940,13 +894,6 @@ test "replies to links, and their order, are the same whatever the dots really a
   })
 }
 
-// Returns a line for each of the list's dots, with these of its fields.
-fn columns(reply: Reply, list: Str, fields: [Str]) -> List<Text> {
-  List.filled_by(reply.int_at("{list}.size"), i => {
-    fields.map(field => reply.json_at("{list}.{i}.{field}").replace(`"`, "")).join(" ")
-  })
-}
-
 fn blink(player: TestClient, sky: Str, night: Int, query: Str = "") -> List<Text> {
   columns(player.get("{sky}/nights/{night}/blink{query}"), "dots", ["id", "mark", "twin"])
 }
@@ -1278,16 +1225,6 @@ test "a player can withdraw their own refuted link, but not a discovery" with sc
   })
 }
 
-fn sweep(player: TestClient, sky: Str) -> Reply { player.post("{sky}/sweep", "") }
-
-// Checks the form of a sweep's reply, and returns how many links went.
-fn removed_by(reply: Reply) -> Int {
-  removed = reply.int_at("removed")
-  expect reply.status() == 200 and reply.int_at("links.size") == removed
-  expect reply.body == `{"removed":` + "{removed}" + `,"links":` + reply.json_at("links") + "}"
-  removed
-}
-
 test "a sweep removes just the caller's links in that sky that are dead tonight" with scenarios {
   with_server(() => {
     (olga, ann, bo) = (sign_up("olga"), sign_up("ann"), sign_up("bo"))
@@ -1520,19 +1457,6 @@ test "a sweep says which links went, newest first" with scenarios {
         + `{"status":"candidate","dots":[10128,20044]}]}`
     expect sweep(ann, sky).body == `{"removed":0,"links":[]}`
   })
-}
-
-data Listed is Json { id: Text, status: Text, dots: List<Dot> }
-
-// Returns every page of the player's links.
-fn listed_links(player: TestClient, sky: Str) -> List<Listed> {
-  var from = "", listed = List<Listed>()
-  loop {
-    page = player.get("{sky}/links?limit=200&from={from}")
-    listed.append(json.decode<List<Listed>>(page.json_at("links")))
-    if page.json_at("next") == "null" { return listed }
-    from = page.text_at("next")
-  }
 }
 
 type Pick = Int where 0 <= it < 5

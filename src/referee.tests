@@ -1,7 +1,6 @@
 // These call `record` itself, to cover more days than a scene has time for.
 import ./dots { Dot }
-import ./heavens { Pointing }
-import ./helpers { known_asteroids, known_heavens, known_star }
+import ./fixtures { aim_at, known_asteroids, known_heavens, known_star }
 import ./sightings
 import ./state { Queue, Sky }
 import ./withdrawals
@@ -21,7 +20,7 @@ fn game_after(nights_ended: Int) -> State {
 
   (star, mover) = (known_star(), known_asteroids()[0])
   for i in 0..6 {
-    pointings = [star[i], mover[i]].map(dot => Pointing { x: dot.x, y: dot.y })
+    pointings = [star[i], mover[i]].map(aim_at)
     state.queues.put(("ann", "sky", i + 1), Queue { pointings })
   }
 

@@ -1,8 +1,13 @@
-// The steps that the scenes share.
-import json
+// The steps that the scenes share. A scene runs the real server on a simulated network, disk and
+// clock.
+import json { Json }
 import server/scenarios { Reply, TestClient, anonymous, as_user, kill, main_host, start }
-import ./dots { Dot }
-import ./heavens { Heavens, Pointing, Seed, Source }
+import ../dots { Dot }
+import ../fixtures { aim_at, known_settings }
+import ../heavens { Pointing }
+import ../main
+
+pub fn with_server(scene: fn()) { scenarios.run(main.main, scene) }
 
 pub fn restart() {
   kill()
@@ -25,6 +30,13 @@ pub fn is_refused(reply: Reply, status: Int, code: Str) -> Bool {
   reply.status() == status and reply.text_at("error") == code
 }
 
+// Returns a line for each of the list's dots, with these of its fields.
+pub fn columns(reply: Reply, list: Str, fields: [Str]) -> List<Text> {
+  List.filled_by(reply.int_at("{list}.size"), i => {
+    fields.map(field => reply.json_at("{list}.{i}.{field}").replace(`"`, "")).join(" ")
+  })
+}
+
 pub fn sign_up(name: Str) -> TestClient {
   as_user(name).with_login(anonymous().post("/join", "name={name}&password={name}+password", :form))
 }
@@ -42,13 +54,13 @@ pub fn seed_sky(organizer: TestClient, settings: Str) -> Text {
 // Returns the path of the sky that the reply shows.
 pub fn sky_of(reply: Reply) -> Text { "/skies/{reply.text_at("id")}" }
 
-pub fn end_night(organizer: TestClient, sky: Str, night: Int) -> Reply {
-  organizer.post("{sky}/nights/{night}/end", "")
-}
-
 pub fn point(player: TestClient, sky: Str, night: Int, pointings: [Pointing]) -> Reply {
   body = `{"pointings":` + json.encode(pointings) + "}"
   player.put("{sky}/nights/{night}/pointings", body)
+}
+
+pub fn end_night(organizer: TestClient, sky: Str, night: Int) -> Reply {
+  organizer.post("{sky}/nights/{night}/end", "")
 }
 
 // A pointing, and the night that it's for.
@@ -90,6 +102,14 @@ pub fn observe(
   play(organizer, sky, night, night, [(player, pointings.map(pointing => (night, pointing)))])
 }
 
+// Seeds the known sky and plays its first nights, with each player pointing at each of their dots.
+pub fn play_known(organizer: TestClient, nights: Int, targets: [(TestClient, List<Dot>)]) -> Text {
+  sky = seed_sky(organizer, known_settings)
+  plans = targets.map(((player, dots)) => (player, dots.map(dot => (Int(dot.night), aim_at(dot)))))
+  play(organizer, sky, 1, nights, plans)
+  sky
+}
+
 // Returns the dots of all the player's exposures for this night, as they were sent.
 pub fn shown_dots(player: TestClient, sky: Str, night: Int) -> List<Dot> {
   reply = player.get("{sky}/nights/{night}/exposures")
@@ -112,67 +132,36 @@ pub fn propose_ids(player: TestClient, sky: Str, ids: [Int]) -> Reply {
 // Returns the path of the link that the reply shows.
 pub fn link_of(sky: Str, reply: Reply) -> Text { "{sky}/links/{reply.text_at("id")}" }
 
+pub fn time_of(link: Reply) -> Moment { json.decode<Moment>(link.json_at("proposed_at")) }
+
 pub fn is_new(link: Reply, status: Str) -> Bool {
   link.status() == 201 and link.text_at("status") == status
 }
 
-pub fn aim_at(dot: Dot) -> Pointing { Pointing { x: dot.x, y: dot.y } }
+pub fn says_to_wait(reply: Reply, until: Moment) -> Bool {
+  is_refused(reply, 409, "too_many_refuted")
+    and reply.text_at("message").contains(json.encode(until).trim_chars(`"`))
+}
 
-// A sky whose contents the tests know. It's sparse, since some of them send thousands of requests.
-pub const known_settings = `"seed":7,"stars":40,"asteroids":10,"specks_per_night":10,"cloud_percent":0,"pointings_per_night":10`
+pub data Listed is Json { id: Text, status: Text, dots: List<Dot> }
 
-pub fn known_heavens() -> Heavens {
-  Heavens {
-    seed: Seed(7),
-    nights: 20,
-    stars: 40,
-    asteroids: 10,
-    specks_per_night: 10,
-    cloud_percent: 0,
+// Returns every page of the player's links.
+pub fn listed_links(player: TestClient, sky: Str) -> List<Listed> {
+  var from = "", listed = List<Listed>()
+  loop {
+    page = player.get("{sky}/links?limit=200&from={from}")
+    listed.append(json.decode<List<Listed>>(page.json_at("links")))
+    if page.json_at("next") == "null" { return listed }
+    from = page.text_at("next")
   }
 }
 
-// Returns the dots of nights 1 to 6, for each asteroid that shows on all of them.
-pub fn known_asteroids() -> List<List<Dot>> {
-  var seen = Map<Source, List<Dot>>()
-  for night in 1..=6 {
-    for found in known_heavens().detections(night) {
-      if found.source is :asteroid(_) and found.dot.magnitude <= 22.0 {
-        seen.get_or_insert(found.source, []).push(found.dot)
-      }
-    }
-  }
+pub fn sweep(player: TestClient, sky: Str) -> Reply { player.post("{sky}/sweep", "") }
 
-  seen.values().filter(dots => dots.size == 6)
-}
-
-// Returns the dots of nights 1 to 6 of one bright star.
-pub fn known_star() -> List<Dot> {
-  first = known_heavens()
-      .detections(1)
-      .filter(it => it.source is :star)
-      .min_by(it => it.dot.magnitude)
-    else panic("the sky has stars")
-  List.filled_by(6, i => {
-    nearest = known_heavens()
-      .detections(i + 1)
-      .min_by(it => (it.dot.x - first.dot.x).abs() + (it.dot.y - first.dot.y).abs())
-    nearest?.dot else panic("the sky has dots")
-  })
-}
-
-// Returns one bright speck from each of nights 1 to 6.
-pub fn known_specks() -> List<Dot> {
-  List.filled_by(6, i => {
-    specks = known_heavens().detections(i + 1).filter(it => it.source is :speck)
-    specks.min_by(it => it.dot.magnitude)?.dot else panic("the sky has specks")
-  })
-}
-
-// Seeds the known sky and plays its first nights, with each player pointing at each of their dots.
-pub fn play_known(organizer: TestClient, nights: Int, targets: [(TestClient, List<Dot>)]) -> Text {
-  sky = seed_sky(organizer, known_settings)
-  plans = targets.map(((player, dots)) => (player, dots.map(dot => (Int(dot.night), aim_at(dot)))))
-  play(organizer, sky, 1, nights, plans)
-  sky
+// Checks the form of a sweep's reply, and returns how many links went.
+pub fn removed_by(reply: Reply) -> Int {
+  removed = reply.int_at("removed")
+  expect reply.status() == 200 and reply.int_at("links.size") == removed
+  expect reply.body == `{"removed":` + "{removed}" + `,"links":` + reply.json_at("links") + "}"
+  removed
 }
