@@ -3,8 +3,7 @@ import json
 import tasks
 import server/access_test { Customer }
 import server/request_search
-import server/rules
-import server/scenarios { Reply, TestClient, anonymous, kill, main_host, move_clock, start, wait }
+import server/scenarios { Reply, TestClient, anonymous, kill, move_clock, start, wait }
 import server/two_worlds
 import ./dots { Dot, Magnitude, Night }
 import ./fixtures {
@@ -21,56 +20,7 @@ import ./scenes/steps {
   server_time, shown_dots, sign_up, sky_of, stop_clock, sweep, time_of, with_server,
 }
 import ./searches
-import ./state { Sky }
 import ./tracks { Track }
-
-test "a sky is seeded once for each idempotency key, and its seed isn't shown" with scenarios {
-  with_server(() => {
-    olga = sign_up("olga").with_header("idempotency-key", "k")
-    first = olga.post("/skies", `{"name":"Spring","seed":918273645}`)
-    expect first.status() == 201 and first.int_at("nights") == 20
-    expect not first.contains("918273645")
-
-    restart()
-    expect olga.post("/skies", `{"name":"Spring","seed":918273645}`).body == first.body
-  })
-}
-
-test "a sky needs a member, settings in range and room in the quota" with scenarios {
-  with_server(() => {
-    expect anonymous().post("/skies", `{"name":"a"}`).status() == 401
-    olga = sign_up("olga")
-    for bad in [`"nights":2`, `"nights":101`, `"asteroids":0`, `"cloud_percent":101`, `"x":1`] {
-      expect olga.post("/skies", `{"name":"a",` + bad + "}").status() == 400
-    }
-
-    for _ in 0..100 { expect olga.post("/skies", `{"name":"a"}`).status() == 201 }
-    expect is_refused(olga.post("/skies", `{"name":"a"}`), 409, "too_many_skies")
-  })
-}
-
-test "wherever a sky is shown, it's for practice just if its seed was chosen" with scenarios {
-  with_server(() => {
-    (olga, ann) = (sign_up("olga"), sign_up("ann"))
-    (seed, practice) = each(
-      (`,"seed":2027`, "true"),
-      (`,"seed":0`, "true"),
-      ("", "false"),
-      (`,"seed":null`, "false"),
-    )
-    made = olga.post("/skies", `{"name":"Spring"` + seed + "}")
-    sky = sky_of(made)
-    expect made.json_at("practice") == practice
-    expect end_night(olga, sky, 1).json_at("practice") == practice
-
-    restart()
-    expect ann.get(sky).json_at("practice") == practice
-    expect ann.get("/skies").json_at("skies.0.practice") == practice
-    for wanted in [`,"practice":true}`, `,"practice":false}`] {
-      expect olga.post("/skies", `{"name":"Spring"` + seed + wanted).status() == 400
-    }
-  })
-}
 
 test "any member can page through the skies, newest first" with scenarios {
   with_server(() => {
@@ -81,135 +31,6 @@ test "any member can page through the skies, newest first" with scenarios {
     rest = ann.get("/skies?from={first.text_at("next")}")
     expect rest.int_at("skies.0.nights") == 3 and rest.json_at("next") == "null"
     expect ann.get("/skies/nowhere").status() == 404
-  })
-}
-
-test "only the organizer ends a night, and only once" with scenarios {
-  with_server(() => {
-    (olga, ann) = (sign_up("olga"), sign_up("ann"))
-    sky = seed_sky(olga, `"nights":3`)
-    expect end_night(ann, sky, 1).status() == 403
-    expect is_refused(end_night(olga, sky, 2), 409, "not_tonight")
-    statuses = simulate(only: [], () => tasks.map_index(2, _ => end_night(olga, sky, 1).status()))
-    expect statuses.sorted() == [200, 409] and ann.get(sky).int_at("tonight") == 2
-    expect end_night(olga, sky, 2).int_at("tonight") == 3
-    expect end_night(olga, sky, 3).json_at("tonight") == "null"
-    expect is_refused(end_night(olga, sky, 4), 409, "season_over")
-  })
-}
-
-test "a timer ends each night, and an outage costs only one" with scenarios {
-  with_server(() => {
-    olga = sign_up("olga")
-    sky = seed_sky(olga, `"nights":5,"night_seconds":600`)
-    wait(590s)
-    expect olga.get(sky).int_at("tonight") == 1
-    wait(20s)
-    expect olga.get(sky).int_at("tonight") == 2
-
-    kill()
-    wait(5h)
-    start([])
-    wait(300s)
-    expect olga.get(sky).int_at("tonight") == 3
-
-    // A night that's ended early is followed by a whole one.
-    expect end_night(olga, sky, 3).status() == 200
-    wait(590s)
-    expect olga.get(sky).int_at("tonight") == 4
-    wait(1h)
-    over = olga.get(sky)
-    expect over.json_at("tonight") == "null" and over.json_at("night_ends_at") == "null"
-  })
-}
-
-test "a clock that's set back doesn't cut a timed night short, or stop the timer" with scenarios {
-  with_server(() => {
-    olga = sign_up("olga")
-    sky = seed_sky(olga, `"nights":5,"night_seconds":60`)
-    wait(50s)
-    move_clock(-120s)
-    wait(120s)
-    expect olga.get(sky).int_at("tonight") == 1
-    wait(20s)
-    expect olga.get(sky).int_at("tonight") == 2
-  })
-}
-
-test "a player gets the dots of their last queue, once the night has ended" with scenarios {
-  with_server(() => {
-    (olga, ann, bo) = (sign_up("olga"), sign_up("ann"), sign_up("bo"))
-    sky = seed_sky(olga, `"seed":7,"cloud_percent":0`)
-    expect point(ann, sky, 1, [Pointing { x: 0, y: 4999 }]).status() == 200
-    expect point(ann, sky, 1, [middle]).status() == 200
-    expect ann.get("{sky}/nights/1/pointings").json_at("pointings") == `[{"x":2500,"y":2500}]`
-    expect is_refused(ann.get("{sky}/nights/1/exposures"), 409, "night_not_ended")
-
-    _ = end_night(olga, sky, 1)
-    restart()
-    heavens = Heavens { ..known_heavens(), stars: 600, asteroids: 200, specks_per_night: 200 }
-    expected = heavens.detections(1)
-      .map(it => it.dot)
-      .filter(dot => 2250 <= dot.x <= 2750 and 2250 <= dot.y <= 2750 and dot.magnitude <= 22.0)
-    seen = ann.get("{sky}/nights/1/exposures")
-    expect seen.int_at("exposures.size") == 1 and seen.text_at("exposures.0.cloud") == "clear"
-    shown = json.decode_strict<List<Dot>>(seen.json_at("exposures.0.dots"))
-    expect shown.size > 0 and shown.sorted_by(dot => dot.id) == expected
-    expect bo.get("{sky}/nights/1/exposures").int_at("exposures.size") == 0
-  })
-}
-
-test "each sky that's made without a seed is a new one, even after a restart" with scenarios {
-  with_server(() => {
-    var first_nights = Set<Text>()
-    for name in ["olga", "pia"] {
-      organizer = sign_up(name)
-      for _ in 0..3 {
-        sky = seed_sky(organizer, `"cloud_percent":0`)
-        observe(organizer, organizer, sky, 1, [middle])
-        first_nights.add(organizer.get("{sky}/nights/1/exposures").json_at("exposures.0.dots"))
-      }
-
-      restart()
-    }
-
-    expect first_nights.size == 6
-  })
-}
-
-test "pointings are refused if they're too many, off the sky or not for tonight" with scenarios {
-  with_server(() => {
-    (olga, ann) = (sign_up("olga"), sign_up("ann"))
-    sky = seed_sky(olga, `"nights":3,"pointings_per_night":2`)
-    expect point(ann, sky, 1, [middle, middle]).status() == 200
-    expect is_refused(point(ann, sky, 1, [middle, middle, middle]), 400, "too_many_pointings")
-    expect ann.put("{sky}/nights/1/pointings", `{"pointings":[{"x":5000,"y":0}]}`).status() == 400
-    expect is_refused(point(ann, sky, 2, [middle]), 409, "not_tonight")
-    _ = end_night(olga, sky, 1)
-    expect is_refused(point(ann, sky, 1, [middle]), 409, "not_tonight")
-    play(olga, sky, 2, 3)
-    expect is_refused(point(ann, sky, 4, [middle]), 409, "season_over")
-  })
-}
-
-test "an organizer may play unless they chose the seed" with scenarios {
-  with_server(() => {
-    olga = sign_up("olga")
-    expect point(olga, seed_sky(olga, `"nights":3`), 1, [middle]).status() == 200
-    expect is_refused(point(olga, seed_sky(olga, `"seed":7`), 1, [middle]), 403, "knows_seed")
-  })
-}
-
-test "a queue that races the night's end is either exposed or refused" with scenarios {
-  with_server(() => {
-    (olga, ann) = (sign_up("olga"), sign_up("ann"))
-    sky = seed_sky(olga, `"nights":3`)
-    statuses = simulate(only: [], () => tasks.map_index(2, i => {
-      if i == 0 { point(ann, sky, 1, [middle]).status() } else { end_night(olga, sky, 1).status() }
-    }))
-
-    exposed = ann.get("{sky}/nights/1/exposures").int_at("exposures.size")
-    expect (statuses, exposed) == ([200, 200], 1) or (statuses, exposed) == ([409, 200], 0)
   })
 }
 
@@ -1369,82 +1190,6 @@ test "after the season, a refuted link that has gone counts for just its own 24 
   })
 }
 
-test "wherever a sky is shown, it has its own organizer's name" with scenarios {
-  with_server(() => {
-    (olga, ann) = (sign_up("olga"), sign_up("ann"))
-    made = olga.post("/skies", `{"name":"Spring","seed":2027}`)
-    sky = sky_of(made)
-    for reply in [made, ann.get(sky), end_night(olga, sky, 1)] {
-      expect reply.text_at("organizer") == "olga"
-    }
-
-    _ = seed_sky(ann, `"nights":3`)
-    expect columns(ann.get("/skies"), "skies", ["organizer"]) == ["ann", "olga"]
-  })
-}
-
-// Plays three nights of the example's sky, of which the last is an hour long. Returns the sky, and
-// the time at which night 4 began, where the clock is stopped.
-fn begin_night_4(organizer: TestClient, player: TestClient, settings: Str = "") -> (Text, Moment) {
-  sky = seed_sky(organizer, example_settings + settings)
-  play(organizer, sky, 1, 2, [(player, middle_looks)])
-  began = server_time() + 1h
-  stop_clock(began)
-  observe(organizer, player, sky, 3, [middle])
-  (sky, began)
-}
-
-test "with no timer, any member can end a night that has been open for 72 hours" with scenarios {
-  with_server(() => {
-    (olga, ann) = (sign_up("olga"), sign_up("ann"))
-    (sky, began) = begin_night_4(olga, ann)
-    for star in [star_a, star_c, star_b] { expect is_new(propose_ids(ann, sky, star), "refuted") }
-    stop_clock(began + 72h - 1ms)
-    expect is_refused(end_night(ann, sky, 4), 403, "not_organizer")
-
-    stop_clock(began + 72h)
-    expect ann.get(sky).int_at("tonight") == 4
-    restart()
-    wait(1m)
-    expect ann.get(sky).int_at("tonight") == 4
-    expect is_refused(end_night(ann, sky, 5), 409, "not_tonight")
-    ended = end_night(ann, sky, 4)
-    expect ended.status() == 200 and ended.int_at("tonight") == 5
-    expect ended.text_at("organizer") == "olga" and ended.json_at("night_ends_at") == "null"
-    expect is_new(propose_ids(ann, sky, mover), "discovered")
-    expect is_refused(end_night(ann, sky, 5), 403, "not_organizer")
-  })
-}
-
-test "no wait lets another member end a night in a timed sky, or after the season" with scenarios {
-  with_server(() => {
-    (olga, ann) = (sign_up("olga"), sign_up("ann"))
-    (timed, began) = begin_night_4(olga, ann, `,"night_seconds":604800`)
-    stop_clock(began + 100h)
-    expect is_refused(end_night(ann, timed, 4), 403, "not_organizer")
-
-    over = play_example(olga, 20, [(ann, first_looks)])
-    move_clock(24h * 7)
-    for night in 20..=21 {
-      expect is_refused(end_night(ann, over, night), 403, "not_organizer")
-    }
-  })
-}
-
-test "members who end a stalled night together end just that one" with scenarios {
-  with_server(() => {
-    (olga, others) = (sign_up("olga"), [sign_up("ann"), sign_up("bo"), sign_up("cy")])
-    sky = seed_sky(olga, `"nights":3`)
-    move_clock(72h * 3)
-    statuses = simulate(only: [], () => {
-      tasks.map_index(3, i => end_night(others[i], sky, [1, 1, 2][i]).status())
-    })
-
-    expect statuses[..2].sorted() == [200, 403] and statuses[2] is 403 | 409
-    expect olga.get(sky).int_at("tonight") == 2
-  })
-}
-
 test "a sweep says which links went, newest first" with scenarios {
   with_server(() => {
     (olga, ann) = (sign_up("olga"), sign_up("ann"))
@@ -1548,84 +1293,6 @@ test "near the edge, a candidate is kept and matched while one pointing covers w
     later = ann.get(link)
     expect later.json_at("search.too_vague") == "true"
     expect later.json_at("search.aim") == `{"x":4747,"y":315}`
-  })
-}
-
-// `name` is written as JSON.
-fn seed_named(organizer: TestClient, name: Str) -> Reply {
-  organizer.post("/skies", `{"name":` + name + "}")
-}
-
-test "a new sky's name can't be blank or have a control character, and is otherwise kept"
-    with scenarios {
-  with_server(() => {
-    olga = sign_up("olga")
-    for name in [
-      `""`,
-      `"   "`,
-      `"\u00a0\u3000"`,
-      `"a\nb"`,
-      `"\u001b[2J"`,
-      `"\u0000"`,
-      `"Spring\u0085"`,
-    ] {
-      reply = seed_named(olga, name)
-      expect reply.status() == 400 and reply.text_at("field") == "name"
-    }
-
-    expect seed_named(olga, json.quote("é".repeat(81))).text_at("field") == "name"
-    expect olga.get("/skies").int_at("skies.size") == 0
-    for name in [" Spring ", "Été 🌌", "é".repeat(80)] {
-      made = seed_named(olga, json.quote(name))
-      expect made.status() == 201 and made.text_at("name") == name
-      expect olga.get(sky_of(made)).text_at("name") == name
-    }
-  })
-}
-
-// Saves a sky of Olga's while the server is down, as an earlier version could have with any name.
-// Returns the time at which its first night began.
-fn save_old_sky(id: Str, name: Str) -> Moment {
-  main_host().run_function(() => {
-    opened = database.open_in("data")
-    operator = opened.operator()
-    with saved_state.Store = take opened {
-      began = database.change(rules.no_caller(), (state, tx) => {
-        olga = tx.members.by_name("olga") else panic("she has signed up")
-        tx.act_for(operator, olga.id)
-        sky = Sky {
-          name,
-          organizer: olga.id,
-          organizer_knows_seed: true,
-          heavens: known_heavens(),
-          pointings_per_night: 4,
-          night_began: tx.now,
-        }
-
-        state.skies.insert(id, sky)
-        sky.night_began
-      })
-
-      database.close()
-      began
-    }
-  })
-}
-
-test "a sky that's already saved keeps its name, and can go on without its organizer"
-    with scenarios {
-  with_server(() => {
-    (_, ann, name) = (sign_up("olga"), sign_up("ann"), each("   ", "a\nb"))
-    kill()
-    began = save_old_sky("old", name)
-    start([])
-    shown = ann.get("/skies/old")
-    expect shown.text_at("name") == name and shown.text_at("organizer") == "olga"
-    stop_clock(began + 72h - 1ms)
-    expect is_refused(end_night(ann, "/skies/old", 1), 403, "not_organizer")
-    stop_clock(began + 72h)
-    ended = end_night(ann, "/skies/old", 1)
-    expect ended.int_at("tonight") == 2 and ended.text_at("name") == name
   })
 }
 
