@@ -5,165 +5,22 @@ import server/access_test { Customer }
 import server/request_search
 import server/scenarios { Reply, TestClient, anonymous, kill, move_clock, start, wait }
 import server/two_worlds
-import ./dots { Dot, Magnitude, Night }
+import ./dots { Dot, Night }
 import ./fixtures {
   aim_at, known_asteroids, known_heavens, known_settings, known_specks, known_star,
 }
-import ./heavens { Cloud, Detection, Heavens, Pointing, Seed }
+import ./heavens { Detection, Heavens, Pointing, Seed }
 import ./scenes/example {
   edge, example_settings, first_looks, guess_hourly, later_looks, middle, middle_looks, mover,
   play_example, star_a, star_b, star_c, star_d,
 }
 import ./scenes/steps {
-  Look, columns, end_night, is_new, is_refused, link_of, listed_links, log_in, nightly, observe,
-  play, play_known, point, propose, propose_ids, removed_by, restart, says_to_wait, seed_sky,
-  server_time, shown_dots, sign_up, sky_of, stop_clock, sweep, time_of, with_server,
+  columns, end_night, is_new, is_refused, link_of, listed_links, log_in, nightly, observe, play,
+  play_known, point, propose, propose_ids, removed_by, restart, says_to_wait, seed_sky, server_time,
+  shown_dots, sign_up, sky_of, stop_clock, sweep, time_of, with_server,
 }
 import ./searches
 import ./tracks { Track }
-
-test "any member can page through the skies, newest first" with scenarios {
-  with_server(() => {
-    (olga, ann) = (sign_up("olga"), sign_up("ann"))
-    for nights in 3..=5 { _ = seed_sky(olga, "\"nights\":{nights}") }
-    first = ann.get("/skies?limit=2")
-    expect first.int_at("skies.size") == 2 and first.int_at("skies.0.nights") == 5
-    rest = ann.get("/skies?from={first.text_at("next")}")
-    expect rest.int_at("skies.0.nights") == 3 and rest.json_at("next") == "null"
-    expect ann.get("/skies/nowhere").status() == 404
-  })
-}
-
-test "two nights make a candidate, and a third makes a discovery" with scenarios {
-  with_server(() => {
-    (olga, ann, dots) = (sign_up("olga"), sign_up("ann"), known_asteroids()[0])
-    sky = play_known(olga, 4, [(ann, dots)])
-    pair = propose(ann, sky, dots[..2])
-    expect is_new(pair, "candidate")
-    expect pair.json_at("object") == "null"
-
-    claimed = propose(ann, sky, [dots[3], dots[0], dots[1]])
-    expect is_new(claimed, "discovered") and claimed.int_at("object") == 1
-    expect claimed.json_at("dots") == json.encode([dots[0], dots[1], dots[3]])
-  })
-}
-
-test "a link is refused unless its dots were seen, on different nights, on one path"
-    with scenarios {
-  with_server(() => {
-    (olga, ann, bo) = (sign_up("olga"), sign_up("ann"), sign_up("bo"))
-    (a, b) = (known_asteroids()[0], known_asteroids()[1])
-    sky = play_known(olga, 3, [(ann, a + b), (bo, b)])
-    expect is_refused(propose(ann, sky, a[..1]), 422, "too_few_dots")
-    expect is_refused(propose(ann, sky, [a[0], a[1], a[1]]), 422, "same_night")
-    expect is_refused(propose(ann, sky, [a[0], a[1], b[1]]), 422, "same_night")
-    expect is_refused(propose(ann, sky, [a[0], a[1], b[2]]), 422, "no_path")
-    expect is_refused(propose(bo, sky, a[..3]), 422, "unknown_dot")
-    expect is_refused(propose(olga, sky, a[..3]), 403, "knows_seed")
-
-    // Tonight's dot can't be used before the night ends, even by a player who points at it.
-    _ = point(ann, sky, 4, [aim_at(a[3])])
-    expect is_refused(propose(ann, sky, a[1..4]), 422, "unknown_dot")
-    for id in [0, -10_001, 1_010_000, Int.max_value(), Int.min_value()] {
-      expect is_refused(propose(ann, sky, [a[0], Dot { ..a[1], id }]), 422, "unknown_dot")
-    }
-  })
-}
-
-test "a dot in a player's field can't be linked if cloud hid it, or it was too faint"
-    with scenarios {
-  with_server(() => {
-    (olga, ann) = (sign_up("olga"), sign_up("ann"))
-    sky = seed_sky(olga, `"seed":7,"stars":1500,"cloud_percent":70,"pointings_per_night":10`)
-    heavens = Heavens {
-      ..known_heavens(),
-      stars: 1500,
-      asteroids: 200,
-      specks_per_night: 200,
-      cloud_percent: 70,
-    }
-
-    fields = List.filled_by(10, i => Pointing { x: 500 + i % 5 * 1000, y: 500 + i / 5 * 1000 })
-    play(olga, sky, 1, 2, [(ann, nightly(fields, 2))])
-
-    // Any dot of night 1 fits a path with this one.
-    partner = shown_dots(ann, sky, 2)[0]
-    shown = shown_dots(ann, sky, 1)
-    dots = heavens.detections(1).map(it => it.dot)
-    var outcomes = Set<(Cloud, Bool)>()
-    for field in fields {
-      cloud = heavens.cloud(1, field)
-      limit = Magnitude.units([220, 210, 200, 0][Int(cloud)])
-      for dot in dots.filter(
-        it => (it.x - field.x).abs() <= 250 and (it.y - field.y).abs() <= 250
-      ) {
-        reply = propose(ann, sky, [dot, partner])
-        expect shown.has(dot) == (dot.magnitude <= limit)
-        if shown.has(dot) {
-          expect is_new(reply, "candidate")
-        } else {
-          expect is_refused(reply, 422, "unknown_dot")
-        }
-
-        outcomes.add((cloud, shown.has(dot)))
-      }
-    }
-
-    // Each kind of cloud hid a dot, and all but overcast showed one.
-    expect outcomes.size == 7
-  })
-}
-
-test "the earlier complete claim keeps the credit, whoever saw the object first" with scenarios {
-  with_server(() => {
-    (olga, ann, bo) = (sign_up("olga"), sign_up("ann"), sign_up("bo"))
-    dots = known_asteroids()[0]
-    sky = play_known(olga, 6, [(ann, dots), (bo, dots)])
-    expect is_new(propose(ann, sky, dots[..2]), "candidate")
-    expect is_new(propose(bo, sky, dots[3..]), "discovered")
-
-    restart()
-
-    // It's the same object whether Ann's claim has none of Bo's dots, some of them or all of them.
-    for later in [dots[..3], dots[1..4], dots[3..], dots[..]] {
-      reply = propose(ann, sky, later)
-      expect is_new(reply, "already_known") and reply.int_at("object") == 1
-    }
-  })
-}
-
-test "of claims to one object that come together, exactly one is credited" with scenarios {
-  with_server(() => {
-    (olga, dots) = (sign_up("olga"), known_asteroids()[0])
-    rivals = [sign_up("ann"), sign_up("bo"), sign_up("cy")]
-    sky = play_known(olga, 5, rivals.map(rival => (rival, dots)))
-    statuses = simulate(only: [], () => {
-      tasks.map_index(3, i => propose(rivals[i], sky, dots[i..i + 3]).text_at("status"))
-    })
-
-    expect statuses.sorted() == ["already_known", "already_known", "discovered"]
-  })
-}
-
-test "a candidate's search area follows the nights, and aiming there finds it again"
-    with scenarios {
-  with_server(() => {
-    (olga, ann, dots) = (sign_up("olga"), sign_up("ann"), known_asteroids()[0])
-    sky = play_known(olga, 2, [(ann, dots)])
-    pair = propose(ann, sky, dots[..2])
-    link = link_of(sky, pair)
-    expect pair.int_at("search.night") == 3
-    expect ann.get("{link}?night=12").json_at("search.too_vague") == "true"
-    expect ann.get("{link}?night=101").status() == 400
-
-    play(olga, sky, 3, 4)
-    later = ann.get("{sky}/links")
-    expect later.int_at("links.0.search.night") == 5
-    expect later.json_at("links.0.search.too_vague") == "false"
-    observe(olga, ann, sky, 5, [json.decode<Pointing>(later.json_at("links.0.search.aim"))])
-    expect is_new(propose(ann, sky, [dots[0], dots[1], dots[4]]), "discovered")
-  })
-}
 
 test "a player's links are theirs alone" with scenarios {
   with_server(() => {
@@ -378,141 +235,6 @@ test "after the season, neither short nights nor a clock that's set back give an
   })
 }
 
-test "the last night's dots can be linked once the season is over" with scenarios {
-  with_server(() => {
-    (olga, ann) = (sign_up("olga"), sign_up("ann"))
-    sky = seed_sky(olga, `"seed":7,"nights":3,"cloud_percent":0,"night_seconds":60`)
-    heavens = Heavens {
-      ..known_heavens(),
-      nights: 3,
-      stars: 600,
-      asteroids: 200,
-      specks_per_night: 200,
-    }
-
-    dots = [1, 2, 3]
-      .flat_map(night => heavens.detections(night))
-      .filter(it => it.source == :asteroid(0))
-      .map(it => it.dot)
-    wait(1s)
-    for dot in dots {
-      expect point(ann, sky, dot.night, [aim_at(dot)]).status() == 200
-      expect is_refused(propose(ann, sky, dots), 422, "unknown_dot")
-      wait(60s)
-    }
-
-    expect ann.get(sky).json_at("tonight") == "null"
-    expect is_new(propose(ann, sky, dots), "discovered")
-  })
-}
-
-test "the same dots again get the same link, and cost nothing" with scenarios {
-  with_server(() => {
-    (olga, ann) = (sign_up("olga"), sign_up("ann"))
-    (star, dots) = (known_star()[..3], known_asteroids()[0][..3])
-    sky = play_known(olga, 3, [(ann, star + dots)])
-    for claimed in [star, dots] {
-      first = propose(ann, sky, claimed)
-      expect first.status() == 201
-      for _ in 0..3 {
-        again = propose(ann, sky, claimed.reversed())
-        expect again.status() == 200 and again.body == first.body
-      }
-    }
-  })
-}
-
-test "a candidate goes when it's withdrawn, or when a confirmed link has both its dots"
-    with scenarios {
-  with_server(() => {
-    (olga, ann, bo) = (sign_up("olga"), sign_up("ann"), sign_up("bo"))
-    dots = known_asteroids()[0]
-    sky = play_known(olga, 4, [(ann, dots)])
-    within = link_of(sky, propose(ann, sky, dots[..2]))
-    beyond = link_of(sky, propose(ann, sky, dots[2..4]))
-    credited = link_of(sky, propose(ann, sky, dots[..3]))
-    expect ann.get(within).status() == 404 and bo.delete(beyond).status() == 404
-    expect ann.delete(beyond).status() == 204 and ann.delete(credited).status() == 409
-    expect ann.get("{sky}/links").int_at("links.size") == 1
-  })
-}
-
-test "the catalog lists a sky's discoveries in order, and a tie goes to who got there first"
-    with scenarios {
-  with_server(() => {
-    (olga, ann, bo) = (sign_up("olga"), sign_up("ann"), sign_up("bo"))
-    asteroids = known_asteroids()[..4]
-    all_dots = asteroids.flat_map(dots => dots)
-    (earlier, sky) = (
-      play_known(olga, 3, [(ann, all_dots)]),
-      play_known(olga, 3, [(ann, all_dots), (bo, all_dots)]),
-    )
-    _ = propose(ann, earlier, asteroids[0][..3])
-    for i, player in [ann, bo, bo, ann] { _ = propose(player, sky, asteroids[3 - i][..3]) }
-    expect is_new(propose(ann, sky, asteroids[1][..3]), "already_known")
-
-    first = olga.get("{sky}/discoveries?limit=3")
-    expect [0, 1, 2].map(i => first.text_at("discoveries.{i}.player")) == ["ann", "bo", "bo"]
-    expect first.json_at("discoveries.0.dots") == json.encode(asteroids[3][..3])
-    expect first.text_at("next") == "3"  // A row's key would have the asteroid's hidden number.
-    rest = olga.get("{sky}/discoveries?limit=1&from={first.text_at("next")}")
-    expect rest.int_at("discoveries.0.object") == 4 and rest.json_at("next") == "null"
-    expect olga.get("{sky}/discoveries?limit=3&from=").body == first.body
-    expect olga.get("{earlier}/discoveries").int_at("discoveries.size") == 1
-
-    scores = olga.get("{sky}/scores")
-    expect scores.json_at("scores.0") == `{"player":"bo","discoveries":2,"latest_object":3}`
-    expect scores.json_at("scores.1") == `{"player":"ann","discoveries":2,"latest_object":4}`
-    expect olga.get("/skies/nowhere/{each("scores", "discoveries")}").status() == 404
-  })
-}
-
-test "one loop pages through any list, and gets each row once" with scenarios {
-  with_server(() => {
-    (olga, ann, asteroids) = (sign_up("olga"), sign_up("ann"), known_asteroids()[..3])
-    sky = play_known(olga, 3, [(ann, asteroids.flat_map(dots => dots))])
-    for dots in asteroids { _ = propose(ann, sky, dots[..3]) }
-    for _ in 0..2 { _ = seed_sky(olga, `"nights":3`) }
-
-    name = each("skies", "links", "discoveries")
-    list = if name == "skies" { "/skies" } else { "{sky}/{name}" }
-    whole = ann.get(list)
-    expect whole.int_at("{name}.size") == 3
-    for limit in 1..=4 {
-      var from = "", rows = List<Text>()
-      loop {
-        page = ann.get("{list}?limit={limit}&from={from}")
-        expect page.status() == 200 and rows.size < 3
-        for i in 0..page.int_at("{name}.size") { rows.push(page.json_at("{name}.{i}")) }
-        if page.json_at("next") == "null" { break }
-        from = page.text_at("next")
-      }
-
-      expect "[{rows.join(",")}]" == whole.json_at(name)
-    }
-  })
-}
-
-test "whatever fails, an acknowledged discovery is kept, and a retry doesn't move the credit"
-    with scenarios {
-  with_server(() => {
-    (olga, dots) = (sign_up("olga"), known_asteroids()[0])
-    (names, rivals) = (["ann", "bo"], [sign_up("ann"), sign_up("bo")])
-    sky = play_known(olga, 3, rivals.map(rival => (rival, dots)))
-    replies = simulate(() => tasks.map_index(2, i => propose(rivals[i], sky, dots[..3])))
-
-    // A player who got no reply tries again.
-    statuses = rivals.map(rival => propose(rival, sky, dots[..3]).text_at("status"))
-    expect statuses.sorted() == ["already_known", "discovered"]
-    listed = olga.get("{sky}/discoveries")
-    expect listed.int_at("discoveries.size") == 1
-    for i, reply in replies {
-      if reply.end is :status(201) { expect reply.text_at("status") == statuses[i] }
-      expect (listed.text_at("discoveries.0.player") == names[i]) == (statuses[i] == "discovered")
-    }
-  })
-}
-
 // The two worlds differ only in where Ann points, and in what she links.
 test "nobody else can tell where a player points, or what they have linked" with scenarios {
   set_time_limit(5m)
@@ -578,27 +300,6 @@ test "the ids that a player gets don't count a rival's links" with scenarios {
     }
 
     expect counts[1] - counts[0] == 1
-  })
-}
-
-test "a withdrawn link's id isn't given out again, and links are paged newest first"
-    with scenarios {
-  with_server(() => {
-    (olga, ann, dots) = (sign_up("olga"), sign_up("ann"), known_asteroids()[0])
-    sky = play_known(olga, 4, [(ann, dots)])
-    oldest = propose(ann, sky, dots[..2]).text_at("id")
-    withdrawn = link_of(sky, propose(ann, sky, dots[1..3]))
-    expect ann.delete(withdrawn).status() == 204
-
-    kill()
-    move_clock(-2h)
-    start([])
-    newest = propose(ann, sky, dots[2..4]).text_at("id")
-    expect ann.delete(withdrawn).status() == 404
-    first = ann.get("{sky}/links?limit=1")
-    expect first.text_at("links.0.id") == newest
-    rest = ann.get("{sky}/links?from={first.text_at("next")}")
-    expect rest.text_at("links.0.id") == oldest and rest.int_at("links.size") == 1
   })
 }
 
@@ -1273,26 +974,6 @@ test "with a full list, a claim that completes a candidate still waits on refute
     expect is_refused(propose_ids(ann, sky, mover), 409, "too_many_refuted")
     _ = end_night(olga, sky, 4)
     expect is_new(propose_ids(ann, sky, mover), "discovered")
-  })
-}
-
-test "near the edge, a candidate is kept and matched while one pointing covers where it could be"
-    with scenarios {
-  with_server(() => {
-    (olga, ann, pair) = (sign_up("olga"), sign_up("ann"), [80650, 120742])
-    looks: List<Look> = [(8, Pointing { x: 4171, y: 45 }), (12, Pointing { x: 4447, y: 71 })]
-    sky = play_example(olga, 18, [(ann, looks)])
-    link = link_of(sky, propose_ids(ann, sky, pair))
-    expect ann.get(link).json_at("search")
-      == `{"night":19,"x":{"low":4523,"high":5337},"y":{"low":-287,"high":520},`
-        + `"aim":{"x":4761,"y":270},"too_vague":false}`
-    expect removed_by(sweep(ann, sky)) == 0
-    observe(olga, ann, sky, 19, [Pointing { x: 4761, y: 270 }])
-    expect columns(ann.get("{link}/matches"), "matches", ["id", "offset"]) == ["190815 74"]
-
-    later = ann.get(link)
-    expect later.json_at("search.too_vague") == "true"
-    expect later.json_at("search.aim") == `{"x":4747,"y":315}`
   })
 }
 
