@@ -6,11 +6,11 @@ import ../dots { Dot }
 import ../fixtures { aim_at, known_asteroids, known_star }
 import ../heavens { Pointing }
 import ./example {
-  edge, first_looks, guess_hourly, later_looks, middle, mover, play_example, star_a,
+  edge, first_looks, guess_hourly, later_looks, middle, middle_looks, mover, play_example, star_a,
 }
 import ./steps {
-  columns, end_night, is_new, is_refused, link_of, observe, play, play_known, point, propose,
-  propose_ids, restart, says_to_wait, shown_dots, sign_up, stop_clock, with_server,
+  columns, end_night, is_bad_field, is_new, is_refused, link_of, observe, play, play_known, point,
+  propose, propose_ids, restart, says_to_wait, shown_dots, sign_up, stop_clock, with_server,
 }
 
 fn blink(player: TestClient, sky: Str, night: Int, query: Str = "") -> List<Text> {
@@ -111,6 +111,16 @@ test "a blink keeps just the marks that are listed, in any order" with scenarios
     for bad in ["star", "", ",", "fixed,", "fixed,star", "Fixed", "fixed&mark=transient"] {
       expect ann.get("{sky}/nights/3/blink?mark={bad}").status() == 400
     }
+  })
+}
+
+test "a bad mark is refused before the sky, the night or the caller is looked at" with scenarios {
+  with_server(() => {
+    (olga, ann) = (sign_up("olga"), sign_up("ann"))
+    sky = play_example(olga, 3, [(ann, middle_looks)])
+    expect is_bad_field(ann.get("/skies/nowhere/nights/1/blink?mark=star"), "mark")
+    expect is_bad_field(ann.get("{sky}/nights/4/blink?mark=star"), "mark")
+    expect is_bad_field(olga.get("{sky}/nights/1/blink?mark=star"), "mark")
   })
 }
 

@@ -3,7 +3,11 @@ import json
 import tasks
 import server/scenarios
 import ../fixtures { known_asteroids }
-import ./steps { is_new, play_known, propose, restart, sign_up, with_server }
+import ./example { later_looks, middle_looks, mover, play_example }
+import ./steps {
+  is_new, listed_ids, play, play_known, propose, propose_ids, restart, sign_up, standings,
+  with_server,
+}
 
 test "the earlier complete claim keeps the credit, whoever saw the object first" with scenarios {
   with_server(() => {
@@ -20,6 +24,20 @@ test "the earlier complete claim keeps the credit, whoever saw the object first"
       reply = propose(ann, sky, later)
       expect is_new(reply, "already_known") and reply.int_at("object") == 1
     }
+  })
+}
+
+test "a player's longer claim to their own discovery is already known, and earns nothing"
+    with scenarios {
+  with_server(() => {
+    (olga, ann) = (sign_up("olga"), sign_up("ann"))
+    sky = play_example(olga, 3, [(ann, middle_looks)])
+    expect is_new(propose_ids(ann, sky, mover), "discovered")
+    play(olga, sky, 4, 5, [(ann, later_looks)])
+    (before, longer) = (standings(olga, sky), mover + [50126])
+    again = propose_ids(ann, sky, longer)
+    expect is_new(again, "already_known") and again.int_at("object") == 1
+    expect listed_ids(ann, sky) == [longer, mover] and standings(olga, sky) == before
   })
 }
 

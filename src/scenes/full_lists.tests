@@ -1,10 +1,10 @@
 // The limit on a player's links.
 import server/scenarios { TestClient }
 import ../heavens { Pointing }
-import ./example { example_settings, mover, star_a, star_b, star_c }
+import ./example { example_settings, mover, star_a, star_b, star_c, star_d }
 import ./steps {
-  end_night, is_new, is_refused, listed_links, nightly, play, propose_ids, seed_sky, shown_dots,
-  sign_up, with_server,
+  end_night, is_new, is_refused, link_of, listed_links, nightly, play, propose_ids, seed_sky,
+  shown_dots, sign_up, with_server,
 }
 
 // Plays three nights of the example's sky, and fills the player's list with these links and then
@@ -51,5 +51,16 @@ test "with a full list, a claim that completes a candidate still waits on refute
     expect is_refused(propose_ids(ann, sky, mover), 409, "too_many_refuted")
     _ = end_night(olga, sky, 4)
     expect is_new(propose_ids(ann, sky, mover), "discovered")
+  })
+}
+
+test "a claim that both limits refuse is first told to make room" with scenarios {
+  set_time_limit(5m)
+  with_server(() => {
+    (olga, ann) = (sign_up("olga"), sign_up("ann"))
+    sky = fill_list(olga, ann, [star_a, star_b, star_c, star_d[..2]])
+    expect is_refused(propose_ids(ann, sky, mover), 409, "too_many_links")
+    expect ann.delete(link_of(sky, propose_ids(ann, sky, star_d[..2]))).status() == 204
+    expect is_refused(propose_ids(ann, sky, mover), 409, "too_many_refuted")
   })
 }

@@ -1,7 +1,8 @@
 // Paging through the lists of skies, links and discoveries.
 import server/scenarios { kill, move_clock, start }
 import ../fixtures { known_asteroids }
-import ./steps { link_of, play_known, propose, seed_sky, sign_up, with_server }
+import ./example { middle_looks, play_example }
+import ./steps { is_bad_field, link_of, play_known, propose, seed_sky, sign_up, with_server }
 
 test "one loop pages through any list, and gets each row once" with scenarios {
   with_server(() => {
@@ -25,6 +26,19 @@ test "one loop pages through any list, and gets each row once" with scenarios {
       }
 
       expect "[{rows.join(",")}]" == whole.json_at(name)
+    }
+  })
+}
+
+test "each list takes a limit from 1 to 200" with scenarios {
+  with_server(() => {
+    (olga, ann) = (sign_up("olga"), sign_up("ann"))
+    sky = play_example(olga, 3, [(ann, middle_looks)])
+    for list in ["/skies", "{sky}/links", "{sky}/discoveries"] {
+      expect ann.get("{list}?limit=200").status() == 200
+      for limit in [0, 201] {
+        expect is_bad_field(ann.get("{list}?limit={limit}"), "limit")
+      }
     }
   })
 }

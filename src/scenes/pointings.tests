@@ -5,7 +5,7 @@ import server/scenarios
 import ../dots { Dot }
 import ../fixtures { known_heavens }
 import ../heavens { Heavens, Pointing }
-import ./example { middle }
+import ./example { middle, middle_looks, play_example }
 import ./steps { end_night, is_refused, play, point, restart, seed_sky, sign_up, with_server }
 
 test "a player gets the dots of their last queue, once the night has ended" with scenarios {
@@ -28,6 +28,21 @@ test "a player gets the dots of their last queue, once the night has ended" with
     shown = json.decode_strict<List<Dot>>(seen.json_at("exposures.0.dots"))
     expect shown.size > 0 and shown.sorted_by(dot => dot.id) == expected
     expect bo.get("{sky}/nights/1/exposures").int_at("exposures.size") == 0
+  })
+}
+
+test "an empty queue replaces tonight's pointings, and earlier nights keep theirs" with scenarios {
+  with_server(() => {
+    (olga, ann) = (sign_up("olga"), sign_up("ann"))
+    sky = play_example(olga, 3, [(ann, middle_looks)])
+    expect point(ann, sky, 4, [middle]).status() == 200
+    expect point(ann, sky, 4, []).status() == 200
+    _ = end_night(olga, sky, 4)
+    expect ann.get("{sky}/nights/4/exposures").body == `{"exposures":[]}`
+    expect ann.get("{sky}/nights/1/pointings").body == `{"pointings":[{"x":2500,"y":2500}]}`
+    for night in [4, 9] {
+      expect ann.get("{sky}/nights/{night}/pointings").body == `{"pointings":[]}`
+    }
   })
 }
 

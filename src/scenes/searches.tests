@@ -3,7 +3,7 @@ import json
 import server/scenarios
 import ../fixtures { known_asteroids }
 import ../heavens { Pointing }
-import ./example { play_example }
+import ./example { middle_looks, mover, play_example, star_a }
 import ./steps {
   Look, columns, is_new, link_of, observe, play, play_known, propose, propose_ids, removed_by,
   sign_up, sweep, with_server,
@@ -26,6 +26,22 @@ test "a candidate's search area follows the nights, and aiming there finds it ag
     expect later.json_at("links.0.search.too_vague") == "false"
     observe(olga, ann, sky, 5, [json.decode<Pointing>(later.json_at("links.0.search.aim"))])
     expect is_new(propose(ann, sky, [dots[0], dots[1], dots[4]]), "discovered")
+  })
+}
+
+test "a candidate has a search for an earlier night too, and a refuted link has none"
+    with scenarios {
+  with_server(() => {
+    (olga, ann) = (sign_up("olga"), sign_up("ann"))
+    sky = play_example(olga, 3, [(ann, middle_looks)])
+    pair = link_of(sky, propose_ids(ann, sky, mover[1..]))
+    expect ann.get("{pair}?night=1").json_at("search")
+      == `{"night":1,"x":{"low":2538,"high":2590},"y":{"low":2363,"high":2415},`
+        + `"aim":{"x":2564,"y":2389},"too_vague":false}`
+
+    refuted = propose_ids(ann, sky, star_a)
+    expect is_new(refuted, "refuted")
+    expect ann.get("{link_of(sky, refuted)}?night=5").json_at("search") == "null"
   })
 }
 

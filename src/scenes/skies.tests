@@ -7,8 +7,8 @@ import ../fixtures { known_heavens }
 import ../state { Sky, database }
 import ./example { middle }
 import ./steps {
-  columns, end_night, is_refused, observe, restart, seed_sky, sign_up, sky_of, stop_clock,
-  with_server,
+  columns, end_night, is_bad_field, is_refused, observe, restart, seed_sky, sign_up, sky_of,
+  stop_clock, with_server,
 }
 
 // `name` is written as JSON.
@@ -138,17 +138,25 @@ test "a new sky's name can't be blank or have a control character, and is otherw
       `"\u0000"`,
       `"Spring\u0085"`,
     ] {
-      reply = seed_named(olga, name)
-      expect reply.status() == 400 and reply.text_at("field") == "name"
+      expect is_bad_field(seed_named(olga, name), "name")
     }
 
-    expect seed_named(olga, json.quote("é".repeat(81))).text_at("field") == "name"
+    expect is_bad_field(seed_named(olga, json.quote("é".repeat(81))), "name")
     expect olga.get("/skies").int_at("skies.size") == 0
     for name in [" Spring ", "Été 🌌", "é".repeat(80)] {
       made = seed_named(olga, json.quote(name))
       expect made.status() == 201 and made.text_at("name") == name
       expect olga.get(sky_of(made)).text_at("name") == name
     }
+  })
+}
+
+test "a name of just a zero-width character is kept" with scenarios {
+  with_server(() => {
+    olga = sign_up("olga")
+    made = seed_named(olga, `"\u200b"`)
+    expect made.status() == 201 and made.text_at("name") == "\u{200b}"
+    expect olga.get(sky_of(made)).text_at("name") == "\u{200b}"
   })
 }
 

@@ -30,6 +30,10 @@ pub fn is_refused(reply: Reply, status: Int, code: Str) -> Bool {
   reply.status() == status and reply.text_at("error") == code
 }
 
+pub fn is_bad_field(reply: Reply, field: Str) -> Bool {
+  reply.status() == 400 and reply.text_at("field") == field
+}
+
 // Returns a line for each of the list's dots, with these of its fields.
 pub fn columns(reply: Reply, list: Str, fields: [Str]) -> List<Text> {
   List.filled_by(reply.int_at("{list}.size"), i => {
@@ -156,6 +160,11 @@ pub fn listed_links(player: TestClient, sky: Str) -> List<Listed> {
   }
 }
 
+// Returns the ids of the dots of each of the player's links, newest first.
+pub fn listed_ids(player: TestClient, sky: Str) -> List<List<Int>> {
+  listed_links(player, sky).map(link => link.dots.map(dot => dot.id))
+}
+
 pub fn sweep(player: TestClient, sky: Str) -> Reply { player.post("{sky}/sweep", "") }
 
 // Checks the form of a sweep's reply, and returns how many links went.
@@ -164,4 +173,9 @@ pub fn removed_by(reply: Reply) -> Int {
   expect reply.status() == 200 and reply.int_at("links.size") == removed
   expect reply.body == `{"removed":` + "{removed}" + `,"links":` + reply.json_at("links") + "}"
   removed
+}
+
+// Returns the catalog and the scores.
+pub fn standings(member: TestClient, sky: Str) -> List<Text> {
+  ["discoveries", "scores"].map(list => member.get("{sky}/{list}").json_at(list))
 }

@@ -4,8 +4,8 @@ import tasks
 import server/scenarios { TestClient, anonymous }
 import ./example { edge, middle_looks, mover, play_example, star_a, star_b }
 import ./steps {
-  columns, end_night, is_new, is_refused, link_of, listed_links, play, propose_ids, removed_by,
-  restart, sign_up, sweep, with_server,
+  columns, end_night, is_new, is_refused, link_of, listed_ids, listed_links, play, propose_ids,
+  removed_by, restart, sign_up, standings, sweep, with_server,
 }
 
 // These candidates of the example's sky die on different nights.
@@ -30,16 +30,6 @@ fn play_with_links(olga: TestClient, ann: TestClient, bo: TestClient, nights: In
   for pair in [mixed_pair, edge_pair] { expect is_new(propose_ids(ann, sky, pair), "candidate") }
   play(olga, sky, 4, nights)
   sky
-}
-
-// Returns the ids of the dots of each of the player's links, newest first.
-fn listed_ids(player: TestClient, sky: Str) -> List<List<Int>> {
-  listed_links(player, sky).map(link => link.dots.map(dot => dot.id))
-}
-
-// Returns the catalog and the scores.
-fn standings(member: TestClient, sky: Str) -> List<Text> {
-  ["discoveries", "scores"].map(list => member.get("{sky}/{list}").json_at(list))
 }
 
 test "a player can withdraw their own refuted link, but not a discovery" with scenarios {
