@@ -2,6 +2,7 @@
 // calls none of the code that it checks. They also hold it against what the dots really are.
 import random
 import ./dots { Coordinate }
+import ./fixtures { olgas_sky }
 import ./heavens { Detection, Heavens, Pointing, Seed }
 import ./players { Player }
 import ./state { Queue, Sky, State }
@@ -25,16 +26,7 @@ fn play(seed: Int) -> Game {
   }
 
   var game = Game { state: State {}, looks: [], seen: [] }, rng = random.new(seed)
-  game.state.skies.put("sky", Sky {
-    name: "Spring",
-    organizer: "olga",
-    organizer_knows_seed: true,
-    heavens: sky,
-    pointings_per_night: 3,
-    nights_ended,
-    night_began: Moment.epoch(),
-  })
-
+  game.state.skies.put("sky", Sky { ..olgas_sky(nights_ended, sky), pointings_per_night: 3 })
   for night in 1..=nights_ended + 1 {
     for name in ["ann", "bo"] {
       pointings = List.filled_by(rng.between(0, 3), _ => {

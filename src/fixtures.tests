@@ -1,6 +1,37 @@
 // The values that unit tests and scenes share.
-import ./dots { Dot }
-import ./heavens { Heavens, Pointing, Seed, Source }
+import ./dots { Coordinate, Dot, Magnitude, Night }
+import ./heavens { Detection, Heavens, Pointing, Seed, Source }
+import ./state { Sky }
+import ./tracks { Track }
+
+// A practice sky of Olga's, with no timer.
+pub fn olgas_sky(nights_ended: Int, heavens: Heavens = known_heavens()) -> Sky {
+  Sky {
+    name: "Spring",
+    organizer: "olga",
+    organizer_knows_seed: true,
+    heavens,
+    pointings_per_night: 2,
+    nights_ended,
+    night_began: Moment.epoch(),
+  }
+}
+
+pub fn dot_at(
+  night: Night,
+  x: Coordinate,
+  y: Coordinate = 2000,
+  magnitude: Magnitude = 20.0,
+) -> Dot {
+  Dot { id: night * 10_000 + x, night, x, y, magnitude }
+}
+
+// The dots have to fit a path. `sources` says what each really is, and by default they're specks.
+pub fn track_of(dots: [Dot], sources: [Source] = []) -> Track {
+  detections =
+    List.filled_by(dots.size, i => Detection { dot: dots[i], source: sources.get(i) else :speck })
+  Track.fit(detections) catch _ { panic("the dots fit a path") }
+}
 
 // A sky whose contents the tests know. It's sparse, since some of them send thousands of requests.
 pub const known_settings = `"seed":7,"stars":40,"asteroids":10,"specks_per_night":10,"cloud_percent":0,"pointings_per_night":10`

@@ -1,11 +1,7 @@
-import ./dots { Coordinate }
-
-fn dot(night: Night, x: Coordinate, y: Coordinate) -> Dot {
-  Dot { id: night, night, x, y, magnitude: 20.0 }
-}
+import ./fixtures { dot_at }
 
 test "two dots get the straight path through them" {
-  expect best_path([dot(1, 1000, 2000), dot(3, 1100, 1940)]) == Path {
+  expect best_path([dot_at(1, 1000, 2000), dot_at(3, 1100, 1940)]) == Path {
     x: Motion { start: 950, speed: 50, curve: 0 },
     y: Motion { start: 2030, speed: -30, curve: 0 },
   }
@@ -14,21 +10,21 @@ test "two dots get the straight path through them" {
 test "a third dot fits up to the limit of curve and tolerance, and no further" {
   // A curve of 5 bends it by 10, and missing each dot by 4 adds 16.
   for (third, does_fit) in [(1226, true), (1227, false), (1174, true), (1173, false)] {
-    along_x = best_path([dot(1, 1000, 9), dot(2, 1100, 9), dot(3, third, 9)])
-    along_y = best_path([dot(1, 9, 1000), dot(2, 9, 1100), dot(3, 9, third)])
+    along_x = best_path([dot_at(1, 1000, 9), dot_at(2, 1100, 9), dot_at(3, third, 9)])
+    along_y = best_path([dot_at(1, 9, 1000), dot_at(2, 9, 1100), dot_at(3, 9, third)])
     expect (along_x is not none) == does_fit and (along_y is not none) == does_fit
   }
 }
 
 test "two dots that are 18 or more nights apart may fit no path, since speeds are whole" {
   for (gap, misfits) in [(17, 0), (18, 1), (99, 82)] {
-    pairs = List.filled_by(gap, moved => [dot(1, 1000, 9), dot(1 + gap, 1000 + moved, 9)])
+    pairs = List.filled_by(gap, moved => [dot_at(1, 1000, 9), dot_at(1 + gap, 1000 + moved, 9)])
     expect pairs.count(pair => best_path(pair) is none) == misfits
   }
 }
 
 test "the search area grows each night, and shrinks with each dot" {
-  two = [dot(1, 1000, 2000), dot(2, 1100, 2000)]
+  two = [dot_at(1, 1000, 2000), dot_at(2, 1100, 2000)]
   expect search_area(two, 3) == Area {
     x: Span { low: 1174, high: 1226 },
     y: Span { low: 1974, high: 2026 },
@@ -37,7 +33,7 @@ test "the search area grows each night, and shrinks with each dot" {
   }
 
   expect search_area(two, 8)?.x == Span { low: 1434, high: 1966 }
-  three = [dot(1, 1000, 2000), dot(2, 1100, 2000), dot(6, 1500, 2000)]
+  three = [dot_at(1, 1000, 2000), dot_at(2, 1100, 2000), dot_at(6, 1500, 2000)]
   expect search_area(three, 8)?.x == Span { low: 1664, high: 1736 }
 }
 
@@ -51,7 +47,7 @@ test "an object can leave a dot in the sky from up to 4 units outside it" {
 test "dots at the ends of the sky and of the season are fitted" {
   (a, b) = (each(0, 4999), each(0, 4999))
   (first, second) = each((1, 2), (99, 100), (100, 99))
-  dots = [dot(first, a, b), dot(second, b, a)]
+  dots = [dot_at(first, a, b), dot_at(second, b, a)]
   expect best_path(dots) is not none and search_area(dots, each(1, 100)) is not none
 }
 
@@ -85,7 +81,7 @@ test "the search area is no larger than it has to be" (
   gap: EarlyNight,
   night: EarlyNight,
 ) {
-  dots = [dot(2, 2000, 7), dot(3, 2000 + a, 7), dot(3 + gap, 2000 + a * (1 + gap) + b, 7)]
+  dots = [dot_at(2, 2000, 7), dot_at(3, 2000 + a, 7), dot_at(3 + gap, 2000 + a * (1 + gap) + b, 7)]
   places = plain_places(dots.map(it => (Int(it.night), Int(it.x))), night)
   area = search_area(dots, night)
   expect area?.x.low == places.min().map(it => it - 4)
@@ -93,7 +89,7 @@ test "the search area is no larger than it has to be" (
 }
 
 test "three dots that are exactly on a curve get that curve, though straighter paths fit" {
-  expect best_path([dot(1, 1002, 1999), dot(2, 1108, 1996), dot(3, 1218, 1991)]) == Path {
+  expect best_path([dot_at(1, 1002, 1999), dot_at(2, 1108, 1996), dot_at(3, 1218, 1991)]) == Path {
     x: Motion { start: 900, speed: 100, curve: 2 },
     y: Motion { start: 2000, speed: 0, curve: -1 },
   }
@@ -107,8 +103,8 @@ test "three or more dots get the closest of the paths that fit, and then the str
   misses: Misses,
 ) {
   seen = List.filled_by(misses.size, i => (i + 1, 2000 + speed * i + curve * i * i + misses[i]))
-  along_x = best_path(seen.map(((night, at)) => dot(night, at, 7))) else panic("they fit")
-  along_y = best_path(seen.map(((night, at)) => dot(night, 7, at))) else panic("they fit")
+  along_x = best_path(seen.map(((night, at)) => dot_at(night, at, 7))) else panic("they fit")
+  along_y = best_path(seen.map(((night, at)) => dot_at(night, 7, at))) else panic("they fit")
   expect along_x.x == along_y.y
   expect plain_motions(seen).map(it => plain_score(it, seen)).min() == plain_score(along_x.x, seen)
 }

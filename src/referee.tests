@@ -1,23 +1,14 @@
 // These call `record` itself, to cover more days than a scene has time for.
 import ./dots { Dot }
-import ./fixtures { aim_at, known_asteroids, known_heavens, known_star }
+import ./fixtures { aim_at, known_asteroids, known_star, olgas_sky }
 import ./sightings
-import ./state { Queue, Sky }
+import ./state { Queue }
 import ./withdrawals
 
 // Ann has seen the known star and asteroid on the first six nights of twenty.
 fn game_after(nights_ended: Int) -> State {
   var state = State {}
-  state.skies.put("sky", Sky {
-    name: "Spring",
-    organizer: "olga",
-    organizer_knows_seed: true,
-    heavens: known_heavens(),
-    pointings_per_night: 2,
-    nights_ended,
-    night_began: Moment.epoch(),
-  })
-
+  state.skies.put("sky", olgas_sky(nights_ended))
   (star, mover) = (known_star(), known_asteroids()[0])
   for i in 0..6 {
     pointings = [star[i], mover[i]].map(aim_at)

@@ -1,25 +1,13 @@
-import ./dots { Dot }
-import ./heavens { Detection }
-
-// Has a dot at each of these on the x axis, one a night.
-fn track_along(xs: [Coordinate]) -> Track {
-  var detections = List<Detection>()
-  for i, x in xs {
-    dot = Dot { id: i, night: i + 1, x, y: 2000, magnitude: 20.0 }
-    detections.push(Detection { dot, source: :speck })
-  }
-
-  Track.fit(detections) catch _ { panic("they're in a line") }
-}
+import ./fixtures { dot_at, track_of }
 
 test "a pair of dots can be found again for five nights, and then is too vague" {
-  track = track_along([1000, 1100])
+  track = track_of([dot_at(1, 1000), dot_at(2, 1100)])
   expect for_night(track, 3).aim == Pointing { x: 1200, y: 2000 }
   expect not for_night(track, 7).too_vague and for_night(track, 8).too_vague
 }
 
 test "the aim stays in the sky as the object leaves it" {
-  track = track_along([190, 90])
+  track = track_of([dot_at(1, 190), dot_at(2, 90)])
   expect for_night(track, 3).x == Span { low: -36, high: 16 }
   expect for_night(track, 3).aim == Pointing { x: 8, y: 2000 }
   expect for_night(track, 4).aim is none
@@ -43,14 +31,6 @@ fn plain_ends(first: Int, second: Int, m: Int, n: Int) -> (Int, Int)? {
   (try places.min(), try places.max())
 }
 
-fn pair(first: Pointing, second: Pointing, second_night: Night) -> Track {
-  Track.fit([(1, first), (Int(second_night), second)].map(((night, at)) => {
-    Detection { dot: Dot { id: night, night, x: at.x, y: at.y, magnitude: 20.0 }, source: :speck }
-  })) catch _ {
-    panic("two dots fit a path")
-  }
-}
-
 type Inset = Int where 0 <= it <= 400
 type SecondNight = Int where 2 <= it <= 18
 
@@ -67,7 +47,7 @@ test "near any edge, the aim and the vagueness go by the places that a dot could
   second_night: SecondNight,
 ) {
   ((x1, x2), (y1, y2)) = (across.places(), down.places())
-  track = pair(Pointing { x: x1, y: y1 }, Pointing { x: x2, y: y2 }, second_night)
+  track = track_of([dot_at(1, x1, y1), dot_at(second_night, x2, y2)])
   for night in 1..=40 {
     search = for_night(track, night)
     if plain_ends(x1, x2, second_night, night) is some((left, right))

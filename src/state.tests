@@ -1,36 +1,17 @@
 // These tests break each rule in `State.rules` on purpose. The routes never do, so nothing else
 // would notice if a rule were weakened or removed.
 import ./dots { Dot }
-import ./heavens { Detection, Seed, Source }
+import ./fixtures { dot_at, known_heavens, olgas_sky, track_of }
+import ./heavens { Seed, Source }
 
+// Three of its nine nights have ended.
 fn new_sky(seed: Int) -> Sky {
-  Sky {
-    name: "Spring",
-    organizer: "olga",
-    organizer_knows_seed: true,
-    pointings_per_night: 2,
-    nights_ended: 3,
-    night_began: Moment.epoch(),
-    heavens: Heavens {
-      seed: Seed(seed),
-      nights: 9,
-      stars: 0,
-      asteroids: 5,
-      specks_per_night: 0,
-      cloud_percent: 0,
-    },
-  }
+  olgas_sky(3, Heavens { ..known_heavens(), seed: Seed(seed), nights: 9 })
 }
 
-// Has one dot a night, from each source in turn.
-fn track_from(sources: [Source], step: Int = 100) -> Track {
-  var detections = List<Detection>()
-  for i, source in sources {
-    dot = Dot { id: i, night: i + 1, x: i * step, y: 0, magnitude: 20.0 }
-    detections.push(Detection { dot, source })
-  }
-
-  Track.fit(detections) catch _ { panic("they're in a line") }
+// Returns one dot a night, in the field that Ann and Bo point at.
+fn dots_in_line(nights: Size, step: Int = 100) -> List<Dot> {
+  List.filled_by(nights, i => dot_at(i + 1, i * step, 0))
 }
 
 fn discovery(player: Str, number: Int, sources: [Source]) -> Discovery {
@@ -38,13 +19,13 @@ fn discovery(player: Str, number: Int, sources: [Source]) -> Discovery {
     number,
     player,
     player_name: player,
-    track: track_from(sources),
+    track: track_of(dots_in_line(sources.size), sources),
     claimed_at: Moment.epoch(),
   }
 }
 
 fn link_with(status: Status) -> Link {
-  Link { track: track_from([:star; 2]), status, proposed_at: Moment.epoch(), nights_ended: 3 }
+  Link { track: track_of(dots_in_line(2)), status, proposed_at: Moment.epoch(), nights_ended: 3 }
 }
 
 const refutation = Refutation { proposed_at: Moment.epoch(), nights_ended: 3 }
@@ -158,25 +139,20 @@ test "a player changes only their own links" {
 }
 
 // Adds a link whose second dot is this one. The first is faint, but shows where it's clear.
-fn link_to(player: Str, sky_id: Str, second: Dot) -> Text {
-  first = Dot { id: 0, night: 1, x: 0, y: 0, magnitude: 22.0 }
-  track = Track.fit([first, second].map(dot => Detection { dot, source: :star })) catch _ {
-    panic("two dots fit a path")
-  }
-
-  link = Link { ..link_with(:candidate), track }
+fn add_link(player: Str, sky_id: Str, second: Dot) -> Text {
+  link = Link { ..link_with(:candidate), track: track_of([dot_at(1, 0, 0, 22.0), second]) }
   broken_by(player, state => state.links.put((player, sky_id, "1"), link))
 }
 
 test "a player links only dots that they were shown" {
   rule = "a player links only dots that they were shown"
-  dot = Dot { id: 1, night: 3, x: 350, y: 0, magnitude: 22.0 }
-  expect link_to("ann", "sky", dot) == nothing
-  expect link_to("cy", "sky", dot) == rule
-  expect link_to("ann", each("cloudy", "nowhere"), dot) == rule
-  expect link_to("ann", "sky", Dot { ..dot, x: 351 }) == rule
-  expect link_to("ann", "sky", Dot { ..dot, magnitude: 22.1 }) == rule
-  expect link_to("ann", "sky", Dot { ..dot, night: 4 }) == rule
+  dot = dot_at(3, 350, 0, 22.0)
+  expect add_link("ann", "sky", dot) == nothing
+  expect add_link("cy", "sky", dot) == rule
+  expect add_link("ann", each("cloudy", "nowhere"), dot) == rule
+  expect add_link("ann", "sky", Dot { ..dot, x: 351 }) == rule
+  expect add_link("ann", "sky", Dot { ..dot, magnitude: 22.1 }) == rule
+  expect add_link("ann", "sky", Dot { ..dot, night: 4 }) == rule
 
   unseen = discovery("cy", 1, [:asteroid(1); 3])
   expect broken_by("cy", state => state.discoveries.put(("timed", 1), unseen)) == rule
@@ -253,7 +229,7 @@ test "a link's dots allow it just one status" {
     ([Source.asteroid(1); 3], none),  // It would need a discovery.
   )
   for status in [Status.candidate, :refuted, :discovered(1), :already_known(1), :already_known(2)] {
-    link = Link { ..link_with(status), track: track_from(sources) }
+    link = Link { ..link_with(status), track: track_of(dots_in_line(sources.size), sources) }
     expect broken_by("bo", state => state.links.put(("bo", "sky", "1"), link))
       == if status == right { nothing } else { verdicts_are_true }
   }
@@ -261,7 +237,7 @@ test "a link's dots allow it just one status" {
 
 // Adds a link of Bo's, along with the first discovery in its sky.
 fn add_claim(status: Status, made: Discovery) -> Text {
-  link = Link { ..link_with(status), track: track_from([:asteroid(1); 3]) }
+  link = Link { ..link_with(status), track: track_of(dots_in_line(3), [:asteroid(1); 3]) }
   broken_by("bo", state => {
     state.links.put(("bo", "timed", "1"), link)
     state.discoveries.put(("timed", 1), made)
@@ -274,7 +250,7 @@ test "a credited link names the discovery that was made from it" {
   expect add_claim(each(:discovered(2), :already_known(1)), made) == verdicts_are_true
   expect add_claim(:discovered(1), Discovery { ..made, player: "ann" }) == verdicts_are_true
 
-  other_dots = track_from([:asteroid(1); 3], step: 90)
+  other_dots = track_of(dots_in_line(3, step: 90), [:asteroid(1); 3])
   expect add_claim(:discovered(1), Discovery { ..made, track: other_dots }) == verdicts_are_true
 }
 

@@ -3,10 +3,9 @@ import json
 import server/scenarios { Reply, anonymous, move_clock }
 import server/two_worlds
 import ../dots { Dot, Night }
-import ../fixtures { known_asteroids, known_heavens, known_specks, known_star }
-import ../heavens { Detection, Heavens, Pointing, Seed }
+import ../fixtures { known_asteroids, known_heavens, known_specks, known_star, track_of }
+import ../heavens { Heavens, Pointing, Seed }
 import ../searches
-import ../tracks { Track }
 import ./example { middle }
 import ./steps {
   end_night, link_of, observe, play_known, point, propose, removed_by, sign_up, sky_of, sweep,
@@ -21,10 +20,7 @@ fn count_in(id: Str) -> Int {
 // Returns the JSON of this link as a player could work it out, with no idea what its dots are.
 // Only its id and its time are taken from the reply.
 fn blind_view(reply: Reply, dots: [Dot], status: Str, tonight: Night) -> Text {
-  track = Track.fit(dots.map(dot => Detection { dot, source: :speck })) catch _ {
-    panic("they fit")
-  }
-
+  track = track_of(dots)
   search = if status == "refuted" {
     "null"
   } else {

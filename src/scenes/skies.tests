@@ -3,7 +3,7 @@ import json
 import server/rules
 import server/saved_state
 import server/scenarios { Reply, TestClient, anonymous, kill, main_host, start }
-import ../fixtures { known_heavens }
+import ../fixtures { olgas_sky }
 import ../state { Sky, database }
 import ./example { middle }
 import ./steps {
@@ -26,17 +26,14 @@ fn save_old_sky(id: Str, name: Str) -> Moment {
       began = database.change(rules.no_caller(), (state, tx) => {
         olga = tx.members.by_name("olga") else panic("she has signed up")
         tx.act_for(operator, olga.id)
-        sky = Sky {
+        state.skies.insert(id, Sky {
+          ..olgas_sky(0),
           name,
           organizer: olga.id,
-          organizer_knows_seed: true,
-          heavens: known_heavens(),
-          pointings_per_night: 4,
           night_began: tx.now,
-        }
+        })
 
-        state.skies.insert(id, sky)
-        sky.night_began
+        tx.now
       })
 
       database.close()
