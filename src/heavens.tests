@@ -31,7 +31,8 @@ test "an asteroid's dots always fit a path, and its search area holds each later
       edit earlier = seen.get_or_insert(found.source, [])
       if earlier.size >= 2 {
         area = paths.search_area(earlier, night) else panic("its dots fit no path")
-        expect area.x.low <= found.dot.x <= area.x.high and area.y.low <= found.dot.y <= area.y.high
+        (x, y) = (area.x.full, area.y.full)
+        expect x.low <= found.dot.x <= x.high and y.low <= found.dot.y <= y.high
       }
 
       earlier.push(found.dot)

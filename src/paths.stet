@@ -164,18 +164,20 @@ fn motion_through(a: Dot, a_miss: Miss, b: Dot, b_miss: Miss, axis: Axis, curve:
   Motion { start: straight_a - speed * a.night, speed, curve }
 }
 
-// Both ends are included. It may reach past the sky's edge.
-pub data Span is Json { low: Int, high: Int }
+// The lowest and the highest place on one axis where a dot could be, if the sky had no edge.
+pub data FullSpan is Json { low: Int, high: Int }
 
-// The lowest and the highest place in the sky where a dot could be, on one axis.
-pub data Stretch { low: Coordinate, high: Coordinate }
+// The lowest and the highest of those places that are in the sky.
+pub data SpanInSky { low: Coordinate, high: Coordinate }
 
-// A stretch is none if the dot can't be in the sky on its axis.
-pub data Area { x: Span, y: Span, x_in_sky: Stretch?, y_in_sky: Stretch? }
+// Where a dot could be on one axis. `in_sky` is none if all those places are past the sky's edge.
+pub data Extent { full: FullSpan, in_sky: SpanInSky? }
 
-// The claims' own definition of an axis's stretch.
-pub spec fn is_stretch(stretch: Stretch?, dots: [Dot], axis: Axis, night: Int) -> Bool {
-  if stretch is some(ends) {
+pub data Area { x: Extent, y: Extent }
+
+// The claims' own definition of an extent's `in_sky`.
+pub spec fn is_span_in_sky(span: SpanInSky?, dots: [Dot], axis: Axis, night: Int) -> Bool {
+  if span is some(ends) {
     could_reach(dots, axis, night, ends.low)
       and could_reach(dots, axis, night, ends.high)
       and every at: Coordinate {
@@ -186,47 +188,49 @@ pub spec fn is_stretch(stretch: Stretch?, dots: [Dot], axis: Axis, night: Int) -
   }
 }
 
-// Returns the smallest rectangle that's sure to hold this night's dot of an object that made the
-// given dots, or none if they fit no path.
+// Returns where an object that made these dots could leave this night's dot, or none if they fit no
+// path. The full spans make the smallest rectangle that's sure to hold it, and the spans in the sky
+// are what a pointing would have to cover.
 pub fn search_area(dots: [Dot], night: Night) -> Area? {
   require can_be_fitted(dots)
   claim every path: Path, x: Int, y: Int {
     if fits(path, dots) and passes_near(path.x, night, x) and passes_near(path.y, night, y) {
-      result is some(area) and area.x.low <= x <= area.x.high and area.y.low <= y <= area.y.high
+      result is some(area)
+        and area.x.full.low <= x <= area.x.full.high
+        and area.y.full.low <= y <= area.y.full.high
     }
   }
 
   claim if result is some(area) {
-    is_stretch(area.x_in_sky, dots, :x, night) and is_stretch(area.y_in_sky, dots, :y, night)
+    is_span_in_sky(area.x.in_sky, dots, :x, night)
+      and is_span_in_sky(area.y.in_sky, dots, :y, night)
   }
 
-  (x, x_in_sky) = try search_axis(dots, :x, night)
-  (y, y_in_sky) = try search_axis(dots, :y, night)
-  Area { x, y, x_in_sky, y_in_sky }
+  Area { x: try search_axis(dots, :x, night), y: try search_axis(dots, :y, night) }
 }
 
-fn search_axis(dots: [Dot], axis: Axis, night: Night) -> (Span, Stretch?)? {
+fn search_axis(dots: [Dot], axis: Axis, night: Night) -> Extent? {
   require can_be_fitted(dots)
   claim every motion: Motion {
     if fits_on(axis, motion, dots) {
-      result is some((span, _)) and span.low + 4 <= motion.at(night) <= span.high - 4
+      result is some(extent) and extent.full.low + 4 <= motion.at(night) <= extent.full.high - 4
     }
   }
 
-  claim if result is some((_, stretch)) { is_stretch(stretch, dots, axis, night) }
+  claim if result is some(extent) { is_span_in_sky(extent.in_sky, dots, axis, night) }
 
   places = motions_near(dots, axis).map(motion => motion.at(night))
-  (try span_around(places), part_in_sky(places))
+  Extent { full: try full_span(places), in_sky: span_in_sky(places) }
 }
 
 // Returns the span of the dots that objects at these places could leave.
-fn span_around(places: [Int]) -> Span? {
-  Span { low: (try places.min()) - tolerance, high: (try places.max()) + tolerance }
+fn full_span(places: [Int]) -> FullSpan? {
+  FullSpan { low: (try places.min()) - tolerance, high: (try places.max()) + tolerance }
 }
 
 // There are gaps between the places, and the sky's edge may be in one. So it isn't enough to cut
-// the span of them all off at the edge.
-fn part_in_sky(places: [Int]) -> Stretch? {
-  span = try span_around(places.filter(place => -tolerance <= place < sky_size + tolerance))
-  Stretch { low: max(span.low, 0), high: min(span.high, sky_size - 1) }
+// the full span off at the edge.
+fn span_in_sky(places: [Int]) -> SpanInSky? {
+  span = try full_span(places.filter(place => -tolerance <= place < sky_size + tolerance))
+  SpanInSky { low: max(span.low, 0), high: min(span.high, sky_size - 1) }
 }

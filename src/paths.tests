@@ -26,22 +26,26 @@ test "two dots that are 18 or more nights apart may fit no path, since speeds ar
 test "the search area grows each night, and shrinks with each dot" {
   two = [dot_at(1, 1000, 2000), dot_at(2, 1100, 2000)]
   expect search_area(two, 3) == Area {
-    x: Span { low: 1174, high: 1226 },
-    y: Span { low: 1974, high: 2026 },
-    x_in_sky: Stretch { low: 1174, high: 1226 },
-    y_in_sky: Stretch { low: 1974, high: 2026 },
+    x: Extent {
+      full: FullSpan { low: 1174, high: 1226 },
+      in_sky: SpanInSky { low: 1174, high: 1226 },
+    },
+    y: Extent {
+      full: FullSpan { low: 1974, high: 2026 },
+      in_sky: SpanInSky { low: 1974, high: 2026 },
+    },
   }
 
-  expect search_area(two, 8)?.x == Span { low: 1434, high: 1966 }
+  expect search_area(two, 8)?.x.full == FullSpan { low: 1434, high: 1966 }
   three = [dot_at(1, 1000, 2000), dot_at(2, 1100, 2000), dot_at(6, 1500, 2000)]
-  expect search_area(three, 8)?.x == Span { low: 1664, high: 1736 }
+  expect search_area(three, 8)?.x.full == FullSpan { low: 1664, high: 1736 }
 }
 
 test "an object can leave a dot in the sky from up to 4 units outside it" {
-  expect part_in_sky([-5, 5_004]) is none
-  expect part_in_sky([-4, 5_004]) == Stretch { low: 0, high: 0 }
-  expect part_in_sky([5_003, -5]) == Stretch { low: 4_999, high: 4_999 }
-  expect part_in_sky([516, -5, 25]) == Stretch { low: 21, high: 520 }
+  expect span_in_sky([-5, 5_004]) is none
+  expect span_in_sky([-4, 5_004]) == SpanInSky { low: 0, high: 0 }
+  expect span_in_sky([5_003, -5]) == SpanInSky { low: 4_999, high: 4_999 }
+  expect span_in_sky([516, -5, 25]) == SpanInSky { low: 21, high: 520 }
 }
 
 test "dots at the ends of the sky and of the season are fitted" {
@@ -84,8 +88,8 @@ test "the search area is no larger than it has to be" (
   dots = [dot_at(2, 2000, 7), dot_at(3, 2000 + a, 7), dot_at(3 + gap, 2000 + a * (1 + gap) + b, 7)]
   places = plain_places(dots.map(it => (Int(it.night), Int(it.x))), night)
   area = search_area(dots, night)
-  expect area?.x.low == places.min().map(it => it - 4)
-  expect area?.x.high == places.max().map(it => it + 4)
+  expect area?.x.full.low == places.min().map(it => it - 4)
+  expect area?.x.full.high == places.max().map(it => it + 4)
 }
 
 test "three dots that are exactly on a curve get that curve, though straighter paths fit" {

@@ -2,13 +2,13 @@
 import json { Json }
 import ./dots { Coordinate, Night }
 import ./heavens { Detection, Heavens, Pointing, asteroid_has_a_path, field_reach }
-import ./paths { Span, Stretch }
+import ./paths { FullSpan, SpanInSky }
 import ./tracks { Track }
 
 pub data Search {
   night: Int,
-  x: Span,
-  y: Span,
+  x: FullSpan,
+  y: FullSpan,
   aim: Pointing?,   // None if the object is sure to be off the sky.
   too_vague: Bool,  // Whether one pointing can no longer cover where it could be in the sky.
 }
@@ -78,9 +78,9 @@ pub fn for_night(track: Track, night: Night) -> Search {
   }
 
   // The aim and the vagueness go by the lowest and the highest place in the sky, on each axis.
-  claim every across: Stretch, down: Stretch {
-    if paths.is_stretch(across, track.dots(), :x, night)
-        and paths.is_stretch(down, track.dots(), :y, night) {
+  claim every across: SpanInSky, down: SpanInSky {
+    if paths.is_span_in_sky(across, track.dots(), :x, night)
+        and paths.is_span_in_sky(down, track.dots(), :y, night) {
       result.aim is some(aim)
         and aim.x == (across.low + across.high) / 2
         and aim.y == (down.low + down.high) / 2
@@ -89,8 +89,8 @@ pub fn for_night(track: Track, night: Night) -> Search {
   }
 
   area = paths.search_area(track.dots(), night) else panic("a track's dots fit its path")
-  (x, y) = (area.x, area.y)
-  if area.x_in_sky is some(across) and area.y_in_sky is some(down) {
+  (x, y) = (area.x.full, area.y.full)
+  if area.x.in_sky is some(across) and area.y.in_sky is some(down) {
     aim = Pointing { x: middle(across), y: middle(down) }
     Search { night, x, y, aim, too_vague: outgrows_field(across) or outgrows_field(down) }
   } else {
@@ -105,6 +105,6 @@ proof fn asteroid_could_be_at(sky: Heavens, number: Int, track: Track, next: Det
   asteroid_has_a_path(sky, number, track.detections + [next])
 }
 
-fn middle(stretch: Stretch) -> Coordinate { (stretch.low + stretch.high) / 2 }
+fn middle(span: SpanInSky) -> Coordinate { (span.low + span.high) / 2 }
 
-fn outgrows_field(stretch: Stretch) -> Bool { stretch.high - stretch.low > 2 * field_reach }
+fn outgrows_field(span: SpanInSky) -> Bool { span.high - span.low > 2 * field_reach }

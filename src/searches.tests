@@ -8,7 +8,7 @@ test "a pair of dots can be found again for five nights, and then is too vague" 
 
 test "the aim stays in the sky as the object leaves it" {
   track = track_of([dot_at(1, 190), dot_at(2, 90)])
-  expect for_night(track, 3).x == Span { low: -36, high: 16 }
+  expect for_night(track, 3).x == FullSpan { low: -36, high: 16 }
   expect for_night(track, 3).aim == Pointing { x: 8, y: 2000 }
   expect for_night(track, 4).aim is none
 }
