@@ -65,7 +65,7 @@ fn view_match(found: Match) -> MatchView {
 fn show_matches(caller: SignedIn<Text>, request: Request, sky: Str, link: Str) -> Matches {
   database.read(request, state => {
     player = players.admit(state, caller.id, sky)
-    track = error.found(state.links.get(player.link_key(link))).track
+    track = player.link(state, link).track
     Matches {
       matches: matches.find(player.logbook(state), track).map(view_match),
       could_be: matches.could_be(catalog_of(state, player.sky_id), track),

@@ -114,7 +114,7 @@ Links is Json { writes_null = true }
 fn list(caller: SignedIn<Text>, request: Request, sky: Str, wanted: Wanted) -> Links {
   database.read(request, state => {
     player = players.admit(state, caller.id, sky)
-    rows = state.links.all().under((player.id, player.sky_id)).reversed()
+    rows = player.links(state).reversed()
     page = rows.page(
       wanted.from,
       wanted.limit,
@@ -136,11 +136,7 @@ fn show(
 ) -> LinkView {
   database.read(request, state => {
     player = players.admit(state, caller.id, sky)
-    view(
-      link,
-      error.found(state.links.get(player.link_key(link))),
-      wanted.night else player.sky.tonight(),
-    )
+    view(link, player.link(state, link), wanted.night else player.sky.tonight())
   })
 }
 

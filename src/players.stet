@@ -1,9 +1,10 @@
 // Who may play in a sky, and what they have been shown there.
 import error
+import server/store
 import ./dots { Dot, Night }
 import ./heavens { Detection, Exposure, Pointing, is_visible }
 import ./logbooks { Field, Logbook }
-import ./state { Sky, State }
+import ./state { Link, LinkKey, Refutation, Sky, State }
 
 // A member who may play in this sky. Handlers reach a player's own rows through one of these.
 pub check Player { pub readonly id: Text, pub readonly sky_id: Text, pub readonly sky: Sky }
@@ -19,7 +20,24 @@ pub fn admit(state: State, member_id: Str, sky_id: Str) -> Player {
 
 pub fn Player.queue_key(self, night: Night) -> (Text, Text, Int) { (@id, @sky_id, night) }
 
-pub fn Player.link_key(self, link_id: Str) -> (Text, Text, Text) { (@id, @sky_id, link_id) }
+pub fn Player.link_key(self, link_id: Str) -> LinkKey { (@id, @sky_id, link_id) }
+
+// Fails with 404 unless the player has this link in this sky.
+pub fn Player.link(self, state: State, link_id: Str) -> Link {
+  error.found(state.links.get(@link_key(link_id)))
+}
+
+// Walks the player's links in this sky, oldest first.
+pub inline fn Player.links(self, state: State) -> store.Iter<LinkKey, Link, store.InMemory> {
+  from state
+
+  state.links.all().under((@id, @sky_id))
+}
+
+// Returns what's left of the refuted links that the player has withdrawn or swept in this sky.
+pub fn Player.withdrawn(self, state: State) -> List<Refutation> {
+  state.withdrawn.all().under((@id, @sky_id)).values()
+}
 
 pub fn Player.pointings(self, state: State, night: Night) -> List<Pointing> {
   state.queues.get(@queue_key(night))?.pointings else []

@@ -4,7 +4,7 @@ import error
 import ./dots { Dot }
 import ./players { Player }
 import ./sightings { Sighting }
-import ./state { Discovery, Link, Refutation, Sky, State, Status }
+import ./state { Discovery, Link, LinkKey, Refutation, Sky, State, Status }
 import ./tracks { Track, nights_for_discovery }
 
 // A claim's verdict comes from the hidden sky, so without a limit it would pay to guess.
@@ -85,7 +85,7 @@ pub fn record(
   }
 
   track = sighting.track
-  mine = state.links.all().under((player.id, player.sky_id)).to_list()
+  mine = player.links(state).to_list()
   prove mine.all((((owner, _, _), _)) => owner == player.id)
   if mine.first_where(((_, link)) => link.track == track) is some(((_, _, id), link)) {
     prove state.links.row((player.id, player.sky_id, id)) == link
@@ -93,7 +93,7 @@ pub fn record(
   }
 
   // This comes before the verdict, so that a refusal says nothing about the dots.
-  withdrawn = state.withdrawn.all().under((player.id, player.sky_id)).values()
+  withdrawn = player.withdrawn(state)
   proposed = track.dots()
   check_limits(mine, withdrawn, player.sky, now, proposed)
   status = settle(edit state, player, name, track, now)
@@ -115,7 +115,7 @@ spec fn is_late_miss(link: Link, nights: Int) -> Bool {
 }
 
 // The claims' own definition of a claim that includes both dots of one of the player's candidates.
-spec fn completes_one(dots: [Dot], mine: [((Text, Text, Text), Link)]) -> Bool {
+spec fn completes_one(dots: [Dot], mine: [(LinkKey, Link)]) -> Bool {
   dots.size >= 3 and mine.any(((_, link)) => {
     link.status is :candidate and link.track.detections.all(it => dots.has(it.dot))
   })
@@ -124,7 +124,7 @@ spec fn completes_one(dots: [Dot], mine: [((Text, Text, Text), Link)]) -> Bool {
 // Returns an id that sorts after those of `mine`, so that the newest link is listed first. It
 // counts only this player's links, and ends at random so that a withdrawn link's id isn't given out
 // again.
-fn next_id(mine: [((Text, Text, Text), Link)]) -> Text {
+fn next_id(mine: [(LinkKey, Link)]) -> Text {
   var count = 0
   if mine.last() is some(((_, _, latest), _)) {
     count = latest.first_bytes(count_digits).parse_digits(16) else panic("an id starts in hex")
@@ -136,7 +136,7 @@ fn next_id(mine: [((Text, Text, Text), Link)]) -> Text {
 // `mine` is the links that the player has in this sky, and `withdrawn` is what's left of their
 // other refuted claims there. It's given just the proposed dots, and not what they really are.
 fn check_limits(
-  mine: [((Text, Text, Text), Link)],
+  mine: [(LinkKey, Link)],
   withdrawn: [Refutation],
   sky: Sky,
   now: Moment,

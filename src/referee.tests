@@ -103,7 +103,7 @@ table Step   | time: Duration {
 test "after the season, a guess is refused while three count, and is told when they won't" (
   steps: List<(Step, Bool)>,
 ) {
-  var mine = List<((Text, Text, Text), Link)>()
+  var mine = List<(LinkKey, Link)>()
   var withdrawn = List<Refutation>()
   var model = List<Moment>()
   var state = game_after(20), now = Moment.from_seconds(1_800_000_000)

@@ -70,6 +70,10 @@ pub type Status = candidate | refuted | discovered(Int) | already_known(Int)
 // A discovery's link is the record of its claim.
 pub fn Status.can_be_withdrawn(self) -> Bool { self is not :discovered(_) }
 
+// The ids of a player, a sky and a link. It isn't a record, since the store can find rows by the
+// first parts of a key only if that's a tuple.
+pub type LinkKey = (Text, Text, Text)
+
 // A player's proposal, and what came of it.
 pub data Link { track: Track, status: Status, proposed_at: Moment, nights_ended: Int }
 
@@ -106,10 +110,9 @@ pub type State {
   pub skies: store.Table<Text, Sky, store.InMemory, SkyIndexes> = store.Table(),
   // By player, sky and night.
   pub queues: store.Table<(Text, Text, Int), Queue> = store.Table(),
-  // By player, sky and id.
-  pub links: store.Table<(Text, Text, Text), Link> = store.Table(),
+  pub links: store.Table<LinkKey, Link> = store.Table(),
   // What's left of each refuted link that has been withdrawn, by the key that it had.
-  pub withdrawn: store.Table<(Text, Text, Text), Refutation> = store.Table(),
+  pub withdrawn: store.Table<LinkKey, Refutation> = store.Table(),
   // By sky and asteroid, so that an asteroid can't be discovered twice.
   pub discoveries: store.Table<(Text, Int), Discovery, store.InMemory, DiscoveryIndexes> =
     store.Table(),

@@ -3,7 +3,7 @@ import error
 import ./heavens { Pointing }
 import ./players { Player }
 import ./searches { follows_up }
-import ./state { Link, Sky, State }
+import ./state { Link, LinkKey, Sky, State }
 import ./tracks { Track }
 
 pub fn withdraw(edit state: State, player: Player, link_id: Str) {
@@ -13,13 +13,12 @@ pub fn withdraw(edit state: State, player: Player, link_id: Str) {
   claim state.links.differs_only_at((old state).links, named)
   claim identical(state.discoveries, (old state).discoveries)
 
-  key = player.link_key(link_id)
-  link = error.found(state.links.get(key))
+  link = player.link(state, link_id)
   if not link.status.can_be_withdrawn() {
     fail error.conflict("a credited link can't be withdrawn", code: "final")
   }
 
-  remove(edit state, key, link)
+  remove(edit state, player.link_key(link_id), link)
 }
 
 // Withdraws all of the player's dead links, and returns them, newest first.
@@ -38,29 +37,30 @@ pub fn sweep(edit state: State, player: Player) -> List<Link> {
   }
 
   // No link goes without a trace, and only one that went is reported.
-  claim every key: (Text, Text, Text) {
+  claim every key: LinkKey {
     if (old state).links.row(key) is some(link) and state.links.row(key) is none {
       result.has(link)
     }
   }
 
   claim every link in result {
-    any key: (Text, Text, Text) {
+    any key: LinkKey {
       (old state).links.row(key) == link and state.links.row(key) is none
     }
   }
 
   claim identical(state.discoveries, (old state).discoveries)
 
-  mine = state.links.all().under((player.id, player.sky_id)).to_list()
+  mine = player.links(state).to_list()
   dead = mine.filter(((_, link)) => is_dead(link, player.sky))
   prove every row in dead {
-    row.0.0 == player.id and row.0.1 == player.sky_id and state.links.row(row.0) == row.1
+    ((owner, sky_id, id), link) = row
+    owner == player.id and sky_id == player.sky_id and state.links.row((owner, sky_id, id)) == link
   }
 
   for done, (key, link) in dead {
-    invariant every other: (Text, Text, Text) {
-      if dead[..done].any(it => it.0 == other) {
+    invariant every other: LinkKey {
+      if dead[..done].any(((gone, _)) => gone == other) {
         state.links.row(other) is none
       } else {
         state.links.row(other) == (old state).links.row(other)
@@ -102,7 +102,7 @@ pub proof fn sweep_hides_sources(link: Link, track: Track, sky: Sky) {
 }
 
 // A refuted claim goes on counting against its player, or withdrawing it would buy another guess.
-fn remove(edit state: State, key: (Text, Text, Text), link: Link) {
+fn remove(edit state: State, key: LinkKey, link: Link) {
   state.links.remove(key)
   if link.refutation() is some(refutation) { state.withdrawn.insert(key, refutation) }
 }
