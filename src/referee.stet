@@ -13,8 +13,8 @@ pub const max_refuted = 3
 // Once the season is over, no night's end will forgive a refuted claim, so it lapses after this.
 const lapse_time = 24h
 
-// For one player in one sky, leaving out lapsed claims, which may go on growing for ever. It's more
-// than all the other links that can't be withdrawn. A claim that completes a candidate may pass it.
+// For one player in one sky. Lapsed claims aren't counted, or a player who went on guessing after
+// the season would in time have no room to claim.
 const max_links = 2_000
 
 // A link's id starts with a count of this many hex digits. Saved ids depend on it.
@@ -50,9 +50,9 @@ pub fn record(
   spec gone = (old state).withdrawn.all().under((player.id, player.sky_id)).values()
   spec nights = player.sky.heavens.nights
   claim if player.sky.nights_ended == nights
-      and had.all(((_, it)) => not is_late_miss(it, nights) or now - it.proposed_at >= 24h)
+      and had.all(((_, it)) => not is_refuted_late(it, nights) or now - it.proposed_at >= 24h)
       and gone.all(it => it.nights_ended != nights or now - it.proposed_at >= 24h)
-      and had.count(((_, it)) => not is_late_miss(it, nights)) < 2_000 {
+      and had.count(((_, it)) => not is_refuted_late(it, nights)) < 2_000 {
     succeeds
   }
 
@@ -64,13 +64,13 @@ pub fn record(
         and result.is_new
         and result.link.status is not :candidate
         and 0s <= now - from < 24h {
-      had.count(((_, it)) => is_late_miss(it, nights) and 0s <= it.proposed_at - from < 24h)
+      had.count(((_, it)) => is_refuted_late(it, nights) and 0s <= it.proposed_at - from < 24h)
           + gone.count(it => it.nights_ended == nights and 0s <= it.proposed_at - from < 24h)
         < 3
     }
   } by {
-    prove had.count(((_, it)) => is_late_miss(it, nights) and 0s <= it.proposed_at - from < 24h)
-      <= had.count(((_, it)) => is_late_miss(it, nights) and now - it.proposed_at < 24h)
+    prove had.count(((_, it)) => is_refuted_late(it, nights) and 0s <= it.proposed_at - from < 24h)
+      <= had.count(((_, it)) => is_refuted_late(it, nights) and now - it.proposed_at < 24h)
     prove gone.count(it => it.nights_ended == nights and 0s <= it.proposed_at - from < 24h)
       <= gone.count(it => it.nights_ended == nights and now - it.proposed_at < 24h)
   }
@@ -110,27 +110,8 @@ pub fn record(
 }
 
 // Whether the link is a claim that was refuted after a season of this many nights.
-spec fn is_late_miss(link: Link, nights: Int) -> Bool {
+spec fn is_refuted_late(link: Link, nights: Int) -> Bool {
   link.status is :refuted and link.nights_ended == nights
-}
-
-// The claims' own definition of a claim that includes both dots of one of the player's candidates.
-spec fn completes_one(dots: [Dot], mine: [(LinkKey, Link)]) -> Bool {
-  dots.size >= 3 and mine.any(((_, link)) => {
-    link.status is :candidate and link.track.detections.all(it => dots.has(it.dot))
-  })
-}
-
-// Returns an id that sorts after those of `mine`, so that the newest link is listed first. It
-// counts only this player's links, and ends at random so that a withdrawn link's id isn't given out
-// again.
-fn next_id(mine: [(LinkKey, Link)]) -> Text {
-  var count = 0
-  if mine.last() is some(((_, _, latest), _)) {
-    count = latest.first_bytes(count_digits).parse_digits(16) else panic("an id starts in hex")
-  }
-
-  (count + 1).hex(count_digits) + codec.hex(Random.bytes(9))
 }
 
 // `mine` is the links that the player has in this sky, and `withdrawn` is what's left of their
@@ -142,55 +123,82 @@ fn check_limits(
   now: Moment,
   proposed: [Dot],
 ) {
-  spec nights = sky.heavens.nights
-  spec kept = mine.count(((_, it)) => not is_late_miss(it, nights) or now - it.proposed_at < 24h)
-  spec held_against = if sky.nights_ended < nights {
-    mine.count(((_, it)) => it.status is :refuted and it.nights_ended == sky.nights_ended)
-      + withdrawn.count(it => it.nights_ended == sky.nights_ended)
-  } else {
-    mine.count(((_, it)) => is_late_miss(it, nights) and now - it.proposed_at < 24h)
-      + withdrawn.count(it => it.nights_ended == nights and now - it.proposed_at < 24h)
-  }
-
   claim fails
-    == ((kept >= 2_000 and not completes_one(proposed, mine))
-      or (proposed.size >= 3 and held_against >= 3))
+    == (lacks_room(mine, sky, now, proposed)
+      or (proposed.size >= 3 and tries_used(mine, withdrawn, sky, now) >= 3))
+
+  check_room(mine, sky, now, proposed)
+  if proposed.size >= nights_for_discovery { check_tries(mine, withdrawn, sky, now) }
+}
+
+// The limit on links.
+fn check_room(mine: [(LinkKey, Link)], sky: Sky, now: Moment, proposed: [Dot]) {
+  claim fails == lacks_room(mine, sky, now, proposed)
 
   in_use =
     mine.count(((_, link)) => not (link.refutation() is some(it) and has_lapsed(it, sky, now)))
+  if in_use < max_links { return }
 
   // A claim that completes a candidate gets in even if it will be refuted, and so replace nothing.
   // Refusing just that kind would give a verdict for free.
-  if in_use >= max_links and not mine.any(((_, link)) => completes(proposed, link)) {
-    fail error.conflict("withdraw some of your links first", code: "too_many_links")
-  }
-
-  listed = mine.filter_map(((_, link)) => link.refutation())
-  prove listed.count(it => still_counts(it, sky, now))
-    == mine.count(((_, link)) => link.refutation() is some(it) and still_counts(it, sky, now))
-  refuted = (listed + withdrawn).filter(it => still_counts(it, sky, now))
-  prove refuted.size == held_against
-  if proposed.size < nights_for_discovery or refuted.size < max_refuted { return }
-  if sky.tonight() is not none {
-    fail error.conflict(
-      "{refuted.size} of your claims were refuted since the last night ended",
-      code: "too_many_refuted",
-    )
-  }
-
-  // If the clock was set back, there may be more than the limit, and in any order.
-  times = refuted.map(it => it.proposed_at).sorted()
-  free_at = times[times.size - max_refuted] + lapse_time
-  fail error.conflict(
-    "{refuted.size} of your claims were refuted lately, so you can claim again from {free_at}",
-    code: "too_many_refuted",
-  )
+  if mine.any(((_, link)) => completes(proposed, link)) { return }
+  fail error.conflict("withdraw some of your links first", code: "too_many_links")
 }
 
 fn completes(proposed: [Dot], link: Link) -> Bool {
   proposed.size >= nights_for_discovery
     and link.status is :candidate
     and link.track.detections.all(it => proposed.has(it.dot))
+}
+
+// The claims' own definition of when the limit on links refuses these dots.
+spec fn lacks_room(mine: [(LinkKey, Link)], sky: Sky, now: Moment, proposed: [Dot]) -> Bool {
+  nights = sky.heavens.nights
+  kept = mine.count(((_, it)) => not is_refuted_late(it, nights) or now - it.proposed_at < 24h)
+  kept >= 2_000 and not completes_one(proposed, mine)
+}
+
+// The claims' own definition of a claim that includes both dots of one of the player's candidates.
+spec fn completes_one(dots: [Dot], mine: [(LinkKey, Link)]) -> Bool {
+  dots.size >= 3 and mine.any(((_, link)) => {
+    link.status is :candidate and link.track.detections.all(it => dots.has(it.dot))
+  })
+}
+
+// The limit on refuted claims.
+fn check_tries(mine: [(LinkKey, Link)], withdrawn: [Refutation], sky: Sky, now: Moment) {
+  claim fails == (tries_used(mine, withdrawn, sky, now) >= 3)
+
+  refuted = refutations_that_count(mine, withdrawn, sky, now)
+  if refuted.size < max_refuted { return }
+  fail error.conflict(explain_wait(refuted, sky), code: "too_many_refuted")
+}
+
+fn explain_wait(refuted: [Refutation], sky: Sky) -> error.Sentence {
+  require refuted.size >= max_refuted
+
+  if sky.tonight() is not none {
+    return "{refuted.size} of your claims were refuted since the last night ended"
+  }
+
+  // If the clock was set back, there may be more than the limit, and in any order.
+  times = refuted.map(it => it.proposed_at).sorted()
+  free_at = times[times.size - max_refuted] + lapse_time
+  "{refuted.size} of your claims were refuted lately, so you can claim again from {free_at}"
+}
+
+fn refutations_that_count(
+  mine: [(LinkKey, Link)],
+  withdrawn: [Refutation],
+  sky: Sky,
+  now: Moment,
+) -> List<Refutation> {
+  claim result.size == tries_used(mine, withdrawn, sky, now)
+
+  listed = mine.filter_map(((_, link)) => link.refutation())
+  prove listed.count(it => still_counts(it, sky, now))
+    == mine.count(((_, link)) => link.refutation() is some(it) and still_counts(it, sky, now))
+  (listed + withdrawn).filter(it => still_counts(it, sky, now))
 }
 
 fn still_counts(refutation: Refutation, sky: Sky, now: Moment) -> Bool {
@@ -201,6 +209,18 @@ fn still_counts(refutation: Refutation, sky: Sky, now: Moment) -> Bool {
 // guesses.
 fn has_lapsed(refutation: Refutation, sky: Sky, now: Moment) -> Bool {
   refutation.nights_ended == sky.heavens.nights and now - refutation.proposed_at >= lapse_time
+}
+
+// The claims' own count of the refuted claims that are held against a player.
+spec fn tries_used(mine: [(LinkKey, Link)], withdrawn: [Refutation], sky: Sky, now: Moment) -> Int {
+  nights = sky.heavens.nights
+  if sky.nights_ended < nights {
+    mine.count(((_, it)) => it.status is :refuted and it.nights_ended == sky.nights_ended)
+      + withdrawn.count(it => it.nights_ended == sky.nights_ended)
+  } else {
+    mine.count(((_, it)) => is_refuted_late(it, nights) and now - it.proposed_at < 24h)
+      + withdrawn.count(it => it.nights_ended == nights and now - it.proposed_at < 24h)
+  }
 }
 
 // Changes are saved one at a time, so "earlier" is the order in which they get here. No clock is
@@ -235,4 +255,16 @@ fn settle(edit state: State, player: Player, name: Str, track: Track, now: Momen
       :discovered(number)
     }
   }
+}
+
+// Returns an id that sorts after those of `mine`, so that the newest link is listed first. It
+// counts only this player's links, and ends at random so that a withdrawn link's id isn't given out
+// again.
+fn next_id(mine: [(LinkKey, Link)]) -> Text {
+  var count = 0
+  if mine.last() is some(((_, _, latest), _)) {
+    count = latest.first_bytes(count_digits).parse_digits(16) else panic("an id starts in hex")
+  }
+
+  (count + 1).hex(count_digits) + codec.hex(Random.bytes(9))
 }
