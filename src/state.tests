@@ -66,15 +66,15 @@ fn broken_by(user_id: Str, make_edit: fn(edit State), now: Moment = Moment.epoch
   if tx.broken_rule is some(rule) { "{rule.text()}" } else { nothing }
 }
 
-const only_time_passes = "a sky changes only by going on to its next night"
+const next_night_rule = "a sky changes only by going on to its next night"
 
 test "a sky can't be seeded again or removed" {
-  expect broken_by("olga", state => state.skies.put("sky", new_sky(2))) == only_time_passes
-  expect broken_by("olga", state => state.skies.remove("sky")) == only_time_passes
+  expect broken_by("olga", state => state.skies.put("sky", new_sky(2))) == next_night_rule
+  expect broken_by("olga", state => state.skies.remove("sky")) == next_night_rule
 }
 
 test "a sky's nights go forward one at a time" {
-  for (ended, broken) in [(2, only_time_passes), (4, nothing), (5, only_time_passes)] {
+  for (ended, broken) in [(2, next_night_rule), (4, nothing), (5, next_night_rule)] {
     next = Sky { ..new_sky(1), nights_ended: ended }
     expect broken_by("olga", state => state.skies.put("sky", next)) == broken
   }
@@ -179,13 +179,13 @@ test "a credited link is never changed or removed" {
   (status, broken) = each(
     (Status.candidate, nothing),
     (Status.already_known(1), nothing),
-    (Status.refuted, refutations_stay),
+    (Status.refuted, refutation_rule),
     (Status.discovered(1), rule),
   )
   expect broken_by("ann", state => state.links.remove(("ann", "sky", "{status}"))) == broken
 }
 
-const refutations_stay = "a refuted link is never changed, and leaves its refutation when it goes"
+const refutation_rule = "a refuted link is never changed, and leaves its refutation when it goes"
 
 // Removes Ann's link that has this status, and leaves this in its place.
 fn withdraw(status: Status, left: Refutation) -> Text {
@@ -197,13 +197,13 @@ fn withdraw(status: Status, left: Refutation) -> Text {
 
 test "a refuted link is never changed, and leaves its refutation when it goes" {
   expect withdraw(:refuted, refutation) == nothing
-  expect withdraw(:refuted, Refutation { ..refutation, nights_ended: 2 }) == refutations_stay
+  expect withdraw(:refuted, Refutation { ..refutation, nights_ended: 2 }) == refutation_rule
   backdated = Refutation { ..refutation, proposed_at: Moment.epoch() - 1ms }
-  expect withdraw(:refuted, backdated) == refutations_stay
+  expect withdraw(:refuted, backdated) == refutation_rule
   expect broken_by("ann", state => {
     state.links.put(("ann", "sky", "{Status.refuted}"), link_with(:candidate))
     state.withdrawn.put(("ann", "sky", "{Status.refuted}"), refutation)
-  }) == refutations_stay
+  }) == refutation_rule
 }
 
 test "a refutation is left only by its link, and is never changed or removed" {
@@ -218,8 +218,7 @@ test "a refutation is left only by its link, and is never changed or removed" {
   expect broken_by("ann", state => state.withdrawn.remove(("ann", "sky", "gone"))) == rule
 }
 
-const verdicts_are_true =
-  "a link's status is true of its dots, and names their asteroid's discovery"
+const verdict_rule = "a link's status is true of its dots, and names their asteroid's discovery"
 
 test "a link's dots allow it just one status" {
   (sources, right): (List<Source>, Status?) = each(
@@ -231,7 +230,7 @@ test "a link's dots allow it just one status" {
   for status in [Status.candidate, :refuted, :discovered(1), :already_known(1), :already_known(2)] {
     link = Link { ..link_with(status), track: track_of(dots_in_line(sources.size), sources) }
     expect broken_by("bo", state => state.links.put(("bo", "sky", "1"), link))
-      == if status == right { nothing } else { verdicts_are_true }
+      == if status == right { nothing } else { verdict_rule }
   }
 }
 
@@ -247,11 +246,11 @@ fn add_claim(status: Status, made: Discovery) -> Text {
 test "a credited link names the discovery that was made from it" {
   made = discovery("bo", 1, [:asteroid(1); 3])
   expect add_claim(:discovered(1), made) == nothing
-  expect add_claim(each(:discovered(2), :already_known(1)), made) == verdicts_are_true
-  expect add_claim(:discovered(1), Discovery { ..made, player: "ann" }) == verdicts_are_true
+  expect add_claim(each(:discovered(2), :already_known(1)), made) == verdict_rule
+  expect add_claim(:discovered(1), Discovery { ..made, player: "ann" }) == verdict_rule
 
   other_dots = track_of(dots_in_line(3, step: 90), [:asteroid(1); 3])
-  expect add_claim(:discovered(1), Discovery { ..made, track: other_dots }) == verdicts_are_true
+  expect add_claim(:discovered(1), Discovery { ..made, track: other_dots }) == verdict_rule
 }
 
 test "a discovery is never changed or removed" {
