@@ -188,6 +188,13 @@ pub fn require_tonight(sky: Sky, night: Night) {
 // The next night starts now, and not when this one was due to end, so that a server that was down
 // doesn't run through the rest of the season as it comes back.
 fn end_on_time(edit state: State, edit tx: Tx, id: Str) {
+  // The timer never ends a night of a sky that has no timer, whichever sky it's called for.
+  claim every sky_id: Text {
+    if (old state).skies.row(sky_id) is some(was) and was.night_seconds is none {
+      state.skies.row(sky_id) == was
+    }
+  }
+
   sky = state.skies.get(id) else panic("a sky that's due is there")
 
   // The clock may have been set back since the timer fired. It then tries again later.

@@ -51,7 +51,7 @@ fn nights_run_their_time(before: State, after: State, edit tx: Tx) {
 
 // Some member has to ask for a night with no timer to end. `user_id` is empty when none did, as in
 // a change that the timer makes. It's only guarded, since a proof doesn't know that a member's id
-// is never empty.
+// is never empty. That the timer keeps it is proved by the claim on `end_on_time`, in skies.stet.
 fn untimed_nights_wait(before: State, after: State, edit tx: Tx) {
   holds = after.skies.all_changes(before.skies, (_, old_sky, _) => {
     was = old_sky else return true
