@@ -164,8 +164,9 @@ test "a sweep's reply has just what has gone from the list, in the list's order"
     sky = play_with_links(olga, ann, bo, 3)
     for (picks, nights) in rounds {
       for pick in picks { _ = propose_ids(ann, sky, anns_links[pick].reversed()) }
+      tonight = ann.get(sky).int_at("tonight")
+      play(olga, sky, tonight, tonight + nights - 1)
 
-      for _ in 0..nights { _ = end_night(olga, sky, ann.get(sky).int_at("tonight")) }
       before = listed_links(ann, sky)
       reply = sweep(ann, sky)
       after = listed_links(ann, sky)
