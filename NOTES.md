@@ -35,9 +35,6 @@ None.
 ## Other rules
 - The first night opens when the sky is seeded, and each other when the one before it really ended.
   So an outage ends at most one timed night.
-- A member who has never played in a sky may still end a night that has been open for 72 hours.
-- A clock that's set back makes a night, or the wait to end one, longer. A refuted claim that's then
-  dated in the future still counts, until 24 hours after its `proposed_at`.
 - A night that's past the season's last never ends, so asking for its exposures or its blink always
   gets `night_not_ended`.
 - An object makes one dot a night. Every pointing that catches it gets that same dot, with the same
@@ -46,8 +43,6 @@ None.
   pointing has the cloud of the patch at its center.
 - "Earlier" is the order in which complete claims were saved. A candidate reserves nothing. Nor does
   a claim that a limit refuses, so a rival may get the credit in the meantime.
-- Proposing the same dots again returns the link that the player already has, with 200.
-- A confirmed link replaces those of its player's candidates whose dots it includes.
 - Nothing is forfeited when a search is too vague, and a player who finds the object anyway may still
   claim it. On a much later night the search may stop being too vague, if only a narrow strip of the
   places where its dot could be is in the sky. A sweep on that night leaves its candidate.
@@ -56,7 +51,6 @@ None.
 - The catalog shows every member a discovery's dots and path. Later dots of the same object don't
   update them, and a link's `could_be` goes by just those dots.
 - Of players with equally many discoveries, the one who reached that count first is ranked higher.
-- A member may seed 100 skies. Skies and accounts can't be deleted.
 - A claim that was refuted after the season is one of a player's 2,000 links only for its 24 hours, or
   in time such claims would fill the list and break rule 7.
 - A link that both limits refuse gets `too_many_links`.

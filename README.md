@@ -1,17 +1,28 @@
 # Find It Again Tomorrow
 
-An observing game, served over HTTP. An organizer seeds a sky with stars, specks and asteroids.
-Players queue a few pointings each night, get back lists of dots, and link the dots that they think
-are one object, before its predicted position grows too vague.
+This is an observing game for night operators to play during long exposures, served over HTTP. One
+member, the *organizer*, seeds a sky with stars, false specks and asteroids. The others compete to
+discover the asteroids over a *season* of game nights.
 
-It's for colleagues who trust each other, on a network of their own. Anyone who can reach it may join,
-as often as they like, and there's no limit on a member's total storage.
+Each night, a player chooses a few places to point the telescope at. Once the night has ended, each
+of those *pointings* gives them an *exposure*, which lists the dots that showed through the cloud.
+Nothing says what a dot really is. So the player proposes a *link*, which says that some dots from
+different nights are one object.
 
-    stet build
-    tmp/main    # serves http://127.0.0.1:8080, and saves in data/; HOST, PORT and DATA change those
+A link of two dots is a *candidate*, and the server predicts where to search for its next dot. That
+prediction soon grows too vague to use. A link of three or more dots is a *claim*, and the server
+checks it against the real sky. The first true claim to an asteroid is a *discovery*. It goes in the
+sky's catalog, and counts toward its player's score.
 
 ## A first discovery
-Each call takes and returns JSON. Here Olga organizes, and Ann plays.
+Build the server and start it. It listens at http://127.0.0.1:8080, and saves its games in data/.
+
+    stet build
+    tmp/main
+
+Run the rest in a second terminal, with curl 7.82 or later. First, Olga and Ann join, and Olga seeds a
+sky. She chooses its seed, so you'll get the same dots as this page does. A name can be taken only
+once, so use other names if you try this again.
 
 ```sh
 call() { curl -s -X "$2" "127.0.0.1:8080$3" -H "Authorization: Bearer $1" --json "${4:-}"; echo; }
@@ -20,8 +31,13 @@ join() { curl -s 127.0.0.1:8080/join --json "{\"name\":\"$1\",\"password\":\"a l
 olga=$(join olga | field token)
 ann=$(join ann | field token)
 sky=/skies/$(call $olga POST /skies '{"name":"Spring","seed":2027}' | field id)
+```
 
-observe() {  # night, x, y
+Ann points at the middle of the sky on two nights, and Olga ends each one. The first exposure has
+seven dots, and the second has nine.
+
+```sh
+observe() {
   call $ann PUT $sky/nights/$1/pointings "{\"pointings\":[{\"x\":$2,\"y\":$3}]}"
   call $olga POST $sky/nights/$1/end
   call $ann GET $sky/nights/$1/exposures
@@ -29,19 +45,42 @@ observe() {  # night, x, y
 
 observe 1 2500 2500
 observe 2 2500 2500
-# Blinking weeds out the stars. Of what's left, two dots of similar magnitude might be a mover:
+```
+
+A *blink* compares one night with her others, so that she can leave out the stars.
+
+```sh
 call $ann GET "$sky/nights/1/blink?mark=transient,unchecked"
 call $ann GET "$sky/nights/2/blink?mark=transient,unchecked"
+```
+
+Of the dots that are left, 10128 and 20044 are equally bright, and about as far apart as an asteroid
+moves in a night. She links them, and gets a `candidate` whose search has
+`"aim":{"x":2435,"y":2353}`.
+
+```sh
 link=$sky/links/$(call $ann POST $sky/links '{"dots":[10128,20044]}' | field id)
-call $ann GET $link  # a candidate, with an aim for night 3
+call $ann GET $link
+```
+
+She points there on night 3, and asks which of her dots could extend the link. The one match is dot
+30955, so she claims all three.
+
+```sh
 observe 3 2435 2353
-call $ann GET $link/matches  # its one match is dot 30955
-call $ann POST $sky/links '{"dots":[10128,20044,30955]}'  # discovered
+call $ann GET $link/matches
+call $ann POST $sky/links '{"dots":[10128,20044,30955]}'
 call $ann GET $sky/scores
 ```
 
-## How the sky behaves
-- It's 5,000 units square, from 0 to 4,999. A pointing covers 250 units each way from its center.
+Her claim has the status `discovered`, and the last line prints:
+
+    {"scores":[{"player":"ann","discoveries":1,"latest_object":1}]}
+
+## The rules of the game
+### The sky
+- The sky is 5,000 units square, from 0 to 4,999. A pointing covers 250 units each way from its
+  center.
 - A dot is within 4 units of its object on each axis, and within 0.2 of its magnitude. A larger
   magnitude is fainter.
 - Stars stay put, and a speck lasts one night. An asteroid moves 60 to 150 units a night along one
@@ -51,82 +90,62 @@ call $ann GET $sky/scores
 - A pointing's cloud is `clear` (it shows down to magnitude 22), `thin` (21), `thick` (20) or
   `overcast` (nothing).
 
-## Routes
-`POST /join` and `POST /login` take a `name` and a `password`, and return a bearer `token`, which
-every route below needs. `POST /logout` ends it, and `GET /healthz` says that the server is up.
+A sky whose organizer chose its seed is a *practice* sky, and is shown with `practice` as `true`.
+Play is the same there, except that the organizer can't take part. The seed of any other sky is
+random, and no sky's seed is ever sent.
 
-| Route | What it does |
-|-|-|
-| `POST /skies` | Seeds a sky, with the caller as its organizer |
-| `GET /skies`, `GET /skies/:sky` | Shows settings, its `organizer`'s name, whether it's for `practice`, and which night is `tonight` (null once the season is over) |
-| `POST /skies/:sky/nights/:night/end` | Ends tonight. Only for the organizer, until a night with no timer has been open for 72 hours |
-| `PUT`, `GET /skies/:sky/nights/:night/pointings` | Replaces your `pointings` for tonight, or shows any night's |
-| `GET /skies/:sky/nights/:night/exposures` | Shows each pointing's cloud and dots, once the night has ended |
-| `GET /skies/:sky/nights/:night/blink` | Marks each of your dots of that night as `fixed`, `transient` or `unchecked`. `?mark=transient,unchecked` keeps only those |
-| `POST /skies/:sky/links` | Proposes that the `dots` with these ids, one a night, are one object |
-| `GET /skies/:sky/links`, `GET /skies/:sky/links/:link` | Shows your links, with their `search` for tonight. The second also takes `?night=N` |
-| `GET /skies/:sky/links/:link/matches` | Shows which of your dots could extend the link, and which confirmed objects it `could_be` |
-| `DELETE /skies/:sky/links/:link` | Withdraws a link, with 204. A `discovered` one gets 409 `final` |
-| `POST /skies/:sky/sweep` | Withdraws all your dead links in that sky, and says which they were |
-| `GET /skies/:sky/discoveries`, `GET /skies/:sky/scores` | Shows the confirmed objects, and who has the most |
+### Nights
+You can queue pointings only for tonight, and replace them until it ends. You then get their
+exposures. The organizer can end tonight at any time, and if they gave the sky a timer, that ends it
+when it's due.
 
-The lists of skies, links and discoveries take `?limit=` (up to 200), and `?from=` with the `next` of
-the page before. A refusal looks like `{"error":"no_path","message":"…"}`.
+With no timer, no night ends by itself. But once tonight has been open for 72 hours by the server's
+clock, any member who asks to end a night is answered as the organizer would be, even if they have
+never played in that sky. The next night has its own 72 hours. At any other time they get 403
+`not_organizer`, as they always do in a timed sky or after the season.
 
-| A sky's setting | Default | Range |
-|-|-|-|
-| `name` | required | 1 to 80 characters, not all white space, and with no control character. It's kept as it's sent |
-| `seed` | secret and random | Any 64-bit integer. Choosing one lets a sky be played again, but makes it a practice sky, which you can't play in |
-| `nights` | 20 | 3 to 100 |
-| `night_seconds` | no timer | 1 second to a year |
-| `pointings_per_night` | 4 | 1 to 10 |
-| `stars` | 600 | 0 to 5,000 |
-| `asteroids` | 200 | 1 to 1,000 |
-| `specks_per_night` | 200 | 0 to 2,000 |
-| `cloud_percent` | 35 | 0 to 100 |
+The season is over when its last night has ended. You can still link and claim the dots that you have.
 
-Wherever a sky's settings are shown, `practice` is `true` if its organizer chose the seed, and `false`
-otherwise. It can't be set. Play is the same in both kinds, and the seed is never sent. But **a
-practice sky's seed may be worked out** from a player's own exposures, in seconds if it's short like
-the example's. Secrecy is promised only for the other skies, so for a real game leave `seed` out.
-
-**A sky doesn't wait for its organizer for good.** With no timer, no night ends by itself. But once
-tonight has been open for 72 hours by the server's clock, any member who asks to end a night is
-answered as the organizer would be. The next night has its own 72 hours. At any other time they get
-403 `not_organizer`, as they always do in a timed sky or after the season.
-
-Dots that fit no path get 422. Otherwise a link has the `path` that's closest by least squares (the
-straightest, among equals), and one of these statuses:
+### Links and claims
+You can link only dots that your own exposures showed, with at most one from each night. Dots that fit
+no path get 422. Otherwise the link gets the `path` that's closest by least squares (the straightest,
+among equals), and one of these statuses:
 
 | Status | Meaning |
 |-|-|
-| `candidate` | It has two nights. Find a third dot, and propose all three |
-| `discovered` | It has three or more nights of an asteroid, and yours is the first such claim |
-| `already_known` | The same, but an earlier claim has the credit. `object` says which |
-| `refuted` | Its dots fit a path, but aren't one asteroid. Three of these pause your claims |
+| `candidate` | It has two dots. Find a third, and propose all three |
+| `discovered` | Its dots are one asteroid, and yours is the first true claim to it |
+| `already_known` | Its dots are one asteroid, but an earlier claim has the credit |
+| `refuted` | Its dots fit a path, as a star's do, but they aren't one asteroid |
 
-A claim is a link of three or more nights. While three refuted ones count against you in a sky, a new
-claim there gets 409 `too_many_refuted`. That never stops a candidate, or the dots of a link that you
-still have.
-- During the season, a refuted claim counts until the next night ends, however long that takes.
-- You can still claim after the last night has ended. A claim that's refuted then counts for 24 hours
-  from its `proposed_at`, and at exactly 24 hours it stops. The 409's message says when you can claim
-  again.
-- Withdrawing or sweeping a refuted link gives no try back. Its claim counts for just as long.
+A `discovered` or `already_known` link is *confirmed*. Its `object` is the asteroid's number in the
+catalog, and it replaces those of your candidates whose dots it includes.
 
+If you propose the dots of a link that you still have, you get that link back with 200, at no cost.
+
+### Searches
 A link's `search` has the `x` and `y` ranges that its next dot has to be in. They may have gaps, and
-reach past the sky's edge. So the rest goes by the lowest and the highest place in the sky, on each
-axis, that's within 4 units of a path that fits:
+reach past the sky's edge. So the rest of it goes by the lowest and the highest place in the sky, on
+each axis, that's within 4 units of a path that fits:
 - Its `aim` is midway between them, rounded down.
 - It's `too_vague` if they're more than 500 apart on either axis, so that no one pointing covers them.
   For dots from two nights in a row, away from the edge, that's six nights later.
-- If an axis has no such place, `aim` is null, and it isn't too vague.
+- If an axis has no such place, `aim` is null, and the search isn't too vague.
 
-## Clearing your list
+### The limit on refuted claims
+While three refuted claims count against you in a sky, your claims there are paused, and a new one gets
+409 `too_many_refuted`. That never stops a candidate.
+- During the season, a refuted claim counts until the next night ends, however long that takes.
+- A claim that's refuted after the season counts for 24 hours from its `proposed_at`, and at exactly
+  24 hours it stops. The 409's message then says when you can claim again.
+- Taking a refuted link off your list gives no try back. Its claim counts for just as long.
+
+### The limit on links
 With 2,000 or more links in a sky, a new one gets 409 `too_many_links`, unless it's a claim that
 includes both dots of one of your candidates. If that's confirmed, it replaces the candidate. If it's
 refuted, you keep both, even past 2,000. The limit on refuted claims still applies.
 
+### Clearing your list
 You can withdraw any link but a `discovered` one. **A sweep** withdraws all your dead links in a sky
 at once. It needs no body, and is refused just as listing your links is. A link is dead if it's:
 - `refuted`, or
@@ -140,9 +159,9 @@ The reply has the links that went, newest first, each with its dots' ids in orde
 
 A link that goes either way isn't listed, its id gets 404, and it's no longer one of the 2,000 that
 you may keep in a sky. Proposing its dots again makes a new link with a new id, so a refuted one's
-dots cost another try.
+dots cost another try, and have to wait while your claims are paused.
 
-## Sifting your dots
+### Sifting your dots
 A blink and a link's matches are only advice. They save nothing, count toward no limit and aren't
 paged, and they work after the season and while your claims are paused. *Your dots* are those that
 your own pointings showed in this sky, on nights that have ended. Two dots are *alike* if their
@@ -169,6 +188,66 @@ order, with commas between them. An empty list or an unknown mark gets 400.
   object counts if its dots and the link's fit one path together, each of its dots is alike with each
   of the link's, and they have the same dot on any night that they share. Vagueness makes no
   difference here.
+
+## Routes
+Each route takes and returns JSON. `POST /join` and `POST /login` take a `name` and a `password`, and
+return a bearer `token`, which every route in this table needs. `POST /logout` ends that token, and
+`GET /healthz` says that the server is up.
+
+| Route | What it does |
+|-|-|
+| `POST /skies` | Seeds a sky, with the caller as its organizer |
+| `GET /skies`, `GET /skies/:sky` | Shows settings, its `organizer`'s name, whether it's for `practice`, and which night is `tonight` (null once the season is over) |
+| `POST /skies/:sky/nights/:night/end` | Ends tonight. Only for the organizer, until a night with no timer has been open for 72 hours |
+| `PUT`, `GET /skies/:sky/nights/:night/pointings` | Replaces your `pointings` for tonight, or shows any night's |
+| `GET /skies/:sky/nights/:night/exposures` | Shows each pointing's cloud and dots, once the night has ended |
+| `GET /skies/:sky/nights/:night/blink` | Marks each of your dots of that night as `fixed`, `transient` or `unchecked`. `?mark=transient,unchecked` keeps only those |
+| `POST /skies/:sky/links` | Proposes that the `dots` with these ids, one a night, are one object |
+| `GET /skies/:sky/links`, `GET /skies/:sky/links/:link` | Shows your links, with their `search` for tonight. The second also takes `?night=N` |
+| `GET /skies/:sky/links/:link/matches` | Shows which of your dots could extend the link, and which confirmed objects it `could_be` |
+| `DELETE /skies/:sky/links/:link` | Withdraws a link, with 204. A `discovered` one gets 409 `final` |
+| `POST /skies/:sky/sweep` | Withdraws all your dead links in that sky, and says which they were |
+| `GET /skies/:sky/discoveries`, `GET /skies/:sky/scores` | Shows the confirmed objects, and who has the most |
+
+The lists of skies, links and discoveries take `?limit=` (up to 200), and `?from=` with the `next` of
+the page before. A refusal looks like `{"error":"no_path","message":"…"}`.
+
+`POST /skies` takes these settings:
+
+| A sky's setting | Default | Range |
+|-|-|-|
+| `name` | required | 1 to 80 characters, not all white space, and with no control character. It's kept as it's sent |
+| `seed` | secret and random | Any 64-bit integer. Choosing one lets a sky be played again, but makes it a practice sky, which you can't play in |
+| `nights` | 20 | 3 to 100 |
+| `night_seconds` | no timer | 1 second to a year |
+| `pointings_per_night` | 4 | 1 to 10 |
+| `stars` | 600 | 0 to 5,000 |
+| `asteroids` | 200 | 1 to 1,000 |
+| `specks_per_night` | 200 | 0 to 2,000 |
+| `cloud_percent` | 35 | 0 to 100 |
+
+## Running a game
+The environment variables `HOST`, `PORT` and `DATA` say where the server listens and where it saves.
+Whoever runs it should know these limits.
+
+- **The game rests on trust.** It's for colleagues on a network of their own. Anyone who can reach it
+  may join, and there's no limit on a member's total storage. Nothing but trust stops these:
+  - An organizer who plays can rush the nights, which shuts others out and renews their own tries.
+  - One person can have a second account, with its own pointings and tries.
+  - A member can take a name that looks like another's, such as `ann` with a Cyrillic first letter.
+  - A stranger can move a stalled sky on, by one night every 72 hours.
+- **A practice sky isn't secret.** Its seed can be worked out from a player's own exposures, in seconds
+  if it's short like the example's. A sky that's played again with the same seed also has its answers
+  in the first one's catalog. For a real game, leave `seed` out.
+- **A clock that's set back lengthens a wait.** That goes for a timed night, for the 72 hours, and for
+  a refuted claim's 24 hours, since a claim that's now dated in the future still counts.
+- **A member's 100 skies are for life.** They can't seed another even when those are over, and neither
+  skies nor accounts can be deleted.
+- **A token lasts 30 days,** and its member then has to log in again. No route resets a password.
+- **To back up, stop the server cleanly and then copy its data folder.** SIGTERM stops it cleanly.
+  After a kill, damage to the end of its journal loses the last writes.
+- **`/healthz` says only that the server is up,** and not that it can save. It gets 200 even when the
+  disk is full.
 
 ## How sure you can be
 The numbers are those of the rules in NOTES.md.
