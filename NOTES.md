@@ -19,8 +19,9 @@ None.
 7. After the season, refuted claims never stop my claims for more than 24 hours from the last of
    them.
 8. Guessing doesn't pay. A player has at most three claims refuted in one sky between one night's end
-   and the next, and after the season, in any 24 hours. A refusal tells them nothing about the dots.
-   Withdrawing or sweeping a refuted link gives no try back.
+   and the next, and after the season, in any 24 hours. Withdrawing or sweeping a refuted link gives
+   no try back. Whether either limit refuses a link, and what the refusal says, never depend on what
+   its dots really are.
 9. A star is never marked `transient`.
 10. If my link really is one asteroid, its `matches` never miss a dot of that asteroid that I was
     shown, on another night that isn't too vague. If the asteroid is in the catalog, `could_be` has
@@ -30,7 +31,6 @@ None.
 12. A sweep never removes a `discovered` or `already_known` link, a candidate that one pointing could
     still follow up tonight, or a link of another player or another sky.
 13. Neither a sweep nor a withdrawal changes the catalog or the scores.
-14. Whether a limit refuses my link never depends on what its dots really are.
 
 ## Other rules
 - The first night opens when the sky is seeded, and each other when the one before it really ended.

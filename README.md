@@ -249,99 +249,132 @@ Whoever runs it should know these limits.
 - **`/healthz` says only that the server is up,** and not that it can save. It gets 200 even when the
   disk is full.
 
-## How sure you can be
-The numbers are those of the rules in NOTES.md.
+## What's proved, and what's only tested
+`stet prove --thorough` checks the proofs, which cover every input. `stet test --thorough --scripts`
+runs the tests, which cover only the cases that they try. Among those, a robot plays a whole season
+against the built server, and another script sends it the largest requests. The rule numbers below are
+those in NOTES.md.
 
-**Proved**
-1. Every discovery has dots from at least three different nights, all within tolerance of its path,
-   and all really made by one asteroid of that sky. A link has just the dots whose ids were sent.
-2. An id names one dot, and one dot never supports two confirmed objects.
-3. The first claim to an asteroid that's accepted gets the credit, and no discovery is ever changed
-   or removed. A link is saved with the status that its dots deserve, the right `object`, and the
-   night and time that it was proposed. A `discovered` link has its discovery's player and dots.
-4. Two or more dots of one asteroid that you were shown always fit, and only the limits on links and
-   on refuted claims can refuse them. A link gets the closest path that fits.
-   - Its search area holds every dot that a fitting path could make, and so the asteroid's own.
-   - Its `aim` and `too_vague` are as described above. So it's never too vague if one pointing could
-     cover every such dot in the sky, and unless it's too vague, a pointing at the aim does.
-5. You set only your own pointings, only for tonight, and within the allowance. Nights go forward one
-   at a time, and a night has no exposures until it ends. A pointing shows just the dots that are in
-   its field and bright enough for its cloud. You can link only dots that your own pointings showed.
-   - Nobody but the organizer ends a night before its timer is due or, with no timer, before it has
-     been open for 72 hours. After those 72 hours, the check on who may end it passes every member.
-6. A sky that's made without a seed draws a new random one, of 63 bits. The settings that are shown
-   don't depend on what the seed is.
-   - Apart from a link's status and `object`, nothing that's shown of an exposure, a link or a
-     discovery depends on what its dots really are. Nor does a refusal with 422.
-   - A saved link of two dots is always a `candidate`. A claim isn't compared with the real sky until
-     it has passed the limits.
-7. After the season, waiting is enough. Once all your claims that were refuted since it ended are 24
-   hours old, no limit refuses a link, unless you have 2,000 other links in that sky.
-8. After the season, you get no new verdict in any 24 hours in which three of your claims have
-   already been refuted since it ended, even if you withdrew or swept them. This and 7 go by the
-   server's clock. During the season, three refuted claims that are found for tonight stop a fourth,
-   but finding them is only tested. At any time, withdrawing or sweeping neither loses the record of
-   a refuted claim nor invents one.
-9. A star is never marked `transient`. A blink has just your dots of that night, and each dot in a
-   blink or in `matches` has the mark and the twin that the table above gives.
-10. If your link is one asteroid, `matches` has each other dot of it that you were shown, unless that
-    night is too vague, and `could_be` has its discovery. Each list has just what meets its rule.
-11. Advice is worked out from just your own exposures, your link, and the numbers and dots of this
-    sky's discoveries. It doesn't depend on what the link's dots really are.
-12. A sweep removes just your dead links in that sky, and leaves every other link as it was.
-    - During the season, it keeps a candidate just if tonight's dot could be in the sky, and one
-      pointing could cover every place there where it could be.
-    - It reports each link that went, and no other. What their dots really are makes no difference to
-      which candidates go, or to how they're shown.
-    - A withdrawal removes just the link that you named. It's refused only if you have no such link
-      there, or it's `discovered`.
-13. Neither a sweep nor a withdrawal adds, changes or removes a discovery.
-14. The limits go only by your own links and refuted claims, the night, the time and the dots as you
-    see them, and not by what those dots really are. However many links you have, only the limit on
-    refuted claims can stop a claim that includes both dots of one of your candidates.
-
-**Where the proofs stop**
-- They trust the store to keep what's saved, and sign-in to say who is calling.
-- They're about the answers that are given. They don't rule out an internal error or a timeout.
-- The rules on what may be saved hold for every route and for the timer, but don't look back at what
-  an earlier version saved. 7, 8 and 12 to 14 do hold in older games, but are proved only of today's
-  ways to add, withdraw and sweep links.
-- The rest is mostly about the functions that the routes call. It's only tested that a route gives
+All the proofs stop at the same places:
+- They trust the store to keep what's saved, and sign-in to say who is calling. To them, a player is
+  an account.
+- They're about the answers that are given, and don't rule out an internal error or a timeout.
+- Those about what may be saved hold for every route and for the timer, but don't look back at what an
+  earlier version saved. Those about the limits and about clearing your list do hold in older games,
+  but cover only today's ways to add, withdraw and sweep links.
+- The rest are mostly about the functions that the routes call. It's only tested that a route gives
   them the sky, night, link or pointings that you asked for, and sends back just their answer.
-- It's only tested that a search's `x` and `y` ranges are no larger than they have to be.
 
-**Checked at run time.** Each time that a link is saved, the server checks that its dots came from
-that sky, which the proofs of 1 and 2 rely on, and that the player was shown them. The store also
-refuses a second discovery with the same number or the same dot, and the end of an untimed night that
-no member asked for.
+### Discoveries (rules 1 to 3)
+These are proved:
+- Every discovery has dots from at least three different nights, all within tolerance of its path, and
+  all really made by one asteroid of that sky. A link has just the dots whose ids were sent.
+- An id names one dot, and one dot never supports two confirmed objects.
+- The first claim to an asteroid that's accepted gets the credit, and no discovery is ever changed or
+  removed. A `discovered` link has its discovery's player and dots.
+- A link is saved with the status that its dots deserve, the right `object`, and the night and time
+  that it was proposed.
 
-**Only tested**
-- How a seed becomes objects and clouds: their numbers, speeds and magnitudes, that they make dots
-  at all, and that ids are shuffled. Also that a new sky is saved with the seed that was drawn.
-- That other players' pointings and links stay hidden, and that ids don't give away how many there are.
-- The order of the lists, their paging and the headers.
-- That dots which fit a path are accepted even if they aren't one asteroid. Only finding their path
-  is proved.
-- The order of a blink and of `matches`, that they list no dot twice, the offsets and the `?mark=`
-  filter. Also that advice is refused when it should be, changes nothing, and comes within two
-  seconds in the fullest sky. A slow model checks it in generated games.
-- The count, order and fields of a sweep's reply, its refusals, that it takes 2,000 links within two
-  seconds, and that the catalog and the scores read the same after a sweep or a withdrawal.
-- Which names a new sky may have, that an older one keeps any name, and that its organizer is shown.
-- That a discovery is shown under its player's name, that an organizer who chose the seed can't
-  play, and that such a sky is shown as `practice`.
-- That a full list refuses other new links, that the same dots again get the link that you have, and
-  which candidates a confirmed link replaces.
-- Which code a refusal has, for a link or for ending a night.
-- The time that a refusal says you can claim again from, and that refusals read alike whatever the
-  dots are.
-- That valid pointings are accepted, that a night does end when it should, the scores, and that what
-  was acknowledged survives a crash.
+The first two rely on a check that the server makes each time that it saves a link, which is that the
+dots came from that sky. The store also refuses a second discovery with the same number or dot.
 
-In test/, a robot plays a whole season against the built server, and another script sends it the
-largest requests.
+It's only tested that a discovery is shown under its player's name, and that the scores are right.
 
-**Not checked:** what the time that a reply takes gives away. The sky's generator isn't a
-cryptographic one, and nothing shows that a random seed can't be worked back from many dots. A
-"player" above is an account, and one person can have many, each with its own pointings and
-guesses.
+### Paths and searches (rule 4)
+These are proved:
+- Two or more dots of one asteroid that you were shown always fit, and only the two limits can refuse
+  them. A link gets the closest path that fits.
+- A search's ranges hold every dot that a fitting path could make, and so the asteroid's own.
+- Its `aim` and `too_vague` are as described above. So it's never too vague if one pointing could
+  cover every such dot in the sky, and unless it's too vague, a pointing at the aim does.
+
+It's only tested that the ranges are no larger than they have to be, and that dots which fit a path
+are accepted even if they aren't one asteroid.
+
+### Nights and pointings (rule 5)
+These are proved:
+- Nights go forward one at a time. Nobody but the organizer ends one before its timer is due or, with
+  no timer, before it has been open for 72 hours. After those 72 hours, the check on who may end it
+  passes every member.
+- The job that ends timed nights never ends a night of a sky that has no timer.
+- You set only your own pointings, only for tonight, and within the allowance.
+- A night has no exposures until it ends. A pointing shows just the dots that are in its field and
+  bright enough for its cloud, and you can link only dots that your own pointings showed.
+
+On every write, the store also checks that a member asked for an untimed night to end, and that a
+link's player was shown its dots.
+
+It's only tested that valid pointings are accepted, that a night does end when it should, and that a
+refusal has the right code.
+
+### Secrecy (rule 6)
+These are proved:
+- A sky that's made without a seed draws a new random one, of 63 bits. The settings that are shown
+  don't depend on what the seed is.
+- Apart from a link's status and `object`, nothing that's shown of an exposure, a link or a discovery
+  depends on what its dots really are. Nor does a refusal with 422.
+- A saved link of two dots is always a `candidate`. A claim isn't compared with the real sky until it
+  has passed the limits.
+
+It's only tested that a new sky is saved with the seed that was drawn, and that an organizer who chose
+the seed can't play. The same goes for keeping other players' pointings and links hidden, even from
+someone who counts ids.
+
+Nothing checks what the time that a reply takes gives away. The sky's generator isn't a cryptographic
+one, and nothing shows that a random seed can't be worked back from many dots.
+
+### The two limits (rules 7 and 8)
+These are proved, by the server's clock:
+- After the season, waiting is enough. Once all your claims that were refuted since it ended are 24
+  hours old, no limit refuses a link, unless you have 2,000 other links in that sky.
+- After the season, you get no new verdict in any 24 hours in which three of your claims have already
+  been refuted since it ended, even if you withdrew or swept them.
+- During the season, three refuted claims that are found for tonight stop a fourth.
+- Withdrawing or sweeping neither loses the record of a refuted claim nor invents one.
+- However many links you have, only the limit on refuted claims can stop a claim that includes both
+  dots of one of your candidates.
+- The limits go only by your own links and refuted claims, the night, the time and the dots as you see
+  them, and not by what those dots really are.
+
+It's only tested that tonight's refuted claims are all found, and that a full list refuses other new
+links. So are a refusal's code, the time that it says you can claim again from, and that it reads
+alike whatever the dots are.
+
+### Blinks and matches (rules 9 to 11)
+These are proved:
+- A star is never marked `transient`. A blink has just your dots of that night, and each dot in a blink
+  or in `matches` has the mark and the twin that the table above gives.
+- If your link is one asteroid, `matches` has each other dot of it that you were shown, unless that
+  night is too vague, and `could_be` has its discovery. Each list has just what meets its rule.
+- Advice is worked out from just your own exposures, your link, and the numbers and dots of this sky's
+  discoveries. It doesn't depend on what the link's dots really are.
+
+The order of both lists, the offsets and the `?mark=` filter are only tested. It's also only tested
+that advice lists no dot twice, is refused when it should be, changes nothing, and comes within two
+seconds in the fullest sky, after 100 nights of ten pointings. A slow model checks it in generated
+games.
+
+### Withdrawing and sweeping (rules 12 and 13)
+These are proved:
+- A sweep removes just your dead links in that sky, and leaves every other link as it was. During the
+  season, it keeps a candidate just if tonight's dot could be in the sky, and one pointing could cover
+  every place there where it could be.
+- It reports each link that went, and no other. What their dots really are makes no difference to
+  which candidates go, or to how they're shown.
+- A withdrawal removes just the link that you named. It's refused only if you have no such link there,
+  or it's `discovered`.
+- Neither a sweep nor a withdrawal adds, changes or removes a discovery.
+
+The count, order and fields of a sweep's reply are only tested, and so are its refusals. It's also only
+tested that it takes 2,000 links within two seconds, and that the catalog and the scores read the same
+after a sweep or a withdrawal.
+
+### Everything else
+These are only tested:
+- A seed gives objects and clouds with the right numbers, speeds and magnitudes. The objects do make
+  dots, and the dots' ids are shuffled.
+- A new sky's name is judged as described, and an older sky keeps any name. A sky is shown with its
+  organizer, and with whether it's for `practice`.
+- The same dots again get the link that you have, and a confirmed link replaces the right candidates.
+- Members can join, log in and log out. The lists have the right order, paging and headers.
+- What was acknowledged survives a crash.
