@@ -1,7 +1,7 @@
 # Find It Again Tomorrow
 
 This is an observing game for night operators to play during long exposures, served over HTTP. One
-member, the *organizer*, seeds a sky with stars, false specks and asteroids. The others compete to
+member, the *organizer*, seeds a sky with stars, false specks and asteroids. Players compete to
 discover the asteroids over a *season* of game nights.
 
 Each night, a player chooses a few places to point the telescope at. Once the night has ended, each
@@ -90,9 +90,10 @@ Her claim has the status `discovered`, and the last line prints:
 - A pointing's cloud is `clear` (it shows down to magnitude 22), `thin` (21), `thick` (20) or
   `overcast` (nothing).
 
-A sky whose organizer chose its seed is a *practice* sky, and is shown with `practice` as `true`.
-Play is the same there, except that the organizer can't take part. The seed of any other sky is
-random, and no sky's seed is ever sent.
+Any member may seed a sky, and may play in any, including their own. The exception is a *practice*
+sky, whose organizer chose its seed and so can't play in it. It's shown with `practice` as `true`,
+which can't be set in any other way, and play there is otherwise the same. The seed of any other sky
+is random, and no sky's seed is ever sent.
 
 ### Nights
 You can queue pointings only for tonight, and replace them until it ends. You then get their
